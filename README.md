@@ -1,0 +1,3 @@
+# Step-Free When You Arrive
+
+A wheelchair routing service on Postgres. SPEC.md says what it's for, and NOTES.md has its rules.

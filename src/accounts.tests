@@ -1,0 +1,17 @@
+import keys
+import server/scenarios { anonymous }
+import ./scenes { moderator, with_server }
+
+with scenarios
+with Keys, keys.KeyChecks = scenes.test_keys()
+
+test "only moderators hand out tokens, and a new token ends the last one" {
+  with_server(() => {
+    (ann, carris) = (scenes.add_account("ann", :traveler), scenes.add_account("carris", :operator))
+    expect anonymous().post("/accounts/2/token", "").status() == 401
+    expect ann.post("/accounts/2/token", "").status() == 403
+    expect carris.post("/accounts", `{"name": "bo", "role": "moderator"}`).status() == 403
+    expect moderator().post("/accounts/2/token", "").status() == 201
+    expect ann.post("/accounts/2/token", "").status() == 401
+  })
+}
