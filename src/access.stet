@@ -57,3 +57,12 @@ pub type Places {}
 Places is tables.Shared { name = "place" }
 
 pub fn places() -> sql.Rows<Places> { Places.rows().read_only() }
+
+pub fn places_for(_: Moderator) -> sql.Writable<Places, sql.Everyone> { Places.rows() }
+
+pub type Links {}
+Links is tables.Shared { name = "link" }
+
+pub fn links() -> sql.Rows<Links> { Links.rows().read_only() }
+
+pub fn links_for(_: Moderator) -> sql.Writable<Links, sql.Everyone> { Links.rows() }

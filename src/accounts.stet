@@ -1,12 +1,13 @@
 // Moderators add accounts, and hand out their tokens.
 import json { Json }
-import sql { Row }
 import server/auth
 import server/db { Tx }
 import server/http { Created }
 import server/row
 import server/verbs { Verbs }
 import ./access { Moderator, Role }
+import ./replies { Added }
+import ./routing/network { Name }
 
 pub fn add_routes(edit router: http.Router<Text>) {
   router.change("POST /accounts", add_account)
@@ -15,10 +16,7 @@ pub fn add_routes(edit router: http.Router<Text>) {
   router.change("POST /accounts/:id/token", replace_token, key: :ignored)
 }
 
-type Name = Text where 1 <= it.char_count() <= 100
-
 data NewAccount is Json { name: Name, role: Role }
-data Added is Json, Row { id: Int }
 
 fn add_account(moderator: Moderator, edit tx: Tx, new: NewAccount) -> Created<Added> {
   Created(row.required(tx.execute_one<Added>("""

@@ -25,5 +25,20 @@ pub Migrations is db.Schema {
       "create_place",
       "create table place (id bigserial primary key, name text not null unique)",
     ),
+    db.step(
+      "create_link",
+      """
+        create table link (
+          id bigserial primary key,
+          name text not null,
+          kind text not null check (kind in ('sidewalk', 'ramp', 'elevator')),
+          from_place bigint not null references place,
+          to_place bigint not null references place check (to_place <> from_place),
+          minutes integer not null check (minutes between 1 and 240),
+          slope_percent numeric(4, 1) not null check (slope_percent between 0 and 100),
+          curb_mm integer not null check (curb_mm between 0 and 100000),
+          width_mm integer not null check (width_mm between 0 and 100000))
+        """,
+    ),
   ]
 }

@@ -29,3 +29,15 @@ pub fn add_account(name: Str, role: Role) -> TestClient {
   id = moderator().post("/accounts", body).int_at("id")
   with_token(name, moderator().post("/accounts/{id}/token", "").text_at("token"))
 }
+
+pub fn add_place(name: Str) -> Int {
+  moderator().post("/places", json.object().text("name", name).finish()).int_at("id")
+}
+
+// A five-minute ramp that most wheelchairs can take.
+pub fn ramp_json(from_place: Int, to_place: Int) -> Text {
+  """
+    \{"name": "Ramp", "kind": "ramp", "from_place": {from_place}, "to_place": {to_place},
+     "minutes": 5, "slope_percent": 4.5, "curb_mm": 10, "width_mm": 1200}
+    """
+}

@@ -1,0 +1,24 @@
+// The links of the network, as moderators describe them.
+import json { Json }
+import sql { Row }
+
+pub type Name = Text where 1 <= it.char_count() <= 100
+pub type SlopePercent = Decimal(1) where 0 <= it <= 100
+pub type Millimeters = Int where 0 <= it <= 100_000
+pub type TravelMinutes = Int where 1 <= it <= 240
+
+pub type Kind = sidewalk | ramp | elevator
+pub Kind is Json
+pub Kind is Row
+
+// A link can be used in either direction. Its slope, curb and width are those of its worst point.
+pub data Link is Json, Row {
+  name: Name,
+  kind: Kind,
+  from_place: Int,
+  to_place: Int,
+  minutes: TravelMinutes,
+  slope_percent: SlopePercent,
+  curb_mm: Millimeters,
+  width_mm: Millimeters,
+}
