@@ -40,5 +40,11 @@ pub Migrations is db.Schema {
           width_mm integer not null check (width_mm between 0 and 100000))
         """,
     ),
+    db.step(
+      "add_link_hours",
+      """
+        alter table link add column hours jsonb not null default '[]'
+        """,
+    ),
   ]
 }

@@ -60,9 +60,9 @@ fn add_link(moderator: Moderator, edit tx: Tx, link: Link) -> Created<Added> {
 
   Created(row.required(tx.execute_one<Added>("""
     insert into {links}
-      (name, kind, from_place, to_place, minutes, slope_percent, curb_mm, width_mm)
+      (name, kind, from_place, to_place, minutes, slope_percent, curb_mm, width_mm, hours)
     values ({link.name}, {link.kind}, {link.from_place}, {link.to_place}, {link.minutes},
-      {link.slope_percent}, {link.curb_mm}, {link.width_mm})
+      {link.slope_percent}, {link.curb_mm}, {link.width_mm}, {link.hours})
     returning id
     """)))
 }

@@ -52,3 +52,23 @@ test "only moderators change the network" {
     }
   })
 }
+
+test "a link keeps its opening hours" {
+  with_server(() => {
+    ramp = ramp_json(add_place("Low"), add_place("High"))
+    weekends = ramp.replace(
+      "1200",
+      `1200, "hours": [{"days": ["sat", "sun"], "opens": "07:30", "closes": "21:00"}]`,
+    )
+    path = "/links/{moderator().post("/links", weekends).int_at("id")}"
+    expect anonymous().get(path).text_at("hours.0.days.1") == "sun"
+    expect anonymous().get(path).text_at("hours.0.opens") == "07:30:00"
+
+    for (good, bad) in [("07:30", "07:30:15"), ("21:00", "25:00"), (`"sat", "sun"`, "")] {
+      expect moderator().put(path, weekends.replace(good, bad)).status() == 400
+    }
+
+    expect moderator().put(path, ramp).status() == 204
+    expect anonymous().get(path).int_at("hours.size") == 0
+  })
+}

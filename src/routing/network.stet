@@ -1,6 +1,7 @@
 // The links of the network, as moderators describe them.
 import json { Json }
 import sql { Row }
+import ./hours { Hours }
 
 pub type Name = Text where 1 <= it.char_count() <= 100
 pub type SlopePercent = Decimal(1) where 0 <= it <= 100
@@ -21,4 +22,5 @@ pub data Link is Json, Row {
   slope_percent: SlopePercent,
   curb_mm: Millimeters,
   width_mm: Millimeters,
+  hours: json.AsText<Hours> = json.AsText([]),
 }

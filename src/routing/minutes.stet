@@ -1,0 +1,32 @@
+// Routes are planned in whole minutes, so that their parts add up with no rounding.
+
+// A minute on the clock, counted from the start of 1970 in UTC.
+pub type Minute = Int
+
+const micros_per_minute = 60_000_000
+
+// When a minute begins, in the unit of `Moment.micros`.
+pub spec fn micros(minute: Int) -> Int { minute * 60 * 1_000_000 }
+
+pub fn round_down(moment: Moment) -> Minute {
+  claim micros(result) <= moment.micros() < micros(result + 1)
+
+  moment.micros().floor_div(micros_per_minute)
+}
+
+pub fn round_up(moment: Moment) -> Minute {
+  claim micros(result - 1) < moment.micros() <= micros(result)
+
+  moment.micros().ceil_div(micros_per_minute)
+}
+
+pub fn moment(minute: Minute) -> Moment {
+  claim result.micros() == micros(minute)
+
+  Moment.from_seconds(minute * 60)
+}
+
+// The minutes from `start` up to `end`, which isn't included.
+pub data Span { start: Minute, end: Minute }
+
+pub fn Span.overlaps(self, other: Span) -> Bool { @start < other.end and other.start < @end }
