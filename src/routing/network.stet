@@ -24,3 +24,21 @@ pub data Link is Json, Row {
   width_mm: Millimeters,
   hours: json.AsText<Hours> = json.AsText([]),
 }
+
+// Returns none if the link doesn't touch `place`.
+pub fn Link.other_end(self, place: Int) -> Int? {
+  if place == @from_place { @to_place } else if place == @to_place { @from_place } else { none }
+}
+
+// What a traveler can manage. None has a default, since a guess could strand them.
+pub data Limits is Json, Row {
+  max_slope_percent: SlopePercent,
+  max_curb_mm: Millimeters,
+  min_width_mm: Millimeters,
+}
+
+pub fn Limits.allow(self, link: Link) -> Bool {
+  link.slope_percent <= @max_slope_percent
+    and link.curb_mm <= @max_curb_mm
+    and link.width_mm >= @min_width_mm
+}

@@ -1,0 +1,65 @@
+// A link together with all that's known about when it can't be used.
+import ./hours
+import ./minutes { Minute, Span }
+import ./network { Limits, Link }
+import ./route { Leg }
+
+pub data Passage { link_id: Int, link: Link }
+
+// What a traveler relies on for each leg. It's worded apart from the code that plans one.
+pub spec fn Passage.is_safe_for(self, limits: Limits, leg: Leg) -> Bool {
+  leg.link_id == @link_id
+    and ((leg.from_place, leg.to_place) == (@link.from_place, @link.to_place)
+      or (leg.from_place, leg.to_place) == (@link.to_place, @link.from_place))
+    and leg.end - leg.start == @link.minutes
+    and not (@link.slope_percent > limits.max_slope_percent)
+    and not (@link.curb_mm > limits.max_curb_mm)
+    and not (@link.width_mm < limits.min_width_mm)
+}
+
+pub type Cause = opening_hours
+
+// A time in which nobody may be on the link.
+pub data Block { span: Span, cause: Cause }
+
+// Returns every block that overlaps `window`, and perhaps others.
+pub fn Passage.blocks(self, window: Span) -> List<Block> {
+  hours.closed_spans(@link.hours.value, window).map(span => Block { span, cause: :opening_hours })
+}
+
+// Returns the earliest crossing from `place` that fits inside `window`, if the traveler can make
+// one.
+pub fn Passage.first_leg(self, limits: Limits, place: Int, window: Span) -> Leg? {
+  claim if result is some(leg) {
+    @is_safe_for(limits, leg) and leg.follows(place, window.start) and leg.end <= window.end
+  }
+
+  if not limits.allow(@link) { return none }
+  to_place = try @link.other_end(place)
+  start = first_gap(@blocks(window), window.start, @link.minutes)
+  end = start + @link.minutes
+  if end > window.end { return none }
+  Leg { link_id: @link_id, link_name: @link.name, from_place: place, to_place, start, end }
+}
+
+spec fn is_free(blocks: [Block], start: Int, end: Int) -> Bool {
+  every block in blocks { block.span.end <= start or end <= block.span.start }
+}
+
+// Returns the first minute, from `ready` on, that begins `length` minutes with no block in them.
+fn first_gap(blocks: [Block], ready: Minute, length: Int) -> Minute {
+  claim result >= ready
+  claim is_free(blocks, result, result + length)
+
+  in_order = blocks.sorted_by(block => block.span.start)
+  var start = ready
+  for at, block in in_order {
+    invariant start >= ready
+    invariant every done in in_order[..at] { done.span.end <= start }
+
+    if start + length <= block.span.start { break }
+    start = max(start, block.span.end)
+  }
+
+  start
+}

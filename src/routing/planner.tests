@@ -1,0 +1,139 @@
+import json
+import time { TimeOfDay }
+import ./hours { Opening, Weekday }
+import ./network { Link }
+
+const limits = Limits { max_slope_percent: 6, max_curb_mm: 20, min_width_mm: 800 }
+
+// 2027-03-01 at 09:00, when Lisbon is on UTC.
+const nine = 30_064_860
+
+// A link that's exactly at each of the traveler's limits.
+fn ramp(link_id: Int, from_place: Int, to_place: Int, length: network.TravelMinutes) -> Passage {
+  link = Link {
+    name: "Ramp",
+    kind: :ramp,
+    from_place,
+    to_place,
+    minutes: length,
+    slope_percent: 6,
+    curb_mm: 20,
+    width_mm: 800,
+  }
+
+  Passage { link_id, link }
+}
+
+// The times are in minutes after nine.
+fn Passage.open_daily(take self, opens: Int, closes: Int) -> Passage {
+  clock = time.time_of_day(minutes.moment(nine))
+  daily = Opening {
+    days: copy Weekday.all,
+    opens: clock.plus(1m * opens),
+    closes: clock.plus(1m * closes),
+  }
+
+  Passage { ..self, link: Link { ..@link, hours: json.AsText([daily]) } }
+}
+
+fn plan(passages: [Passage], origin: Int, destination: Int) -> Route? {
+  find_route(passages, Journey { origin, destination, departure: nine, limits })
+}
+
+// Each leg's link, and how long after nine it starts.
+fn outline(found: Route?) -> List<(Int, Int)>? {
+  (try found).legs.map(leg => (leg.link_id, leg.start - nine))
+}
+
+expect "{minutes.moment(nine)}" == "2027-03-01T09:00:00.000Z"
+
+test "a link is checked for when the traveler reaches it, and until they're off it" {
+  (approach, detour) = (ramp(1, 1, 2, 10), ramp(3, 1, 3, 40))
+  expect outline(plan([approach, ramp(2, 2, 3, 2).open_daily(10, 12), detour], 1, 3))
+    == [(1, 0), (2, 10)]
+  expect outline(plan([approach, ramp(2, 2, 3, 2).open_daily(0, 11), detour], 1, 3)) == [(3, 0)]
+}
+
+test "the traveler waits if that's quicker than going round" {
+  detour = ramp(2, 2, 1, 30)
+  expect outline(plan([ramp(1, 1, 2, 2).open_daily(27, 60), detour], 1, 2)) == [(1, 27)]
+  expect outline(plan([ramp(1, 1, 2, 2).open_daily(29, 60), detour], 1, 2)) == [(2, 0)]
+}
+
+test "a journey may take a day, but no more" {
+  elevator = ramp(1, 1, 2, 2).open_daily(-5, 0)
+  expect outline(plan([elevator, ramp(2, 2, 3, 3)], 1, 3)) == [(1, 1435), (2, 1437)]
+  expect plan([elevator, ramp(2, 2, 3, 4)], 1, 3) is none
+}
+
+test "a place with no links only leads to itself" {
+  expect plan([], 1, 2) is none
+  expect plan([], 1, 1)?.arrival() == nine
+}
+
+// ## A slow model, which moves the clock a minute at a time
+
+type Place = Int where 0 <= it < 4
+type Length = Int where 1 <= it <= 9
+type Offset = Int where -10 <= it <= 30
+type Measure = slope | curb | width
+type Flaw = flawless | past_limit(Measure) | open_daily(Offset, Length)
+data Sketch { one: Place, other: Place, length: Length, flaw: Flaw }
+
+fn Sketch.passage(self, link_id: Int) -> Passage {
+  var built = ramp(link_id, @one, @other, @length)
+  match @flaw {
+    :flawless => {}
+    :past_limit(:slope) => built.link.slope_percent = 6.1
+    :past_limit(:curb) => built.link.curb_mm = 21
+    :past_limit(:width) => built.link.width_mm = 799
+    :open_daily(opens, length) => built = built.open_daily(opens, opens + length)
+  }
+
+  built
+}
+
+fn Sketch.is_usable_in(self, minute: Int) -> Bool {
+  match @flaw {
+    :flawless => true
+    :past_limit(_) => false
+    :open_daily(opens, length) => (minute - opens).floor_mod(1440) < length
+  }
+}
+
+fn Sketch.can_start(self, start: Int) -> Bool {
+  for minute in start..start + @length {
+    if not @is_usable_in(minute) { return false }
+  }
+
+  true
+}
+
+// How long after nine someone could first be at each place, leaving from place 0.
+fn model_arrivals(sketches: [Sketch]) -> List<Int?> {
+  var arrivals: List<Int?> = [0, none, none, none]
+  for minute in 0..1440 {
+    for sketch in sketches {
+      end = minute + sketch.length
+      for (here, there) in [(sketch.one, sketch.other), (sketch.other, sketch.one)] {
+        is_here = arrivals[here] is some(since) and since <= minute
+        if is_here and end < (arrivals[there] else 1441) and sketch.can_start(minute) {
+          arrivals[there] = end
+        }
+      }
+    }
+  }
+
+  arrivals
+}
+
+test "no route arrives sooner, and none is missed" (sketches: List<Sketch>) {
+  passages = List.filled_by(sketches.size, i => sketches[i].passage(i))
+  for destination, expected in model_arrivals(sketches) {
+    found = plan(passages, 0, destination)
+    expect found.map(best => best.arrival() - nine) == expected
+    for leg in (found else continue).legs {
+      expect sketches[leg.link_id].can_start(leg.start - nine)
+    }
+  }
+}
