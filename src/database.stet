@@ -1,6 +1,9 @@
 // The tables.
+import sql
 import server/db
 import server/idempotency_sql
+
+const sample_network: Sql = embed "sample.sql"
 
 pub type Migrations {}
 
@@ -46,5 +49,6 @@ pub Migrations is db.Schema {
         alter table link add column hours jsonb not null default '[]'
         """,
     ),
+    db.step("add_sample_network", sample_network),
   ]
 }

@@ -3,7 +3,7 @@
 import json
 import keys { FakeKeys }
 import server/db { Schema }
-import server/scenarios { TestClient, as_user }
+import server/scenarios { Reply, TestClient, anonymous, as_user }
 import server/test_db
 import ./access { Role }
 import ./database
@@ -40,4 +40,28 @@ pub fn ramp_json(from_place: Int, to_place: Int) -> Text {
     \{"name": "Ramp", "kind": "ramp", "from_place": {from_place}, "to_place": {to_place},
      "minutes": 5, "slope_percent": 4.5, "curb_mm": 10, "width_mm": 1200}
     """
+}
+
+// ## The sample network
+
+pub const rossio = 1
+pub const carmo = 3
+pub const castle = 10
+
+pub const santa_justa = 2  // The elevator, open from 07:00 to 23:00.
+
+pub const usual_limits: Str = "max_slope_percent=6&max_curb_mm=20&min_width_mm=800"
+
+// A time of day such as "09:30", on the day that the scene begins.
+pub fn today(clock: Str) -> Text { "2027-03-01T{clock}:00.000Z" }
+
+// By Santa Justa, that's links 1 and 2, and the traveler is in the elevator 4 to 7 minutes after
+// leaving. By the Chiado's elevator, which opens at 10:00, it's links 1, 4, 5 and 6, in 21 minutes.
+pub fn route_to_carmo(clock: Str, limits: Str = usual_limits) -> Reply {
+  anonymous().get("/route?from_place={rossio}&to_place={carmo}&departs_at={today(clock)}&{limits}")
+}
+
+// The links of the itinerary at `path` in the reply, which is empty or ends in a dot.
+pub fn links_of(reply: Reply, path: Str = "") -> List<Int> {
+  List.filled_by(reply.int_at("{path}legs.size"), i => reply.int_at("{path}legs.{i}.link_id"))
 }

@@ -1,0 +1,65 @@
+// Plans a route for anyone who asks.
+import error
+import json { Json }
+import server/db { Tx }
+import server/http { Anyone }
+import server/verbs { Verbs }
+import ./conditions
+import ./places
+import ./replies
+import ./routing/minutes { Instant }
+import ./routing/network { Limits, Millimeters, SlopePercent }
+import ./routing/planner { Journey }
+import ./routing/route { Itinerary }
+
+pub fn add_routes(edit router: http.Router<Text>) { router.read("GET /route", plan_route) }
+
+pub data JourneyRequest is Json, http.Query {
+  from_place: Int,
+  to_place: Int,
+  departs_at: Instant? = none,
+  max_slope_percent: SlopePercent,
+  max_curb_mm: Millimeters,
+  min_width_mm: Millimeters,
+}
+
+// Fails with 400 if a place doesn't exist, or if the departure has passed.
+pub fn JourneyRequest.checked(self, edit tx: Tx, now: Moment) -> Journey {
+  claim if succeeds {
+    result.limits.max_slope_percent == @max_slope_percent
+      and result.limits.max_curb_mm == @max_curb_mm
+      and result.limits.min_width_mm == @min_width_mm
+  }
+
+  places.check_exists(edit tx, "from_place", @from_place)
+  places.check_exists(edit tx, "to_place", @to_place)
+  departs_at: Moment = @departs_at else now
+  if departs_at < now {
+    fail replies.invalid("departs_at", "has passed; leave it out to go now")
+  }
+
+  Journey {
+    origin: @from_place,
+    destination: @to_place,
+    departure: minutes.round_up(departs_at),
+    limits: Limits {
+      max_slope_percent: @max_slope_percent,
+      max_curb_mm: @max_curb_mm,
+      min_width_mm: @min_width_mm,
+    },
+  }
+}
+
+pub fn no_route() -> error.Error {
+  error.new(422, "no route within these limits arrives within 24 hours", code: "no_route")
+}
+
+fn plan_route(_: Anyone, request: http.Request, wanted: JourneyRequest) -> Itinerary {
+  (journey, passages) = db.snapshot(tx => {
+    now = conditions.now(edit tx)
+    (wanted.checked(edit tx, now), conditions.passages(edit tx))
+  })
+
+  found = request.compute(() => planner.find_route(passages, journey)) else fail no_route()
+  found.itinerary()
+}
