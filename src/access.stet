@@ -5,8 +5,9 @@ import json { Json }
 import keys
 import sql { Row }
 import server/auth
-import server/http { Staff }
+import server/http { SignedIn, Staff }
 import server/tables
+import server/verbs
 
 // ## Callers
 
@@ -14,6 +15,9 @@ import server/tables
 pub type Role = traveler | operator | moderator
 pub Role is Json
 pub Role is Row
+
+// An operator or a moderator.
+pub type Operator = verbs.HasRole<Text, 1>
 
 pub type Moderator = Staff<Text>
 
@@ -37,6 +41,12 @@ pub fn sign_in(request: http.SignInRequest, admin_token: keys.Key) -> auth.SignI
     :found("{owner.id}", Int(owner.role))
   })
 }
+
+pub fn account_id(caller: SignedIn<Text>) -> Int {
+  caller.id.to_int() else panic("sign_in gives an account's id")
+}
+
+fn is_moderator(operator: Operator) -> Bool { operator.caller.role >= Int(Role.moderator) }
 
 // ## Accounts
 
@@ -66,3 +76,23 @@ Links is tables.Shared { name = "link" }
 pub fn links() -> sql.Rows<Links> { Links.rows().read_only() }
 
 pub fn links_for(_: Moderator) -> sql.Writable<Links, sql.Everyone> { Links.rows() }
+
+// ## Closures, which anyone may read
+
+pub type Closures {}
+
+Closures is tables.Shared {
+  name = "closure"
+  fixed = ["link_id", "operator_id"]
+}
+
+pub fn closures() -> sql.Rows<Closures> { Closures.rows().read_only() }
+
+pub fn own_closures(operator: Operator) -> sql.Writable<Closures, sql.Everyone> {
+  Closures.rows().restrict_to("operator_id = {account_id(operator.caller)}")
+}
+
+// A moderator may step in for any operator.
+pub fn closures_run_by(operator: Operator) -> sql.Writable<Closures, sql.Everyone> {
+  if is_moderator(operator) { Closures.rows() } else { own_closures(operator) }
+}

@@ -50,5 +50,20 @@ pub Migrations is db.Schema {
         """,
     ),
     db.step("add_sample_network", sample_network),
+    db.step(
+      "create_closure",
+      """
+        create table closure (
+          id bigserial primary key,
+          link_id bigint not null references link on delete cascade,
+          operator_id bigint not null references account,
+          starts_at timestamptz not null,
+          ends_at timestamptz check (ends_at > starts_at),
+          reason text not null);
+        create index closure_by_link on closure (link_id);
+        create index closure_by_operator on closure (operator_id, ends_at);
+        create index closure_by_end on closure (ends_at)
+        """,
+    ),
   ]
 }

@@ -10,6 +10,7 @@ import server/db { Db, Tx }
 import server/http
 import ./access { Role }
 import ./accounts
+import ./closures
 import ./database
 import ./journeys
 import ./links
@@ -20,6 +21,7 @@ fn add_routes(edit router: http.Router<Text>) {
   places.add_routes(edit router)
   links.add_routes(edit router)
   journeys.add_routes(edit router)
+  closures.add_routes(edit router)
   router.health("/healthz", () => true)
 }
 

@@ -65,3 +65,17 @@ pub fn route_to_carmo(clock: Str, limits: Str = usual_limits) -> Reply {
 pub fn links_of(reply: Reply, path: Str = "") -> List<Int> {
   List.filled_by(reply.int_at("{path}legs.size"), i => reply.int_at("{path}legs.{i}.link_id"))
 }
+
+pub fn closure_json(start: Str, end: Str?) -> Text {
+  ends_at = end.map(clock => today(clock))
+  json.object()
+    .put("starts_at", today(start))
+    .put("ends_at", ends_at)
+    .put("reason", "Repairs")
+    .finish()
+}
+
+// Returns the closure's id.
+pub fn close(operator: TestClient, link_id: Int, start: Str, end: Str?) -> Int {
+  operator.post("/links/{link_id}/closures", closure_json(start, end)).int_at("id")
+}

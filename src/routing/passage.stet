@@ -2,9 +2,10 @@
 import ./hours
 import ./minutes { Minute, Span }
 import ./network { Limits, Link }
+import ./notices { Closure }
 import ./route { Leg }
 
-pub data Passage { link_id: Int, link: Link }
+pub data Passage { link_id: Int, link: Link, closures: List<Closure> = [] }
 
 // What a traveler relies on for each leg. It's worded apart from the code that plans one.
 pub spec fn Passage.is_safe_for(self, limits: Limits, leg: Leg) -> Bool {
@@ -15,16 +16,23 @@ pub spec fn Passage.is_safe_for(self, limits: Limits, leg: Leg) -> Bool {
     and not (@link.slope_percent > limits.max_slope_percent)
     and not (@link.curb_mm > limits.max_curb_mm)
     and not (@link.width_mm < limits.min_width_mm)
+    and @is_unobstructed(leg.start, leg.end)
 }
 
-pub type Cause = opening_hours
+spec fn Passage.is_unobstructed(self, start: Int, end: Int) -> Bool {
+  every closure in @closures { not closure.is_in_force_during(start, end) }
+}
+
+pub type Cause = opening_hours | closure(Int)
 
 // A time in which nobody may be on the link.
 pub data Block { span: Span, cause: Cause }
 
 // Returns every block that overlaps `window`, and perhaps others.
 pub fn Passage.blocks(self, window: Span) -> List<Block> {
-  hours.closed_spans(@link.hours.value, window).map(span => Block { span, cause: :opening_hours })
+  closed = hours.closed_spans(@link.hours.value, window)
+  closed.map(span => Block { span, cause: :opening_hours })
+    + @closures.map(closure => Block { span: closure.span(window), cause: :closure(closure.id) })
 }
 
 // Returns the earliest crossing from `place` that fits inside `window`, if the traveler can make

@@ -2,6 +2,7 @@ import json
 import time { TimeOfDay }
 import ./hours { Opening, Weekday }
 import ./network { Link }
+import ./notices { Closure }
 
 const limits = Limits { max_slope_percent: 6, max_curb_mm: 20, min_width_mm: 800 }
 
@@ -66,6 +67,25 @@ test "a journey may take a day, but no more" {
   expect plan([elevator, ramp(2, 2, 3, 4)], 1, 3) is none
 }
 
+fn Passage.closed(take self, start: Duration, end: Duration?) -> Passage {
+  clock = minutes.moment(nine)
+  closure = Closure { id: 1, starts_at: clock + start, ends_at: end.map(after => clock + after) }
+  Passage { ..self, closures: @closures + [closure] }
+}
+
+test "a closure blocks every minute that it touches, and no other" {
+  elevator = ramp(1, 1, 2, 3)
+  expect outline(plan([elevator.closed(-5m, 0m).closed(3m, none)], 1, 2)) == [(1, 0)]
+  expect outline(plan([elevator.closed(-5m, 1us)], 1, 2)) == [(1, 1)]
+  expect outline(plan([elevator.closed(3m - 1us, 3m)], 1, 2)) == [(1, 3)]
+  expect plan([elevator.closed(3m - 1us, none)], 1, 2) is none
+}
+
+test "a gap between closures is only used if it's long enough" {
+  elevator = ramp(1, 1, 2, 3).closed(23m, 30m).closed(0m, 10m).closed(12m, 20m).closed(2m, 4m)
+  expect outline(plan([elevator], 1, 2)) == [(1, 20)]
+}
+
 test "a place with no links only leads to itself" {
   expect plan([], 1, 2) is none
   expect plan([], 1, 1)?.arrival() == nine
@@ -78,7 +98,12 @@ type Length = Int where 1 <= it <= 9
 type Offset = Int where -10 <= it <= 30
 type Measure = slope | curb | width
 type Flaw = flawless | past_limit(Measure) | open_daily(Offset, Length)
-data Sketch { one: Place, other: Place, length: Length, flaw: Flaw }
+type Seconds = Int where 1 <= it <= 900
+
+// It begins `late` seconds after its minute does, and has no end if it has no `length`.
+data Outage { minute: Offset, late: Seconds, length: Seconds? }
+
+data Sketch { one: Place, other: Place, length: Length, flaw: Flaw, closures: List<Outage> }
 
 fn Sketch.passage(self, link_id: Int) -> Passage {
   var built = ramp(link_id, @one, @other, @length)
@@ -90,10 +115,22 @@ fn Sketch.passage(self, link_id: Int) -> Passage {
     :open_daily(opens, length) => built = built.open_daily(opens, opens + length)
   }
 
+  for outage in @closures {
+    starts_at = minutes.moment(nine + outage.minute) + 1s * outage.late
+    ends_at = outage.length.map(seconds => starts_at + 1s * seconds)
+    built.closures.push(Closure { id: 1, starts_at, ends_at })
+  }
+
   built
 }
 
 fn Sketch.is_usable_in(self, minute: Int) -> Bool {
+  for outage in @closures {
+    begins = outage.minute * 60 + outage.late
+    is_over = outage.length is some(seconds) and begins + seconds <= minute * 60
+    if begins < (minute + 1) * 60 and not is_over { return false }
+  }
+
   match @flaw {
     :flawless => true
     :past_limit(_) => false
