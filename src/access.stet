@@ -96,3 +96,16 @@ pub fn own_closures(operator: Operator) -> sql.Writable<Closures, sql.Everyone> 
 pub fn closures_run_by(operator: Operator) -> sql.Writable<Closures, sql.Everyone> {
   if is_moderator(operator) { Closures.rows() } else { own_closures(operator) }
 }
+
+// ## Reports, which anyone may read, and anyone with an account may make or confirm
+
+pub type Reports {}
+
+Reports is tables.Shared {
+  name = "report"
+  fixed = ["link_id", "reporter_id"]
+}
+
+pub fn reports() -> sql.Rows<Reports> { Reports.rows().read_only() }
+
+pub fn reports_for(_: SignedIn<Text>) -> sql.Writable<Reports, sql.Everyone> { Reports.rows() }

@@ -4,13 +4,23 @@ import server/db { Tx }
 import server/row
 import ./access
 import ./links
-import ./routing/notices { Closure }
+import ./routing/notices { Closure, Report }
 import ./routing/passage { Passage }
 
 // Every copy of the server goes by the database's clock, so they agree on which event is newer.
 pub fn now(edit tx: Tx) -> Moment { row.required(tx.one<Moment>("select now()")) }
 
 pub fn has_not_ended() -> sql.Where<access.Closures> { "ends_at is null or ends_at > now()" }
+
+pub data PostedReport is Row { link_id: Int, note: Text, report: Report }
+
+pub fn reports() -> sql.Rows<PostedReport> {
+  "select id, link_id, note, seen_at from {access.reports()}"
+}
+
+pub fn unexpired_reports() -> sql.Rows<PostedReport> {
+  reports().where("seen_at > now() - {notices.report_lifetime}::interval")
+}
 
 data OnLink<T> { link_id: Int, notice: T }
 OnLink<T: Row> is Row
@@ -31,11 +41,16 @@ pub fn passages(edit tx: Tx) -> List<Passage> {
     order by id
     """))
 
+  var sightings = by_link(
+    tx.all<OnLink<Report>>("select link_id, id, seen_at from {unexpired_reports()} order by id")
+  )
+
   links.all(edit tx).map(stored => {
     Passage {
       link_id: stored.id,
       link: stored.link,
       closures: closures.swap_remove(stored.id) else [],
+      reports: sightings.swap_remove(stored.id) else [],
     }
   })
 }

@@ -65,5 +65,18 @@ pub Migrations is db.Schema {
         create index closure_by_end on closure (ends_at)
         """,
     ),
+    db.step(
+      "create_report",
+      """
+        create table report (
+          id bigserial primary key,
+          link_id bigint not null references link on delete cascade,
+          reporter_id bigint not null references account,
+          note text not null,
+          seen_at timestamptz not null,
+          unique (link_id, reporter_id));
+        create index report_by_sighting on report (seen_at)
+        """,
+    ),
   ]
 }

@@ -15,6 +15,7 @@ import ./database
 import ./journeys
 import ./links
 import ./places
+import ./reports
 
 fn add_routes(edit router: http.Router<Text>) {
   accounts.add_routes(edit router)
@@ -22,6 +23,7 @@ fn add_routes(edit router: http.Router<Text>) {
   links.add_routes(edit router)
   journeys.add_routes(edit router)
   closures.add_routes(edit router)
+  reports.add_routes(edit router)
   router.health("/healthz", () => true)
 }
 

@@ -2,8 +2,15 @@
 import error
 import json { Json }
 import sql { Row }
+import server/db
+import server/http
 
 pub data Added is Json, Row { id: Int }
+
+// What a `change_then` route keeps of a change: the id of the row that its reply shows.
+pub type Saved = http.Noted<db.NoNote, Int>
+
+pub fn saved(id: Int) -> Saved { http.Noted { note: (), reply: id } }
 
 // A whole list, where a quota keeps that small enough to need no pages.
 pub data Items<T> { items: List<T> }

@@ -79,3 +79,7 @@ pub fn closure_json(start: Str, end: Str?) -> Text {
 pub fn close(operator: TestClient, link_id: Int, start: Str, end: Str?) -> Int {
   operator.post("/links/{link_id}/closures", closure_json(start, end)).int_at("id")
 }
+
+pub fn report(traveler: TestClient, link_id: Int) -> Reply {
+  traveler.post("/links/{link_id}/reports", `{"note": "A van is parked across the door"}`)
+}

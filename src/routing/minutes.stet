@@ -3,7 +3,7 @@
 // A minute on the clock, counted from the start of 1970 in UTC.
 pub type Minute = Int
 
-// A time that a caller gives. The range keeps a journey clear of the ends of the calendar.
+// A time that comes from outside. The range keeps sums clear of the ends of the calendar.
 pub type Instant = Moment
   where 946_684_800 <= it.seconds() < 32_503_680_000, "has to be in the years 2000 to 2999"
 

@@ -2,10 +2,15 @@
 import ./hours
 import ./minutes { Minute, Span }
 import ./network { Limits, Link }
-import ./notices { Closure }
+import ./notices { Closure, Report }
 import ./route { Leg }
 
-pub data Passage { link_id: Int, link: Link, closures: List<Closure> = [] }
+pub data Passage {
+  link_id: Int,
+  link: Link,
+  closures: List<Closure> = [],
+  reports: List<Report> = [],
+}
 
 // What a traveler relies on for each leg. It's worded apart from the code that plans one.
 pub spec fn Passage.is_safe_for(self, limits: Limits, leg: Leg) -> Bool {
@@ -20,10 +25,11 @@ pub spec fn Passage.is_safe_for(self, limits: Limits, leg: Leg) -> Bool {
 }
 
 spec fn Passage.is_unobstructed(self, start: Int, end: Int) -> Bool {
-  every closure in @closures { not closure.is_in_force_during(start, end) }
+  (every closure in @closures { not closure.is_in_force_during(start, end) })
+    and (every report in @reports { not report.is_in_force_during(start, end) })
 }
 
-pub type Cause = opening_hours | closure(Int)
+pub type Cause = opening_hours | closure(Int) | report(Int)
 
 // A time in which nobody may be on the link.
 pub data Block { span: Span, cause: Cause }
@@ -33,6 +39,7 @@ pub fn Passage.blocks(self, window: Span) -> List<Block> {
   closed = hours.closed_spans(@link.hours.value, window)
   closed.map(span => Block { span, cause: :opening_hours })
     + @closures.map(closure => Block { span: closure.span(window), cause: :closure(closure.id) })
+    + @reports.map(report => Block { span: report.span(), cause: :report(report.id) })
 }
 
 // Returns the earliest crossing from `place` that fits inside `window`, if the traveler can make
