@@ -109,3 +109,16 @@ Reports is tables.Shared {
 pub fn reports() -> sql.Rows<Reports> { Reports.rows().read_only() }
 
 pub fn reports_for(_: SignedIn<Text>) -> sql.Writable<Reports, sql.Everyone> { Reports.rows() }
+
+// ## All-clears, of which each operator's latest is kept for each link
+
+pub type AllClears {}
+
+AllClears is tables.Shared {
+  name = "all_clear"
+  fixed = ["link_id", "operator_id"]
+}
+
+pub fn all_clears() -> sql.Rows<AllClears> { AllClears.rows().read_only() }
+
+pub fn all_clears_for(_: Operator) -> sql.Writable<AllClears, sql.Everyone> { AllClears.rows() }

@@ -15,7 +15,12 @@ pub fn has_not_ended() -> sql.Where<access.Closures> { "ends_at is null or ends_
 pub data PostedReport is Row { link_id: Int, note: Text, report: Report }
 
 pub fn reports() -> sql.Rows<PostedReport> {
-  "select id, link_id, note, seen_at from {access.reports()}"
+  """
+    select id, link_id, note, seen_at,
+      (select max(checked_at) from {access.all_clears()} where all_clear.link_id = report.link_id)
+        as all_clear_at
+    from {access.reports()}
+    """
 }
 
 pub fn unexpired_reports() -> sql.Rows<PostedReport> {
@@ -42,7 +47,9 @@ pub fn passages(edit tx: Tx) -> List<Passage> {
     """))
 
   var sightings = by_link(
-    tx.all<OnLink<Report>>("select link_id, id, seen_at from {unexpired_reports()} order by id")
+    tx.all<OnLink<Report>>(
+      "select link_id, id, seen_at, all_clear_at from {unexpired_reports()} order by id"
+    )
   )
 
   links.all(edit tx).map(stored => {

@@ -78,5 +78,15 @@ pub Migrations is db.Schema {
         create index report_by_sighting on report (seen_at)
         """,
     ),
+    db.step(
+      "create_all_clear",
+      """
+        create table all_clear (
+          link_id bigint not null references link on delete cascade,
+          operator_id bigint not null references account,
+          checked_at timestamptz not null,
+          primary key (link_id, operator_id))
+        """,
+    ),
   ]
 }

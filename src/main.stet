@@ -10,6 +10,7 @@ import server/db { Db, Tx }
 import server/http
 import ./access { Role }
 import ./accounts
+import ./all_clears
 import ./closures
 import ./database
 import ./journeys
@@ -24,6 +25,7 @@ fn add_routes(edit router: http.Router<Text>) {
   journeys.add_routes(edit router)
   closures.add_routes(edit router)
   reports.add_routes(edit router)
+  all_clears.add_routes(edit router)
   router.health("/healthz", () => true)
 }
 

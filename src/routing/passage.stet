@@ -37,9 +37,10 @@ pub data Block { span: Span, cause: Cause }
 // Returns every block that overlaps `window`, and perhaps others.
 pub fn Passage.blocks(self, window: Span) -> List<Block> {
   closed = hours.closed_spans(@link.hours.value, window)
+  standing = @reports.filter(report => not report.is_cleared())
   closed.map(span => Block { span, cause: :opening_hours })
     + @closures.map(closure => Block { span: closure.span(window), cause: :closure(closure.id) })
-    + @reports.map(report => Block { span: report.span(), cause: :report(report.id) })
+    + standing.map(report => Block { span: report.span(), cause: :report(report.id) })
 }
 
 // Returns the earliest crossing from `place` that fits inside `window`, if the traveler can make

@@ -2,7 +2,7 @@ import json
 import time { TimeOfDay }
 import ./hours { Opening, Weekday }
 import ./network { Link }
-import ./notices { Closure }
+import ./notices { Closure, Report }
 
 const limits = Limits { max_slope_percent: 6, max_curb_mm: 20, min_width_mm: 800 }
 
@@ -84,6 +84,18 @@ test "a closure blocks every minute that it touches, and no other" {
 test "a gap between closures is only used if it's long enough" {
   elevator = ramp(1, 1, 2, 3).closed(23m, 30m).closed(0m, 10m).closed(12m, 20m).closed(2m, 4m)
   expect outline(plan([elevator], 1, 2)) == [(1, 20)]
+}
+
+test "a report is lifted by a newer all-clear, but not by an older one or a tie" {
+  seen_at = minutes.moment(nine) - 30m
+  for (gap, start) in [(-1h, 90), (-1us, 90), (0s, 90), (1us, 0)] {
+    reported = Passage {
+      ..ramp(1, 1, 2, 3),
+      reports: [Report { id: 1, seen_at, all_clear_at: seen_at + gap }],
+    }
+
+    expect outline(plan([reported], 1, 2)) == [(1, start)]
+  }
 }
 
 test "a place with no links only leads to itself" {
