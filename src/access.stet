@@ -122,3 +122,28 @@ AllClears is tables.Shared {
 pub fn all_clears() -> sql.Rows<AllClears> { AllClears.rows().read_only() }
 
 pub fn all_clears_for(_: Operator) -> sql.Writable<AllClears, sql.Everyone> { AllClears.rows() }
+
+// ## Saved trips, each of which is one traveler's
+
+pub type Trips {}
+
+Trips is tables.OfMember {
+  name = "trip"
+  member_column = "traveler_id"
+}
+
+pub type Legs {}
+
+Legs is tables.OfParent {
+  Parent = Trips
+  name = "trip_leg"
+  parent_column = "trip_id"
+}
+
+pub fn own_trips(traveler: SignedIn<Text>) -> sql.Writable<Trips> {
+  Trips.writable(traveler.owner())
+}
+
+pub fn own_legs(traveler: SignedIn<Text>) -> sql.Writable<Legs, sql.Children> {
+  Legs.under(Trips.as_parents(traveler.owner())).writable()
+}

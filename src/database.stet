@@ -88,5 +88,30 @@ pub Migrations is db.Schema {
           primary key (link_id, operator_id))
         """,
     ),
+    // A trip has no foreign keys to the network, since it outlasts a link or place that's removed.
+    db.step(
+      "create_trip",
+      """
+        create table trip (
+          id bigserial primary key,
+          traveler_id bigint not null references account,
+          name text not null,
+          from_place bigint not null,
+          departs_at timestamptz not null,
+          max_slope_percent numeric(4, 1) not null,
+          max_curb_mm integer not null,
+          min_width_mm integer not null);
+        create index trip_by_traveler on trip (traveler_id, id);
+        create table trip_leg (
+          trip_id bigint not null references trip on delete cascade,
+          link_id bigint not null,
+          link_name text not null,
+          from_place bigint not null,
+          to_place bigint not null,
+          starts_at timestamptz not null,
+          ends_at timestamptz not null check (ends_at > starts_at),
+          primary key (trip_id, starts_at))
+        """,
+    ),
   ]
 }

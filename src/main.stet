@@ -17,6 +17,7 @@ import ./journeys
 import ./links
 import ./places
 import ./reports
+import ./trips
 
 fn add_routes(edit router: http.Router<Text>) {
   accounts.add_routes(edit router)
@@ -26,6 +27,7 @@ fn add_routes(edit router: http.Router<Text>) {
   closures.add_routes(edit router)
   reports.add_routes(edit router)
   all_clears.add_routes(edit router)
+  trips.add_routes(edit router)
   router.health("/healthz", () => true)
 }
 

@@ -83,3 +83,14 @@ pub fn close(operator: TestClient, link_id: Int, start: Str, end: Str?) -> Int {
 pub fn report(traveler: TestClient, link_id: Int) -> Reply {
   traveler.post("/links/{link_id}/reports", `{"note": "A van is parked across the door"}`)
 }
+
+// Saves the journey of `route_to_carmo`.
+pub fn save_trip(traveler: TestClient, clock: Str, name: Str = "To the dentist") -> Reply {
+  traveler.post(
+    "/trips",
+    """
+      \{"name": {json.quote(name)}, "from_place": {rossio}, "to_place": {carmo},
+       "departs_at": "{today(clock)}", "max_slope_percent": 6, "max_curb_mm": 20, "min_width_mm": 800}
+      """,
+  )
+}

@@ -1,0 +1,80 @@
+// How a saved trip is kept in the tables `trip` and `trip_leg`.
+import sql { Row }
+import server/db { Tx }
+import server/http { SignedIn }
+import server/row
+import ./access
+import ./routing/minutes
+import ./routing/network { Limits }
+import ./routing/route { Leg, Route }
+
+// This leaves out the trip's owner and its name.
+pub data TripRow is Row { id: Int, from_place: Int, departs_at: Moment, limits: Limits }
+
+pub data LegRow is Row {
+  link_id: Int,
+  link_name: Text,
+  from_place: Int,
+  to_place: Int,
+  starts_at: Moment,
+  ends_at: Moment,
+}
+
+fn LegRow.of(leg: Leg) -> LegRow {
+  LegRow {
+    link_id: leg.link_id,
+    link_name: leg.link_name,
+    from_place: leg.from_place,
+    to_place: leg.to_place,
+    starts_at: minutes.moment(leg.start),
+    ends_at: minutes.moment(leg.end),
+  }
+}
+
+fn LegRow.leg(self) -> Leg {
+  Leg {
+    link_id: @link_id,
+    link_name: @link_name,
+    from_place: @from_place,
+    to_place: @to_place,
+    start: minutes.round_down(@starts_at),
+    end: minutes.round_down(@ends_at),
+  }
+}
+
+pub fn TripRow.route(self, edit tx: Tx, legs: sql.Rows<LegRow>) -> Route {
+  rows = tx.all<LegRow>("select * from {legs} order by starts_at")
+  Route {
+    origin: @from_place,
+    departure: minutes.round_down(@departs_at),
+    legs: rows.map(each => each.leg()),
+  }
+}
+
+pub fn own_legs(traveler: SignedIn<Text>, trip_id: Int) -> sql.Rows<LegRow> {
+  "select * from {access.own_legs(traveler)} where trip_id = {trip_id}"
+}
+
+// Returns the new trip's id.
+pub fn add(
+  edit tx: Tx,
+  traveler: SignedIn<Text>,
+  name: Str,
+  limits: Limits,
+  planned: Route,
+) -> Int {
+  id = row.required(tx.execute_one<Int>("""
+    insert into {access.own_trips(traveler)}
+      (name, from_place, departs_at, max_slope_percent, max_curb_mm, min_width_mm)
+    values ({name}, {planned.origin}, {minutes.moment(planned.departure)},
+      {limits.max_slope_percent}, {limits.max_curb_mm}, {limits.min_width_mm})
+    returning id
+    """))
+  add_legs(edit tx, traveler, id, planned)
+  id
+}
+
+fn add_legs(edit tx: Tx, traveler: SignedIn<Text>, id: Int, planned: Route) {
+  rows = planned.legs.map(leg => LegRow.of(leg))
+  _ = tx.insert_all(access.own_legs(traveler).under_parent(id), rows)
+}
