@@ -7,6 +7,7 @@ import ./access
 import ./routing/minutes
 import ./routing/network { Limits }
 import ./routing/route { Leg, Route }
+import ./routing/trip { Trip }
 
 // This leaves out the trip's owner and its name.
 pub data TripRow is Row { id: Int, from_place: Int, departs_at: Moment, limits: Limits }
@@ -42,13 +43,15 @@ fn LegRow.leg(self) -> Leg {
   }
 }
 
-pub fn TripRow.route(self, edit tx: Tx, legs: sql.Rows<LegRow>) -> Route {
+pub fn TripRow.with_legs(self, edit tx: Tx, legs: sql.Rows<LegRow>) -> Trip {
   rows = tx.all<LegRow>("select * from {legs} order by starts_at")
-  Route {
+  planned = Route {
     origin: @from_place,
     departure: minutes.round_down(@departs_at),
     legs: rows.map(each => each.leg()),
   }
+
+  Trip { route: planned, limits: @limits }
 }
 
 pub fn own_legs(traveler: SignedIn<Text>, trip_id: Int) -> sql.Rows<LegRow> {

@@ -13,12 +13,14 @@ import ./conditions
 import ./journeys { JourneyRequest }
 import ./replies { Saved }
 import ./routing/network { Limits, Name }
+import ./routing/passage { Passage }
 import ./routing/planner
 import ./routing/route { Itinerary }
+import ./routing/trip { Outlook, Trip }
 import ./trip_rows { TripRow }
 
 pub fn add_routes(edit router: http.Router<Text>) {
-  router.query("GET /trips", list_trips)
+  router.read("GET /trips", list_trips)
   router.query("GET /trips/:id", show_trip)
   router.change_then("POST /trips", add_trip, show_saved)
   router.change("DELETE /trips/:id", delete_trip)
@@ -26,32 +28,62 @@ pub fn add_routes(edit router: http.Router<Text>) {
 
 const max_trips_per_traveler = 200
 
-data NamedTrip is Row { name: Text, trip: TripRow }
-data TripView is Json { id: Int, name: Text, limits: Limits, route: Itinerary }
+data NamedRow is Row { name: Text, row: TripRow }
+data NamedTrip { id: Int, name: Text, trip: Trip }
 
-fn view(edit tx: Tx, traveler: SignedIn<Text>, named: NamedTrip) -> TripView {
-  planned = named.trip.route(edit tx, trip_rows.own_legs(traveler, named.trip.id))
+data TripView is Json {
+  id: Int,
+  name: Text,
+  limits: Limits,
+  route: Itinerary,
+  outlook: Flat<Outlook>,
+}
+
+fn NamedRow.with_legs(self, edit tx: Tx, traveler: SignedIn<Text>) -> NamedTrip {
+  legs = trip_rows.own_legs(traveler, @row.id)
+  NamedTrip { id: @row.id, name: @name, trip: @row.with_legs(edit tx, legs) }
+}
+
+// Nothing about a trip's status is stored, so it's never out of date.
+fn NamedTrip.view(self, passages: [Passage], now: Moment) -> TripView {
   TripView {
-    id: named.trip.id,
-    name: named.name,
-    limits: named.trip.limits,
-    route: planned.itinerary(),
+    id: @id,
+    name: @name,
+    limits: @trip.limits,
+    route: @trip.route.itinerary(),
+    outlook: Flat(@trip.outlook(passages, now)),
   }
 }
 
-fn find(edit tx: Tx, traveler: SignedIn<Text>, id: Int) -> TripView? {
-  named = try tx.find<NamedTrip>(access.own_trips(traveler), id)
-  view(edit tx, traveler, named)
+fn find(edit tx: Tx, traveler: SignedIn<Text>, id: Int) -> NamedTrip? {
+  found = try tx.find<NamedRow>(access.own_trips(traveler), id)
+  found.with_legs(edit tx, traveler)
 }
 
-fn list_trips(traveler: SignedIn<Text>, edit tx: Tx, paging: owned.Wanted<20>) -> Page<TripView> {
-  page = tx.page<NamedTrip>(access.own_trips(traveler), "id", paging.page())
-  Page { items: page.items.map(named => view(edit tx, traveler, named)), next: page.next }
+fn find_view(edit tx: Tx, traveler: SignedIn<Text>, id: Int) -> TripView? {
+  found = try find(edit tx, traveler, id)
+  now = conditions.now(edit tx)
+  found.view(conditions.passages(edit tx), now)
+}
+
+// Each trip may need a search, so those are made once the connection has been given back.
+fn list_trips(
+  traveler: SignedIn<Text>,
+  request: http.Request,
+  paging: owned.Wanted<20>,
+) -> Page<TripView> {
+  (now, trips, next, passages) = db.snapshot(tx => {
+    page = tx.page<NamedRow>(access.own_trips(traveler), "id", paging.page())
+    loaded = page.items.map(each => each.with_legs(edit tx, traveler))
+    (conditions.now(edit tx), loaded, page.next, conditions.passages(edit tx))
+  })
+
+  Page { items: request.compute(() => trips.map(each => each.view(passages, now))), next }
 }
 
 // Someone else's trip gets 404, as if it didn't exist.
 fn show_trip(traveler: SignedIn<Text>, edit tx: Tx, id: Int) -> TripView {
-  error.found(find(edit tx, traveler, id))
+  error.found(find_view(edit tx, traveler, id))
 }
 
 data NewTrip is Json { name: Name, journey: Flat<JourneyRequest> }
@@ -67,7 +99,7 @@ fn add_trip(traveler: SignedIn<Text>, edit tx: Tx, new: NewTrip) -> Saved {
 }
 
 fn show_saved(traveler: SignedIn<Text>, edit tx: Tx, id: Int) -> Created<TripView>? {
-  Created(try find(edit tx, traveler, id))
+  Created(try find_view(edit tx, traveler, id))
 }
 
 fn delete_trip(traveler: SignedIn<Text>, edit tx: Tx, id: Int) {

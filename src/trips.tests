@@ -1,8 +1,9 @@
 import keys
 import tasks
-import server/scenarios { kill, start }
+import server/scenarios { anonymous, kill, start, wait }
 import ./scenes {
-  add_account, close, moderator, route_to_carmo, santa_justa, save_trip, with_server,
+  add_account, close, links_of, moderator, report, today, route_to_carmo, santa_justa, save_trip,
+  with_server,
 }
 
 with scenarios
@@ -49,5 +50,70 @@ test "of two trips that are saved at once, only one takes the last room in the q
     ann = add_account("ann", :traveler)
     for _ in 1..max_trips_per_traveler { expect save_trip(ann, "12:00").status() == 201 }
     expect tasks.map_index(2, _ => save_trip(ann, "12:00").status()).sorted() == [201, 409]
+  })
+}
+
+test "a trip is broken while a closure or a report is in its way" {
+  with_server(() => {
+    ann = add_account("ann", :traveler)
+    path = "/trips/{save_trip(ann, "10:00").int_at("id")}"
+    expect ann.get(path).text_at("status") == "on_track"
+
+    closure_id = close(moderator(), santa_justa, "10:06", "12:00")
+    broken = ann.get(path)
+    expect broken.text_at("status") == "broken" and links_of(broken, "route.") == [1, 2]
+    expect broken.json_at("problems")
+      == `[{"link_id":2,"cause":{"type":"closure","id":#}}]`.replace("#", "{closure_id}")
+    expect broken.json_at("alternative") == route_to_carmo("10:00").body
+    expect ann.get("/trips").json_at("items.0") == broken.body
+
+    _ = moderator().delete("/closures/{closure_id}")
+    expect ann.get(path).text_at("status") == "on_track"
+    _ = report(ann, 1)
+    expect ann.get(path).text_at("problems.0.cause.type") == "report"
+  })
+}
+
+test "a moderator's change can break a trip too" {
+  with_server(() => {
+    ann = add_account("ann", :traveler)
+    path = "/trips/{save_trip(ann, "12:00").int_at("id")}"
+    elevator = anonymous().get("/links/{santa_justa}").body.replace(`"id":2,`, "")
+    for (before, after, cause) in [
+      (`"curb_mm":10`, `"curb_mm":21`, "beyond_limits"),
+      ("23:00", "12:06", "opening_hours"),
+      (`"minutes":3`, `"minutes":4`, "link_changed"),
+      (`"to_place":3`, `"to_place":4`, "link_changed"),
+    ] {
+      expect moderator().put("/links/{santa_justa}", elevator.replace(before, after)).status()
+        == 204
+      expect ann.get(path).text_at("problems.0.cause.type") == cause
+    }
+
+    for link_id in [santa_justa, 5] { _ = moderator().delete("/links/{link_id}") }
+    stranded = ann.get(path)
+    expect stranded.text_at("problems.0.cause.type") == "link_removed"
+    expect stranded.text_at("status") == "broken" and stranded.json_at("alternative") == "null"
+  })
+}
+
+test "once a trip has begun, only what's ahead counts, and the alternative starts from there" {
+  with_server(() => {
+    ann = add_account("ann", :traveler)
+    path = "/trips/{save_trip(ann, "09:50").int_at("id")}"
+    _ = close(moderator(), santa_justa, "09:00", none)
+
+    wait(51m)  // She's on the first link.
+    expect ann.get(path).text_at("alternative.departs_at") == today("09:54")
+    expect links_of(ann.get(path), "alternative.") == [4, 5, 6]
+
+    wait(4m)  // She's at the elevator.
+    _ = close(moderator(), 1, "09:00", none)
+    expect ann.get(path).int_at("problems.size") == 1
+    expect ann.get(path).text_at("alternative.departs_at") == today("09:56")
+    expect links_of(ann.get(path), "alternative.") == [4, 5, 6]
+
+    wait(2m)
+    expect ann.get(path).text_at("status") == "finished"
   })
 }

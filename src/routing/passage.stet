@@ -1,4 +1,5 @@
 // A link together with all that's known about when it can't be used.
+import json { Json }
 import ./hours
 import ./minutes { Minute, Span }
 import ./network { Limits, Link }
@@ -29,18 +30,35 @@ spec fn Passage.is_unobstructed(self, start: Int, end: Int) -> Bool {
     and (every report in @reports { not report.is_in_force_during(start, end) })
 }
 
-pub type Cause = opening_hours | closure(Int) | report(Int)
+pub data Notice { id: Int }
+
+// Why a leg can't be made.
+pub type Cause =
+  | closure(Notice)
+  | report(Notice)
+  | opening_hours
+  | beyond_limits
+  | link_changed
+  | link_removed
+
+pub Cause is Json { tag = :member("type") }
 
 // A time in which nobody may be on the link.
-pub data Block { span: Span, cause: Cause }
+data Block { span: Span, cause: Cause }
 
 // Returns every block that overlaps `window`, and perhaps others.
-pub fn Passage.blocks(self, window: Span) -> List<Block> {
+fn Passage.blocks(self, window: Span) -> List<Block> {
   closed = hours.closed_spans(@link.hours.value, window)
   standing = @reports.filter(report => not report.is_cleared())
   closed.map(span => Block { span, cause: :opening_hours })
-    + @closures.map(closure => Block { span: closure.span(window), cause: :closure(closure.id) })
-    + standing.map(report => Block { span: report.span(), cause: :report(report.id) })
+    + @closures.map(closure => Block {
+      span: closure.span(window),
+      cause: :closure(Notice { id: closure.id }),
+    })
+    + standing.map(report => Block {
+      span: report.span(),
+      cause: :report(Notice { id: report.id }),
+    })
 }
 
 // Returns the earliest crossing from `place` that fits inside `window`, if the traveler can make
@@ -56,6 +74,22 @@ pub fn Passage.first_leg(self, limits: Limits, place: Int, window: Span) -> Leg?
   end = start + @link.minutes
   if end > window.end { return none }
   Leg { link_id: @link_id, link_name: @link.name, from_place: place, to_place, start, end }
+}
+
+// Returns all that's wrong with a leg that was planned earlier on this link.
+pub fn Passage.objections_to(self, leg: Leg, limits: Limits) -> List<Cause> {
+  require leg.link_id == @link_id
+  claim if result.is_empty() { @is_safe_for(limits, leg) }
+
+  in_the_way = @blocks(leg.span()).filter(block => block.span.overlaps(leg.span()))
+  var causes = in_the_way.map(block => block.cause)
+  if not limits.allow(@link) { causes.push(:beyond_limits) }
+  if @link.other_end(leg.from_place) != leg.to_place or leg.end - leg.start != @link.minutes {
+    causes.push(:link_changed)
+  }
+
+  causes.dedup()
+  causes
 }
 
 spec fn is_free(blocks: [Block], start: Int, end: Int) -> Bool {
