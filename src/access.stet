@@ -8,6 +8,7 @@ import server/auth
 import server/http { SignedIn, Staff }
 import server/tables
 import server/verbs
+import ./trip_rows { LegOfTrip, TripRow }
 
 // ## Callers
 
@@ -46,7 +47,7 @@ pub fn account_id(caller: SignedIn<Text>) -> Int {
   caller.id.to_int() else panic("sign_in gives an account's id")
 }
 
-fn is_moderator(operator: Operator) -> Bool { operator.caller.role >= Int(Role.moderator) }
+fn is_moderator(caller: SignedIn<Text>) -> Bool { caller.role >= Int(Role.moderator) }
 
 // ## Accounts
 
@@ -94,7 +95,7 @@ pub fn own_closures(operator: Operator) -> sql.Writable<Closures, sql.Everyone> 
 
 // A moderator may step in for any operator.
 pub fn closures_run_by(operator: Operator) -> sql.Writable<Closures, sql.Everyone> {
-  if is_moderator(operator) { Closures.rows() } else { own_closures(operator) }
+  if is_moderator(operator.caller) { Closures.rows() } else { own_closures(operator) }
 }
 
 // ## Reports, which anyone may read, and anyone with an account may make or confirm
@@ -146,4 +147,27 @@ pub fn own_trips(traveler: SignedIn<Text>) -> sql.Writable<Trips> {
 
 pub fn own_legs(traveler: SignedIn<Text>) -> sql.Writable<Legs, sql.Children> {
   Legs.under(Trips.as_parents(traveler.owner())).writable()
+}
+
+// Some trips and their legs, without the columns that tell whose they are.
+pub data TripRows { trips: sql.Rows<TripRow>, legs: sql.Rows<LegOfTrip> }
+
+pub fn own_trip_rows(traveler: SignedIn<Text>) -> TripRows {
+  TripRows {
+    trips: "select * from {own_trips(traveler)}",
+    legs: "select * from {own_legs(traveler)}",
+  }
+}
+
+// The trips among which the caller may look for those that a closure breaks: everyone's if they run
+// the closure, and otherwise their own. package.stet lets only broken_trips.stet call this.
+pub fn trip_rows_for_closure(caller: SignedIn<Text>, closure_operator_id: Int) -> TripRows {
+  if not is_moderator(caller) and account_id(caller) != closure_operator_id {
+    return own_trip_rows(caller)
+  }
+
+  TripRows {
+    trips: Trips.whole().any_owner_read("true"),
+    legs: Legs.whole(Trips.whole()).any_owner_read("true"),
+  }
 }

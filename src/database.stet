@@ -113,5 +113,11 @@ pub Migrations is db.Schema {
           primary key (trip_id, starts_at))
         """,
     ),
+    db.step(
+      "index_legs_by_link",
+      """
+        create index trip_leg_by_link on trip_leg (link_id, ends_at)
+        """,
+    ),
   ]
 }

@@ -11,6 +11,7 @@ import server/http
 import ./access { Role }
 import ./accounts
 import ./all_clears
+import ./broken_trips
 import ./closures
 import ./database
 import ./journeys
@@ -28,6 +29,7 @@ fn add_routes(edit router: http.Router<Text>) {
   reports.add_routes(edit router)
   all_clears.add_routes(edit router)
   trips.add_routes(edit router)
+  broken_trips.add_routes(edit router)
   router.health("/healthz", () => true)
 }
 

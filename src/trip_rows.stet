@@ -21,6 +21,8 @@ pub data LegRow is Row {
   ends_at: Moment,
 }
 
+pub data LegOfTrip is Row { trip_id: Int, leg: LegRow }
+
 fn LegRow.of(leg: Leg) -> LegRow {
   LegRow {
     link_id: leg.link_id,
@@ -43,8 +45,8 @@ fn LegRow.leg(self) -> Leg {
   }
 }
 
-pub fn TripRow.with_legs(self, edit tx: Tx, legs: sql.Rows<LegRow>) -> Trip {
-  rows = tx.all<LegRow>("select * from {legs} order by starts_at")
+pub fn TripRow.with_legs(self, edit tx: Tx, legs: sql.Rows<LegOfTrip>) -> Trip {
+  rows = tx.all<LegRow>("select * from {legs} where trip_id = {@id} order by starts_at")
   planned = Route {
     origin: @from_place,
     departure: minutes.round_down(@departs_at),
@@ -52,10 +54,6 @@ pub fn TripRow.with_legs(self, edit tx: Tx, legs: sql.Rows<LegRow>) -> Trip {
   }
 
   Trip { route: planned, limits: @limits }
-}
-
-pub fn own_legs(traveler: SignedIn<Text>, trip_id: Int) -> sql.Rows<LegRow> {
-  "select * from {access.own_legs(traveler)} where trip_id = {trip_id}"
 }
 
 // Returns the new trip's id.

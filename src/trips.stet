@@ -40,7 +40,7 @@ data TripView is Json {
 }
 
 fn NamedRow.with_legs(self, edit tx: Tx, traveler: SignedIn<Text>) -> NamedTrip {
-  legs = trip_rows.own_legs(traveler, @row.id)
+  legs = access.own_trip_rows(traveler).legs
   NamedTrip { id: @row.id, name: @name, trip: @row.with_legs(edit tx, legs) }
 }
 

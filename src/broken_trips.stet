@@ -1,0 +1,53 @@
+// Lists the saved trips that a closure breaks, each with an alternative.
+import error
+import json { Json }
+import sql
+import server/db { Page }
+import server/http { SignedIn }
+import server/owned
+import server/verbs { Verbs }
+import ./access
+import ./conditions
+import ./routing/route { Itinerary }
+import ./trip_rows { TripRow }
+
+pub fn add_routes(edit router: http.Router<Text>) {
+  router.read("GET /closures/:id/broken-trips", list_broken_trips)
+}
+
+// An operator may see this, so it has no owner, name or limits.
+data BrokenTrip { trip_id: Int, route: Itinerary, alternative: Itinerary? }
+BrokenTrip is Json { writes_null = true }
+
+// The searches are made here, and not as the closure is posted, so that they can never hold it up.
+fn list_broken_trips(
+  caller: SignedIn<Text>,
+  request: http.Request,
+  id: Int,
+  paging: owned.Wanted<20>,
+) -> Page<BrokenTrip> {
+  (now, trips, next, passages) = db.snapshot(tx => {
+    operator_id =
+      error.found(tx.one<Int>("select operator_id from {access.closures()} where id = {id}"))
+    visible = access.trip_rows_for_closure(caller, operator_id)
+    closure = access.closures().where("id = {id}").where(conditions.has_not_ended())
+    broken: sql.Rows<TripRow> = """
+      select * from {visible.trips} where id in (
+        select leg.trip_id from (select * from {visible.legs}) leg, {closure}
+        where leg.link_id = closure.link_id and leg.ends_at > now()
+          and leg.ends_at > closure.starts_at
+          and (closure.ends_at is null or leg.starts_at < closure.ends_at))
+      """
+
+    page = tx.page<TripRow>(broken, "id", paging.page())
+    loaded = page.items.map(each => (each.id, each.with_legs(edit tx, visible.legs)))
+    (conditions.now(edit tx), loaded, page.next, conditions.passages(edit tx))
+  })
+
+  items = request.compute(() => trips.map(((trip_id, trip)) => {
+    alternative = trip.replanned(passages, now).map(found => found.itinerary())
+    BrokenTrip { trip_id, route: trip.route.itinerary(), alternative }
+  }))
+
+  Page { items, next }
+}
