@@ -75,6 +75,16 @@ pub fn add(
   id
 }
 
+pub fn replace_route(edit tx: Tx, traveler: SignedIn<Text>, id: Int, planned: Route) {
+  tx.must_change("""
+    update {access.own_trips(traveler)}
+    set from_place = {planned.origin}, departs_at = {minutes.moment(planned.departure)}
+    where id = {id}
+    """)
+  tx.execute("delete from {access.own_legs(traveler)} where trip_id = {id}")
+  add_legs(edit tx, traveler, id, planned)
+}
+
 fn add_legs(edit tx: Tx, traveler: SignedIn<Text>, id: Int, planned: Route) {
   rows = planned.legs.map(leg => LegRow.of(leg))
   _ = tx.insert_all(access.own_legs(traveler).under_parent(id), rows)

@@ -23,6 +23,7 @@ pub fn add_routes(edit router: http.Router<Text>) {
   router.read("GET /trips", list_trips)
   router.query("GET /trips/:id", show_trip)
   router.change_then("POST /trips", add_trip, show_saved)
+  router.change_then("POST /trips/:id/replan", replan_trip, find_view)
   router.change("DELETE /trips/:id", delete_trip)
 }
 
@@ -60,7 +61,7 @@ fn find(edit tx: Tx, traveler: SignedIn<Text>, id: Int) -> NamedTrip? {
   found.with_legs(edit tx, traveler)
 }
 
-fn find_view(edit tx: Tx, traveler: SignedIn<Text>, id: Int) -> TripView? {
+fn find_view(traveler: SignedIn<Text>, edit tx: Tx, id: Int) -> TripView? {
   found = try find(edit tx, traveler, id)
   now = conditions.now(edit tx)
   found.view(conditions.passages(edit tx), now)
@@ -83,7 +84,7 @@ fn list_trips(
 
 // Someone else's trip gets 404, as if it didn't exist.
 fn show_trip(traveler: SignedIn<Text>, edit tx: Tx, id: Int) -> TripView {
-  error.found(find_view(edit tx, traveler, id))
+  error.found(find_view(traveler, edit tx, id))
 }
 
 data NewTrip is Json { name: Name, journey: Flat<JourneyRequest> }
@@ -99,7 +100,18 @@ fn add_trip(traveler: SignedIn<Text>, edit tx: Tx, new: NewTrip) -> Saved {
 }
 
 fn show_saved(traveler: SignedIn<Text>, edit tx: Tx, id: Int) -> Created<TripView>? {
-  Created(try find_view(edit tx, traveler, id))
+  Created(try find_view(traveler, edit tx, id))
+}
+
+// Takes the alternative, or goes back to a quicker way that has reopened.
+fn replan_trip(traveler: SignedIn<Text>, edit tx: Tx, id: Int) -> Saved {
+  trip = error.found(find(edit tx, traveler, id)).trip
+  now = conditions.now(edit tx)
+  if trip.is_finished(now) { fail error.conflict("this trip is over", code: "finished") }
+
+  planned = trip.replanned(conditions.passages(edit tx), now) else fail journeys.no_route()
+  trip_rows.replace_route(edit tx, traveler, id, planned)
+  replies.saved(id)
 }
 
 fn delete_trip(traveler: SignedIn<Text>, edit tx: Tx, id: Int) {

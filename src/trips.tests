@@ -117,3 +117,34 @@ test "once a trip has begun, only what's ahead counts, and the alternative start
     expect ann.get(path).text_at("status") == "finished"
   })
 }
+
+test "replanning takes the alternative, and keeps the old route if there's none" {
+  with_server(() => {
+    ann = add_account("ann", :traveler)
+    path = "/trips/{save_trip(ann, "12:00").int_at("id")}"
+    closure_ids = [santa_justa, 5].map(link_id => close(moderator(), link_id, "09:00", none))
+    expect ann.post("{path}/replan", "").text_at("code") == "no_route"
+    expect links_of(ann.get(path), "route.") == [1, 2]
+
+    _ = moderator().delete("/closures/{closure_ids[1]}")
+    offered = ann.get(path).json_at("alternative")
+    expect add_account("bo", :traveler).post("{path}/replan", "").status() == 404
+    replanned = ann.post("{path}/replan", "")
+    expect replanned.json_at("route") == offered and replanned.text_at("status") == "on_track"
+    expect ann.get("/closures/{closure_ids[0]}/broken-trips").int_at("items.size") == 0
+  })
+}
+
+test "a trip that has begun is replanned from its next stop, and one that's over isn't" {
+  with_server(() => {
+    ann = add_account("ann", :traveler)
+    path = "/trips/{save_trip(ann, "09:01").int_at("id")}"
+    wait(2m)
+    replanned = ann.post("{path}/replan", "")
+    expect links_of(replanned, "route.") == [santa_justa]
+    expect replanned.text_at("route.departs_at") == today("09:05")
+
+    wait(6m)
+    expect ann.post("{path}/replan", "").text_at("code") == "finished"
+  })
+}
