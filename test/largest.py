@@ -1,0 +1,124 @@
+#!/usr/bin/env python3
+"""Fills the built server to its quotas, and times the requests that have the most work to do."""
+import http.client
+import json
+import os
+import subprocess
+import time
+from concurrent.futures import ThreadPoolExecutor
+from datetime import datetime, timedelta, timezone
+
+ADMIN = "an admin token for this script"
+PLACES, LINKS, CLOSURES, TRIPS_ON_A_PAGE = 1000, 3000, 1000, 20
+LIMITS = {"max_slope_percent": 6, "max_curb_mm": 20, "min_width_mm": 800}
+
+# Fourteen openings, which together leave no minute out.
+DAYS = ["mon", "tue", "wed", "thu", "fri", "sat", "sun"]
+CHANGES = [f"{hour:02}:00" for hour in [0, *range(4, 17), 0]]
+HOURS = [{"days": DAYS, "opens": a, "closes": b} for a, b in zip(CHANGES, CHANGES[1:])]
+
+DEPARTURE = datetime.now(timezone.utc).replace(second=0, microsecond=0) + timedelta(hours=3)
+
+
+def call(method, path, body=None, status=200):
+    connection = http.client.HTTPConnection("127.0.0.1", int(os.environ["PORT"]), timeout=60)
+    headers = {"authorization": f"Bearer {ADMIN}", "content-type": "application/json"}
+    connection.request(method, path, body and json.dumps(body), headers)
+    reply = connection.getresponse()
+    text = reply.read()
+    connection.close()
+    assert reply.status == status, (method, path, reply.status, text[:300])
+    return json.loads(text) if text.startswith(b"{") else None
+
+
+def timed(label, work):
+    began = time.monotonic()
+    result = work()
+    print(f"{label}: {time.monotonic() - began:.2f} s", flush=True)
+    return result
+
+
+def add(path, body):
+    return call("POST", path, body, 201)["id"]
+
+
+def after(minutes):
+    return (DEPARTURE + timedelta(minutes=minutes)).strftime("%Y-%m-%dT%H:%M:%SZ")
+
+
+def wait_until_up():
+    for _ in range(600):
+        try:
+            return call("GET", "/places")
+        except ConnectionError:
+            time.sleep(0.1)
+    raise TimeoutError("the server didn't start")
+
+
+def link(one, other, minutes):
+    return {
+        "name": "ç" * 100, "kind": "ramp", "from_place": one, "to_place": other, "minutes": minutes,
+        "slope_percent": 6, "curb_mm": 20, "width_mm": 800, "hours": HOURS,
+    }
+
+
+def build_network():
+    """Replaces the sample with one long chain of places, and slower links beside it."""
+    for kind in ["links", "places"]:
+        for item in call("GET", f"/{kind}")["items"]:
+            call("DELETE", f"/{kind}/{item['id']}", status=204)
+
+    places = [add("/places", {"name": f"Place {i}"}) for i in range(PLACES)]
+    pairs = list(zip(places, places[1:]))
+    chain = [add("/links", link(*pair, 1)) for pair in pairs]
+    slower = [add("/links", link(*pairs[i % len(pairs)], 2)) for i in range(LINKS - len(chain))]
+    assert call("POST", "/places", {"name": "One more"}, 409)["code"] == "over_quota"
+    assert call("POST", "/links", link(*pairs[0], 1), 409)["code"] == "over_quota"
+    return places, chain, slower
+
+
+def check_itinerary(route, legs, minutes):
+    assert len(route["legs"]) == legs and route["total_minutes"] == minutes
+    assert sum(leg["wait_minutes"] + leg["travel_minutes"] for leg in route["legs"]) == minutes
+
+
+def main():
+    wait_until_up()
+    places, chain, slower = timed("build the network", build_network)
+    assert len(timed("list the links", lambda: call("GET", "/links"))["items"]) == LINKS
+
+    for link_id in slower[:CLOSURES]:
+        add(f"/links/{link_id}/reports", {"note": "ç" * 500})
+    for link_id in slower[:CLOSURES - 1]:
+        add(f"/links/{link_id}/closures", {"starts_at": after(0), "reason": "ç" * 500})
+
+    journey = {"from_place": places[0], "to_place": places[-1], "departs_at": after(0), **LIMITS}
+    path = "/route?" + "&".join(f"{name}={value}" for name, value in journey.items())
+    check_itinerary(timed("plan a route", lambda: call("GET", path)), len(chain), len(chain))
+    with ThreadPoolExecutor(16) as pool:
+        timed("plan 32, 16 at a time", lambda: list(pool.map(lambda _: call("GET", path), range(32))))
+
+    trip = {"name": "Across town", **journey}
+    trips = timed("save the trips", lambda: [add("/trips", trip) for _ in range(TRIPS_ON_A_PAGE)])
+    closure = {"starts_at": after(0), "reason": "Repairs"}
+    closure_id = add(f"/links/{chain[-1]}/closures", closure)
+    assert call("POST", f"/links/{chain[0]}/closures", closure, 409)["code"] == "over_quota"
+
+    for listing in [f"/closures/{closure_id}/broken-trips", "/trips"]:
+        items = timed(f"GET {listing}", lambda: call("GET", listing))["items"]
+        assert len(items) == TRIPS_ON_A_PAGE
+        for item in items:
+            check_itinerary(item["alternative"], len(chain), len(chain) + 1)
+
+    replanned = timed("replan a trip", lambda: call("POST", f"/trips/{trips[0]}/replan"))
+    assert replanned["status"] == "on_track"
+
+
+with open("server.log", "w") as log:
+    environment = {**os.environ, "ADMIN_TOKEN": ADMIN}
+    server = subprocess.Popen([os.environ["PROGRAM"]], env=environment, stdout=log, stderr=log)
+    try:
+        main()
+    finally:
+        server.terminate()
+        server.wait()
