@@ -30,6 +30,7 @@ test "a link needs two places, and measurements that make sense" {
       ("slope_percent", ramp.replace("4.5", "-4.5")),
       ("slope_percent", ramp.replace("4.5", "4.55")),
       ("minutes", ramp.replace(`"minutes": 5`, `"minutes": 0`)),
+      ("hours", ramp.replace(`, "hours": []`, "")),
       ("curb_mm", ramp.replace(`"curb_mm": 10,`, "")),
     ] {
       reply = moderator().post("/links", body)
@@ -56,10 +57,7 @@ test "only moderators change the network" {
 test "a link keeps its opening hours" {
   with_server(() => {
     ramp = ramp_json(add_place("Low"), add_place("High"))
-    weekends = ramp.replace(
-      "1200",
-      `1200, "hours": [{"days": ["sat", "sun"], "opens": "07:30", "closes": "21:00"}]`,
-    )
+    weekends = ramp.replace("[]", `[{"days": ["sat", "sun"], "opens": "07:30", "closes": "21:00"}]`)
     path = "/links/{moderator().post("/links", weekends).int_at("id")}"
     expect anonymous().get(path).text_at("hours.0.days.1") == "sun"
     expect anonymous().get(path).text_at("hours.0.opens") == "07:30:00"

@@ -38,7 +38,7 @@ pub fn add_place(name: Str) -> Int {
 pub fn ramp_json(from_place: Int, to_place: Int) -> Text {
   """
     \{"name": "Ramp", "kind": "ramp", "from_place": {from_place}, "to_place": {to_place},
-     "minutes": 5, "slope_percent": 4.5, "curb_mm": 10, "width_mm": 1200}
+     "minutes": 5, "slope_percent": 4.5, "curb_mm": 10, "width_mm": 1200, "hours": []}
     """
 }
 

@@ -22,7 +22,7 @@ pub data Link is Json, Row {
   slope_percent: SlopePercent,
   curb_mm: Millimeters,
   width_mm: Millimeters,
-  hours: json.AsText<Hours> = json.AsText([]),
+  hours: json.AsText<Hours>,  // It has no default, so that an edit can't drop it by accident.
 }
 
 // Returns none if the link doesn't touch `place`.

@@ -20,6 +20,7 @@ fn ramp(link_id: Int, from_place: Int, to_place: Int, length: network.TravelMinu
     slope_percent: 6,
     curb_mm: 20,
     width_mm: 800,
+    hours: json.AsText([]),
   }
 
   Passage { link_id, link }
