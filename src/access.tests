@@ -21,6 +21,7 @@ fn set_up_traveler(name: Str) -> Customer {
   closure_id = scenes.close(moderator(), santa_justa, "{hour}:00", "{hour}:59")
   broken = "/closures/{closure_id}/broken-trips"
   _ = traveler.get("{broken}?after={traveler.get("{broken}?limit=1").text_at("next")}")
+  _ = moderator().post("/links/1/all-clears", `{"checked_at": "2027-03-01T08:00:00Z"}`)
 
   Customer {
     people: [traveler],
