@@ -20,7 +20,7 @@ import ./routing/trip { Outlook, Trip }
 import ./trip_rows { TripRow }
 
 pub fn add_routes(edit router: http.Router<Text>) {
-  router.read("GET /trips", list_trips)
+  router.with(journeys.many_searches, group => group.read("GET /trips", list_trips))
   router.query("GET /trips/:id", show_trip)
   router.change_then("POST /trips", add_trip, show_saved)
   router.change_then("POST /trips/:id/replan", replan_trip, find_view)
