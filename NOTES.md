@@ -13,3 +13,19 @@
 4. My travel and waiting minutes add up exactly to the journey time that I'm told.
 5. If a closure breaks my saved trip, it's listed as broken, with another way if there is one.
 6. No other traveler can see or change my trips.
+
+## Other rules
+- A link works in both directions, and its slope counts the same uphill and down. A link that's exactly at a traveler's limit is allowed.
+- A traveler may wait at any place, for any time, but a route that would take over 24 hours in all isn't offered.
+- Routes are in whole minutes. A departure is rounded up, and one in the past is refused. A minute that's partly closed or reported counts as blocked.
+- A link has to be usable for the whole time that the traveler is on it, and not only as they reach it.
+- An opening whose `closes` isn't after its `opens` runs into the next day. When the clocks change, an unclear time is read as the later opening and the earlier closing.
+- A report is dated when it arrives. Each person has one for a link, and reporting that link again renews it and replaces its note. Who made it is never shown.
+- Anyone with an account may confirm a report, even its author. That makes it active again if it had expired or been cleared.
+- An all-clear says when the link was checked, which can't be in the future. It never lifts a closure.
+- A closure may have begun already, but can't be posted or amended once its end has passed.
+- Removing a link removes its closures, reports and all-clears. A place can't be removed while a link leads to it.
+- A saved trip's route only changes when its owner replans it. Reports and moderators' edits can break it too. Nobody is notified, so a client has to ask.
+- An alternative keeps the trip's limits, and never leaves earlier than planned.
+- Once a trip has begun, the traveler is taken to have kept to its times. Legs behind them no longer count, and an alternative starts from their next stop, or from the start of their present link if that's the broken one.
+- There may be 1,000 places, 3,000 links, 14 openings for a link, 1,000 closures that haven't ended for an operator, and 200 saved trips for a traveler. A link takes 1 to 240 minutes, and times are in the years 2000 to 2999.

@@ -1,3 +1,73 @@
 # Step-Free When You Arrive
 
-A wheelchair routing service on Postgres. SPEC.md says what it's for, and NOTES.md has its rules.
+An HTTP service that finds wheelchair routes, and checks each elevator, ramp and sidewalk for the minutes that the traveler will be on it. Moderators maintain the network, operators post closures and all-clears, and travelers report obstacles and save trips. Its data is in Postgres.
+
+A new database has a sample of ten places in central Lisbon. **Its measurements and hours are made up,** so don't travel by them.
+
+## Running it
+Build it with `stet build`, which writes tmp/main. It needs Postgres 14 or later, and creates its own tables.
+
+    export ADMIN_TOKEN=$(openssl rand -hex 16)    # signs in as the first moderator
+    sh kit/bin/with-database tmp/main &           # on a development database
+
+For a database of your own, set DATABASE_URL and run tmp/main itself. It listens on 127.0.0.1:8080, unless you set HOST or PORT.
+
+Plan a route from Rossio (1) up to Largo do Carmo (3). It waits six minutes for the Santa Justa elevator (link 2) to open:
+
+    curl '127.0.0.1:8080/route?from_place=1&to_place=3&departs_at=2030-01-07T06:50:00Z&max_slope_percent=6&max_curb_mm=20&min_width_mm=800'
+
+Give Ann an account, and save a trip as her:
+
+    admin="Authorization: Bearer $ADMIN_TOKEN"
+    curl 127.0.0.1:8080/accounts -H "$admin" --json '{"name": "Ann", "role": "traveler"}'
+    ann="Authorization: Bearer $(curl -s -X POST 127.0.0.1:8080/accounts/2/token -H "$admin" | cut -d '"' -f 4)"
+    curl 127.0.0.1:8080/trips -H "$ann" --json '{"name": "Lunch", "from_place": 1, "to_place": 3,
+      "departs_at": "2030-01-07T12:00:00Z", "max_slope_percent": 6, "max_curb_mm": 20, "min_width_mm": 800}'
+
+Close the elevator. Her trip is listed as broken, with a way round by the Chiado, which she takes:
+
+    curl 127.0.0.1:8080/links/2/closures -H "$admin" --json '{"starts_at": "2030-01-07T09:00:00Z",
+      "ends_at": "2030-01-07T17:00:00Z", "reason": "New cables"}'
+    curl 127.0.0.1:8080/closures/1/broken-trips -H "$admin"
+    curl -X POST 127.0.0.1:8080/trips/1/replan -H "$ann"
+
+## Routes
+A moderator may do all that an operator may, and an operator all that a traveler may.
+
+| Who | Route | Takes, or gives |
+|-|-|-|
+| Anyone | `GET /route` | `from_place`, `to_place`, `max_slope_percent`, `max_curb_mm`, `min_width_mm`, and `departs_at` unless it's now. Gives the route that arrives first, or 422 `no_route` |
+| Anyone | `GET /places`, `/links`, `/links/:id` | The network |
+| Anyone | `GET /closures`, `/closures/:id`, `/reports`, `/reports/:id` | The lists have those that haven't ended or expired, and take a `link_id` |
+| Traveler | `POST /links/:id/reports` | `note` |
+| Traveler | `POST /reports/:id/confirmations` | Says that the obstacle is still there |
+| Traveler | `POST /trips` | `name`, and the fields of `GET /route` |
+| Traveler | `GET /trips`, `GET` or `DELETE /trips/:id` | Each has its `route`, a `status` (`on_track`, `broken` or `finished`), its `problems` and an `alternative` |
+| Traveler | `POST /trips/:id/replan` | Replaces the route with the best one now |
+| Traveler | `GET /closures/:id/broken-trips` | Their own broken trips, with alternatives. The closure's operator and moderators get everyone's, without names |
+| Operator | `POST /links/:id/closures`, `PUT` or `DELETE /closures/:id` | `starts_at`, `reason`, and `ends_at` unless it's until further notice |
+| Operator | `POST /links/:id/all-clears` | `checked_at`. Gives the reports that still stand |
+| Moderator | `POST /places`, `PUT` or `DELETE /places/:id` | `name` |
+| Moderator | `POST /links`, `PUT` or `DELETE /links/:id` | `name`, `kind` (`sidewalk`, `ramp` or `elevator`), `from_place`, `to_place`, `minutes`, `slope_percent`, `curb_mm`, `width_mm` and `hours` |
+| Moderator | `POST /accounts`, `POST /accounts/:id/token` | `name` and `role`. A new token ends the last |
+
+`hours` is in Lisbon's local time, as in `[{"days": ["sat", "sun"], "opens": "07:00", "closes": "23:00"}]`, and `[]` means always open. Other times are RFC 3339, and replies give them in UTC. Lists of closures, reports and trips come in pages, so pass a reply's `next` as `after`. A write that's repeated with the same `Idempotency-Key` header is only made once, apart from a new token.
+
+## What's proved, and what's tested
+The rules are in src/routing, which does no input or output.
+
+**Proved,** for any links, closures, reports and all-clears that the planner is given:
+- No leg of a route or of an alternative is steeper, narrower or higher at a curb than the traveler's limits.
+- No leg overlaps a closure of its link, or the two hours after a report was made or last confirmed.
+- The one exception is a report with a strictly newer all-clear. An older all-clear, or a tie, leaves the report in force and shown as active.
+- An itinerary's travel and waiting minutes are the sums of its legs', none is negative, and they add up exactly to its total, which is the time from its departure to its arrival.
+- A saved trip is only called `on_track` if each leg that's still ahead meets the first three of these.
+
+**Checked on every call:** each leg starts where the last one ended, and no earlier.
+
+**Only tested:**
+- That a route is found whenever there's one, and that none arrives sooner. The planner is compared with a model that moves the clock a minute at a time.
+- Opening hours, which are compared with a clock in Lisbon, across both of the year's changes.
+- The handlers and their SQL: reading each link's closures, reports and latest all-clear for the planner, saving trips, and picking out those that a closure breaks.
+- Who may see and change what, retries, and requests that race.
+- The largest network, which test/largest.py runs through the built server. There a route takes about 0.1 s, and a page of 20 alternatives about 1 s.
