@@ -25,6 +25,11 @@ pub fn Trip.outlook(self, passages: [Passage], now: Moment) -> Outlook {
     }
   }
 
+  // Any alternative is the route that `replanned` vouches for.
+  claim if result.alternative is some(offered) {
+    @replanned(passages, now) is some(found) and offered == found.itinerary()
+  }
+
   if @is_finished(now) {
     return Outlook { status: :finished, problems: [], alternative: none }
   }
