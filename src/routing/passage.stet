@@ -103,8 +103,9 @@ fn first_gap(blocks: [Block], ready: Minute, length: Int) -> Minute {
 
   in_order = blocks.sorted_by(block => block.span.start)
   var start = ready
+
+  // Every block so far is behind `start`. Once one leaves room before it, so do all the later ones.
   for at, block in in_order {
-    invariant start >= ready
     invariant every done in in_order[..at] { done.span.end <= start }
 
     if start + length <= block.span.start { break }

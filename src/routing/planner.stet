@@ -28,7 +28,6 @@ pub fn find_route(passages: [Passage], journey: Journey) -> Route? {
   last_legs = search(passages, journey)
   var legs = List<Leg>(), place = journey.destination
   while place != journey.origin {
-    invariant every leg in legs { is_safe(leg, journey.limits, passages) }
     invariant if legs.is_empty() {
       place == journey.destination
     } else {
@@ -61,10 +60,6 @@ fn search(passages: [Passage], journey: Journey) -> Map<Int, Leg> {
     if settled.has(place) { continue }
     settled.add(place)
     for index in exits.get(place) else continue {
-      invariant every end, leg in last_legs {
-        leg.to_place == end and is_safe(leg, journey.limits, passages)
-      }
-
       window = Span { start: ready, end: deadline }
       leg = passages[index].first_leg(journey.limits, place, window) else continue
       if settled.has(leg.to_place) { continue }

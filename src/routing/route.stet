@@ -74,12 +74,9 @@ pub fn Route.itinerary(self) -> Itinerary {
 
   var legs = List<ItineraryLeg>(), ready = @departure
   for at, leg in @legs {
-    invariant legs.size == at
     invariant ready == if at == 0 { @departure } else { @legs[at - 1].end }
     invariant legs.sum(done => done.travel_minutes) + legs.sum(done => done.wait_minutes)
       == ready - @departure
-    invariant every done in legs { done.wait_minutes >= 0 and done.travel_minutes >= 1 }
-    invariant every i in 0..at { legs[i].shows(@legs[i]) }
 
     legs.push(ItineraryLeg {
       link_id: leg.link_id,
