@@ -47,6 +47,8 @@ fn LegRow.leg(self) -> Leg {
 
 pub fn TripRow.with_legs(self, edit tx: Tx, legs: sql.Rows<LegOfTrip>) -> Trip {
   rows = tx.all<LegRow>("select * from {legs} where trip_id = {@id} order by starts_at")
+
+  // allow(slow-guard): the legs come from the database, so this is where to check that they join up.
   planned = Route {
     origin: @from_place,
     departure: minutes.round_down(@departs_at),
