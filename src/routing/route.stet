@@ -52,11 +52,16 @@ pub data ItineraryLeg {
 
 spec fn ItineraryLeg.shows(self, leg: Leg) -> Bool {
   @link_id == leg.link_id
+    and @link_name == leg.link_name
     and @from_place == leg.from_place
     and @to_place == leg.to_place
     and @starts_at.micros() == minutes.micros(leg.start)
     and @ends_at.micros() == minutes.micros(leg.end)
     and @travel_minutes == leg.end - leg.start
+}
+
+spec fn ItineraryLeg.waits_from(self, ready: Moment) -> Bool {
+  @starts_at.micros() - ready.micros() == minutes.micros(@wait_minutes)
 }
 
 pub fn Route.itinerary(self) -> Itinerary {
@@ -71,6 +76,19 @@ pub fn Route.itinerary(self) -> Itinerary {
   claim every leg in result.legs { leg.wait_minutes >= 0 and leg.travel_minutes >= 1 }
   claim result.legs.size == @legs.size
   claim every i in 0..@legs.size { result.legs[i].shows(@legs[i]) }
+
+  // It leaves where and when the route does, and arrives as its last leg ends.
+  claim result.from_place == @origin and result.departs_at.micros() == minutes.micros(@departure)
+  claim if result.legs.last() is some(last) {
+    result.to_place == last.to_place and result.arrives_at == last.ends_at
+  } else {
+    result.to_place == result.from_place and result.arrives_at == result.departs_at
+  }
+
+  // A leg's wait is the time from the end of the leg before it, or the departure, to its start.
+  claim every i, leg in result.legs {
+    leg.waits_from(if i == 0 { result.departs_at } else { result.legs[i - 1].ends_at })
+  }
 
   var legs = List<ItineraryLeg>(), ready = @departure
   for at, leg in @legs {
