@@ -43,6 +43,21 @@ test "a time that the clocks show twice, or skip, is read on the safe side" {
   expect closed_spans([opening([:sun], "01:10", "01:50")], spring) == [spring]
 }
 
+test "an opening just after midnight in summer is found from the day before in UTC" {
+  sunday_night = between("2027-07-04T22:00:00Z", "2027-07-04T23:30:00Z")
+  expect closed_spans([opening([:mon], "00:00", "06:00")], sunday_night)
+    == [between("2027-07-04T22:00:00Z", "2027-07-04T23:00:00Z")]
+}
+
+// `readings` panics otherwise, so this is what would notice a change in the law.
+test "Lisbon's clocks stay near UTC in every year that a journey can be in" {
+  var moment = minutes.moment(at("2000-01-01T00:00:00Z"))
+  while moment < minutes.moment(at("3001-01-01T00:00:00Z")) {
+    expect 0 <= lisbon.offset_at(moment).seconds <= max_minutes_ahead * 60
+    moment = lisbon.next_change(moment) else break
+  }
+}
+
 // What someone would say who read the sign on the door, and looked at a clock in Lisbon.
 fn sign_says_open(hours: [Opening], minute: Minute) -> Bool {
   clock = lisbon.to_local(Moment.from_seconds(minute * 60))

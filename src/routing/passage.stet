@@ -22,11 +22,12 @@ pub spec fn Passage.is_safe_for(self, limits: Limits, leg: Leg) -> Bool {
     and not (@link.slope_percent > limits.max_slope_percent)
     and not (@link.curb_mm > limits.max_curb_mm)
     and not (@link.width_mm < limits.min_width_mm)
-    and @is_unobstructed(leg.start, leg.end)
+    and @is_usable(leg.start, leg.end)
 }
 
-spec fn Passage.is_unobstructed(self, start: Int, end: Int) -> Bool {
-  (every closure in @closures { not closure.is_in_force_during(start, end) })
+spec fn Passage.is_usable(self, start: Int, end: Int) -> Bool {
+  (every minute in start..end { hours.is_open_in(@link.hours.value, minute) })
+    and (every closure in @closures { not closure.is_in_force_during(start, end) })
     and (every report in @reports { not report.is_in_force_during(start, end) })
 }
 
