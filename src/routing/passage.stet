@@ -31,6 +31,13 @@ spec fn Passage.is_usable(self, start: Int, end: Int) -> Bool {
     and (every report in @reports { not report.is_in_force_during(start, end) })
 }
 
+// Whether this is the leg's link, and the closure with this id is in force during the leg.
+pub spec fn Passage.is_closed_for(self, leg: Leg, closure_id: Int) -> Bool {
+  leg.link_id == @link_id and any closure in @closures {
+    closure.id == closure_id and closure.is_in_force_during(leg.start, leg.end)
+  }
+}
+
 pub data Notice { id: Int }
 
 // Why a leg can't be made.
@@ -47,9 +54,42 @@ pub Cause is Json { tag = :member("type") }
 // A time in which nobody may be on the link.
 data Block { span: Span, cause: Cause }
 
+spec fn Block.touches(self, start: Int, end: Int) -> Bool {
+  start < @span.end and @span.start < end
+}
+
+spec fn is_free(blocks: [Block], start: Int, end: Int) -> Bool {
+  every block in blocks { not block.touches(start, end) }
+}
+
 // Returns every block that overlaps `window`, and perhaps others.
 fn Passage.blocks(self, window: Span) -> List<Block> {
+  claim every start in window.start..window.end {
+    every end in start + 1..window.end + 1 { is_free(result, start, end) == @is_usable(start, end) }
+  }
+
+  claim every id: Int {
+    if window.start < window.end {
+      (any block in result {
+        block.cause == :closure(Notice { id }) and block.touches(window.start, window.end)
+      })
+        == any closure in @closures {
+          closure.id == id and closure.is_in_force_during(window.start, window.end)
+        }
+    }
+  }
+
   closed = hours.closed_spans(@link.hours.value, window)
+  prove every start in window.start..window.end {
+    every end in start + 1..window.end + 1 {
+      every span in closed {
+        if start < span.end and span.start < end {
+          not hours.is_open_in(@link.hours.value, max(start, span.start))
+        }
+      }
+    }
+  }
+
   standing = @reports.filter(report => not report.is_cleared())
   closed.map(span => Block { span, cause: :opening_hours })
     + @closures.map(closure => Block {
@@ -80,7 +120,11 @@ pub fn Passage.first_leg(self, limits: Limits, place: Int, window: Span) -> Leg?
 // Returns all that's wrong with a leg that was planned earlier on this link.
 pub fn Passage.objections_to(self, leg: Leg, limits: Limits) -> List<Cause> {
   require leg.link_id == @link_id
-  claim if result.is_empty() { @is_safe_for(limits, leg) }
+  proved require leg.start < leg.end
+  claim result.is_empty() == @is_safe_for(limits, leg)
+  claim every id: Int {
+    result.has(:closure(Notice { id })) == @is_closed_for(leg, id)
+  }
 
   in_the_way = @blocks(leg.span()).filter(block => block.span.overlaps(leg.span()))
   var causes = in_the_way.map(block => block.cause)
@@ -91,10 +135,6 @@ pub fn Passage.objections_to(self, leg: Leg, limits: Limits) -> List<Cause> {
 
   causes.dedup()
   causes
-}
-
-spec fn is_free(blocks: [Block], start: Int, end: Int) -> Bool {
-  every block in blocks { block.span.end <= start or end <= block.span.start }
 }
 
 // Returns the first minute, from `ready` on, that begins `length` minutes with no block in them.

@@ -2,7 +2,7 @@
 import json { Json }
 import ./minutes { Minute }
 import ./network { Limits }
-import ./passage { Cause, Passage }
+import ./passage { Cause, Notice, Passage }
 import ./planner { Journey }
 import ./route { Itinerary, Leg, Route }
 
@@ -15,13 +15,48 @@ pub data Problem { link_id: Int, cause: Cause }
 pub data Outlook { status: Status, problems: List<Problem>, alternative: Itinerary? }
 pub Outlook is Json { writes_null = true }
 
-pub fn Trip.is_finished(self, now: Moment) -> Bool { @route.arrival() <= minutes.round_down(now) }
+spec fn is_ahead(leg: Leg, now: Moment) -> Bool { now.micros() < minutes.micros(leg.end) }
+
+// The database's key makes this true of the passages that the server reads.
+spec fn has_each_link_once(passages: [Passage]) -> Bool {
+  every j in 0..passages.size {
+    every i in 0..j { passages[i].link_id != passages[j].link_id }
+  }
+}
+
+spec fn is_closed(leg: Leg, closure_id: Int, passages: [Passage]) -> Bool {
+  any passage in passages { passage.is_closed_for(leg, closure_id) }
+}
+
+pub fn Trip.is_finished(self, now: Moment) -> Bool {
+  claim result
+    == (minutes.micros(@route.departure) <= now.micros()
+      and every leg in @route.legs { not is_ahead(leg, now) })
+
+  @route.arrival() <= minutes.round_down(now)
+}
 
 pub fn Trip.outlook(self, passages: [Passage], now: Moment) -> Outlook {
-  // A trip is never called on track if a leg that's still ahead is unsafe.
-  claim if result.status == :on_track {
-    every leg in @route.legs {
-      if now.micros() < minutes.micros(leg.end) { planner.is_safe(leg, @limits, passages) }
+  claim (result.status == :finished) == @is_finished(now)
+
+  // A trip is always called broken if a leg that's still ahead is unsafe, and never otherwise.
+  spec is_sound = every leg in @route.legs {
+    if is_ahead(leg, now) { planner.is_safe(leg, @limits, passages) }
+  }
+
+  claim if result.status != :broken { is_sound }
+  claim if result.status == :broken and has_each_link_once(passages) { not is_sound }
+  claim (result.status == :broken) == not result.problems.is_empty()
+
+  // Its problems name just the closures that are in force on a leg that's still ahead.
+  claim every link_id: Int {
+    every id: Int {
+      if has_each_link_once(passages) {
+        result.problems.has(Problem { link_id, cause: :closure(Notice { id }) })
+          == any leg in @route.legs {
+            leg.link_id == link_id and is_ahead(leg, now) and is_closed(leg, id, passages)
+          }
+      }
     }
   }
 
@@ -84,7 +119,13 @@ fn Trip.next_stop(self, passages: [Passage], now: Moment) -> (Int, Minute) {
 }
 
 fn causes(leg: Leg, limits: Limits, passages: [Passage]) -> List<Cause> {
+  proved require leg.start < leg.end
   claim if result.is_empty() { planner.is_safe(leg, limits, passages) }
+  claim if has_each_link_once(passages) {
+    result.is_empty() == planner.is_safe(leg, limits, passages) and every id: Int {
+      result.has(:closure(Notice { id })) == is_closed(leg, id, passages)
+    }
+  }
 
   used = passages.first_where(each => each.link_id == leg.link_id) else return [:link_removed]
   used.objections_to(leg, limits)
