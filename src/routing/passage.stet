@@ -106,7 +106,13 @@ fn Passage.blocks(self, window: Span) -> List<Block> {
 // one.
 pub fn Passage.first_leg(self, limits: Limits, place: Int, window: Span) -> Leg? {
   claim if result is some(leg) {
-    @is_safe_for(limits, leg) and leg.follows(place, window.start) and leg.end <= window.end
+    @is_safe_for(limits, leg) and leg.leaves_within(place, window)
+  }
+
+  claim every other: Leg {
+    if @is_safe_for(limits, other) and other.leaves_within(place, window) {
+      result is some(leg) and leg.to_place == other.to_place and leg.end <= other.end
+    }
   }
 
   if not limits.allow(@link) { return none }
@@ -141,6 +147,7 @@ pub fn Passage.objections_to(self, leg: Leg, limits: Limits) -> List<Cause> {
 fn first_gap(blocks: [Block], ready: Minute, length: Int) -> Minute {
   claim result >= ready
   claim is_free(blocks, result, result + length)
+  claim every sooner in ready..result { not is_free(blocks, sooner, sooner + length) }
 
   in_order = blocks.sorted_by(block => block.span.start)
   var start = ready
@@ -148,6 +155,7 @@ fn first_gap(blocks: [Block], ready: Minute, length: Int) -> Minute {
   // Every block so far is behind `start`. Once one leaves room before it, so do all the later ones.
   for at, block in in_order {
     invariant every done in in_order[..at] { done.span.end <= start }
+    invariant every sooner in ready..start { not is_free(blocks, sooner, sooner + length) }
 
     if start + length <= block.span.start { break }
     start = max(start, block.span.end)

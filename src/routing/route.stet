@@ -19,14 +19,26 @@ pub fn Leg.follows(self, place: Int, ready: Minute) -> Bool {
   @from_place == place and ready <= @start < @end
 }
 
+pub spec fn Leg.leaves_within(self, place: Int, window: Span) -> Bool {
+  @from_place == place and window.start <= @start < @end <= window.end
+}
+
 // Each leg starts where the one before it ended, and no earlier.
 pub data Route { origin: Int, departure: Minute, legs: List<Leg> }
   where legs.is_empty() or legs[0].follows(origin, departure),
     every i in 1..legs.size { legs[i].follows(legs[i - 1].to_place, legs[i - 1].end) }
 
-pub fn Route.destination(self) -> Int { @legs.last()?.to_place else @origin }
+pub fn Route.destination(self) -> Int {
+  claim result == if @legs.is_empty() { @origin } else { @legs[@legs.size - 1].to_place }
 
-pub fn Route.arrival(self) -> Minute { @legs.last()?.end else @departure }
+  @legs.last()?.to_place else @origin
+}
+
+pub fn Route.arrival(self) -> Minute {
+  claim result == if @legs.is_empty() { @departure } else { @legs[@legs.size - 1].end }
+
+  @legs.last()?.end else @departure
+}
 
 pub data Itinerary is Json {
   from_place: Int,
