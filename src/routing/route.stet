@@ -28,6 +28,13 @@ pub data Route { origin: Int, departure: Minute, legs: List<Leg> }
   where legs.is_empty() or legs[0].follows(origin, departure),
     every i in 1..legs.size { legs[i].follows(legs[i - 1].to_place, legs[i - 1].end) }
 
+pub proof fn legs_are_in_order(route: Route) {
+  claim every leg in route.legs { route.departure <= leg.start < leg.end }
+  claim every j in 0..route.legs.size {
+    every i in 0..j { route.legs[i].end <= route.legs[j].start }
+  }
+}
+
 pub fn Route.destination(self) -> Int {
   claim result == if @legs.is_empty() { @origin } else { @legs[@legs.size - 1].to_place }
 

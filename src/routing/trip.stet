@@ -60,9 +60,11 @@ pub fn Trip.outlook(self, passages: [Passage], now: Moment) -> Outlook {
     }
   }
 
-  // Any alternative is the route that `replanned` vouches for.
-  claim if result.alternative is some(offered) {
-    @replanned(passages, now) is some(found) and offered == found.itinerary()
+  // A broken trip's alternative is the route that `replanned` vouches for. No other trip has one.
+  claim if result.status == :broken and @replanned(passages, now) is some(found) {
+    result.alternative == found.itinerary()
+  } else {
+    result.alternative is none
   }
 
   if @is_finished(now) {
@@ -91,12 +93,57 @@ pub fn Trip.outlook(self, passages: [Passage], now: Moment) -> Outlook {
   Outlook { status: :broken, problems, alternative }
 }
 
+// Where and when someone who has kept to the plan sets off on another way.
+spec fn Trip.resumes_at(self, passages: [Passage], now: Moment, place: Int, minute: Int) -> Bool {
+  legs = @route.legs
+  is_soonest = minute == max(@route.departure, (now.micros() + 59_999_999).floor_div(60_000_000))
+  if legs.is_empty() or not is_ahead(legs[legs.size - 1], now) {
+    return place == @route.destination() and is_soonest
+  }
+
+  any i in 0..legs.size {
+    is_ahead(legs[i], now)
+      and (i == 0 or not is_ahead(legs[i - 1], now))
+      and if minutes.micros(legs[i].start) < now.micros()
+          and planner.is_safe(legs[i], @limits, passages) {
+            place == legs[i].to_place and minute == legs[i].end
+          } else {
+            place == legs[i].from_place and is_soonest
+          }
+  }
+}
+
+// Whether a route finishes the trip within a day, by legs that are safe for the trip's own limits.
+spec fn Trip.is_finished_by(self, way: Route, passages: [Passage]) -> Bool {
+  way.destination() == @route.destination() and every leg in way.legs {
+    planner.is_safe(leg, @limits, passages) and leg.end <= way.departure + 1440
+  }
+}
+
 // Returns the best route for the rest of the trip, within the same limits.
 pub fn Trip.replanned(self, passages: [Passage], now: Moment) -> Route? {
+  claim if result is some(found) { @is_finished_by(found, passages) }
+  claim if result is some(found) and has_each_link_once(passages) {
+    @resumes_at(passages, now, found.origin, found.departure)
+  }
+
+  // It's found whenever there's one, and none arrives sooner.
+  claim every other: Route {
+    if has_each_link_once(passages)
+        and @resumes_at(passages, now, other.origin, other.departure)
+        and @is_finished_by(other, passages) {
+      result is some(found) and found.arrival() <= other.arrival()
+    }
+  }
+
+  // Nobody is told to leave in the past, or sooner than they meant to.
   claim if result is some(found) {
-    found.destination() == @route.destination()
-      and minutes.micros(found.departure) >= now.micros()
-      and every leg in found.legs { planner.is_safe(leg, @limits, passages) }
+    minutes.micros(found.departure) >= now.micros() and found.departure >= @route.departure
+  }
+
+  // Someone who hasn't left yet starts where and when they meant to.
+  claim if result is some(found) and now.micros() <= minutes.micros(@route.departure) {
+    found.origin == @route.origin and found.departure == @route.departure
   }
 
   (origin, departure) = @next_stop(passages, now)
@@ -107,6 +154,15 @@ pub fn Trip.replanned(self, passages: [Passage], now: Moment) -> Route? {
 // Where and when the traveler can next change course, if they've kept to the plan so far. Someone
 // who's on a link goes on to its end, unless that's the link that's out of use.
 fn Trip.next_stop(self, passages: [Passage], now: Moment) -> (Int, Minute) {
+  claim every place: Int {
+    every minute: Int {
+      if has_each_link_once(passages) {
+        @resumes_at(passages, now, place, minute) == (result == (place, minute))
+      }
+    }
+  }
+
+  proof route.legs_are_in_order(@route)
   ready = max(@route.departure, minutes.round_up(now))
   leg = @route.legs.first_where(each => each.end > minutes.round_down(now))
     else return (@route.destination(), ready)
