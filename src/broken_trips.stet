@@ -9,7 +9,9 @@ import server/verbs { Verbs }
 import ./access
 import ./conditions
 import ./journeys
+import ./routing/passage { Passage }
 import ./routing/route { Itinerary }
+import ./routing/trip { Trip }
 import ./trip_rows { TripRow }
 
 pub fn add_routes(edit router: http.Router<Text>) {
@@ -21,6 +23,29 @@ pub fn add_routes(edit router: http.Router<Text>) {
 // An operator may see this, so it has no owner, name or limits.
 data BrokenTrip { trip_id: Int, route: Itinerary, alternative: Itinerary? }
 BrokenTrip is Json { writes_null = true }
+
+fn BrokenTrip.of(trip_id: Int, trip: Trip, passages: [Passage], now: Moment) -> BrokenTrip {
+  claim result.trip_id == trip_id and result.route == trip.route.itinerary()
+
+  // The list offers what the trip's owner is offered.
+  claim if trip.outlook(passages, now) returns outlook {
+    if outlook.status == :broken { result.alternative == outlook.alternative }
+  }
+
+  alternative = trip.replanned(passages, now).map(found => found.itinerary())
+  BrokenTrip { trip_id, route: trip.route.itinerary(), alternative }
+}
+
+// An entry tells nothing of a traveler's limits, beyond what its two routes do.
+pub proof fn limits_are_hidden(id: Int, one: Trip, other: Trip, passages: [Passage], now: Moment) {
+  claim if BrokenTrip.of(id, one, passages, now) returns entry {
+    if BrokenTrip.of(id, other, passages, now) returns other_entry {
+      if one.route == other.route and entry.alternative == other_entry.alternative {
+        entry == other_entry
+      }
+    }
+  }
+}
 
 // The searches are made here, and not as the closure is posted, so that they can never hold it up.
 fn list_broken_trips(
@@ -47,10 +72,9 @@ fn list_broken_trips(
     (conditions.now(edit tx), loaded, page.next, conditions.passages(edit tx))
   })
 
-  items = request.compute(() => trips.map(((trip_id, trip)) => {
-    alternative = trip.replanned(passages, now).map(found => found.itinerary())
-    BrokenTrip { trip_id, route: trip.route.itinerary(), alternative }
-  }))
+  items = request.compute(
+    () => trips.map(((trip_id, trip)) => BrokenTrip.of(trip_id, trip, passages, now))
+  )
 
   Page { items, next }
 }
