@@ -131,6 +131,7 @@ pub type Trips {}
 Trips is tables.OfMember {
   name = "trip"
   member_column = "traveler_id"
+  fixed = ["max_slope_percent", "max_curb_mm", "min_width_mm"]
 }
 
 pub type Legs {}

@@ -27,13 +27,26 @@ pub data JourneyRequest is Json, http.Query {
   min_width_mm: Millimeters,
 }
 
+pub spec fn JourneyRequest.asks_for(self, journey: Journey) -> Bool {
+  journey.origin == @from_place
+    and journey.destination == @to_place
+    and journey.limits.max_slope_percent == @max_slope_percent
+    and journey.limits.max_curb_mm == @max_curb_mm
+    and journey.limits.min_width_mm == @min_width_mm
+    and if @departs_at is some(wanted) {
+      journey.departure == minutes.round_up(wanted)
+    } else {
+      true
+    }
+}
+
 // Fails with 400 if a place doesn't exist, or if the departure has passed.
 pub fn JourneyRequest.checked(self, edit tx: Tx, now: Moment) -> Journey {
   claim if succeeds {
-    result.limits.max_slope_percent == @max_slope_percent
-      and result.limits.max_curb_mm == @max_curb_mm
-      and result.limits.min_width_mm == @min_width_mm
+    @asks_for(result) and minutes.micros(result.departure) >= now.micros()
   }
+
+  claim if succeeds and @departs_at is none { result.departure == minutes.round_up(now) }
 
   places.check_exists(edit tx, "from_place", @from_place)
   places.check_exists(edit tx, "to_place", @to_place)
@@ -59,6 +72,16 @@ pub fn no_route() -> error.Error {
 }
 
 fn plan_route(_: Anyone, request: http.Request, wanted: JourneyRequest) -> Itinerary {
+  // The planner is given what was asked for, and the whole of the network that was read.
+  claim before planner.find_route(given, asked) {
+    wanted.asks_for(asked)
+      and any conditions.passages(_) returned loaded { identical(given, loaded[..]) }
+  }
+
+  claim if succeeds {
+    any planner.find_route(_, _) returned some(best) { result == best.itinerary() }
+  }
+
   (journey, passages) = db.snapshot(tx => {
     now = conditions.now(edit tx)
     (wanted.checked(edit tx, now), conditions.passages(edit tx))

@@ -47,6 +47,9 @@ fn NamedRow.with_legs(self, edit tx: Tx, traveler: SignedIn<Text>) -> NamedTrip 
 
 // Nothing about a trip's status is stored, so it's never out of date.
 fn NamedTrip.view(self, passages: [Passage], now: Moment) -> TripView {
+  claim result.limits == @trip.limits and result.route == @trip.route.itinerary()
+  claim result.outlook.value == @trip.outlook(passages, now)
+
   TripView {
     id: @id,
     name: @name,
@@ -90,6 +93,15 @@ fn show_trip(traveler: SignedIn<Text>, edit tx: Tx, id: Int) -> TripView {
 data NewTrip is Json { name: Name, journey: Flat<JourneyRequest> }
 
 fn add_trip(traveler: SignedIn<Text>, edit tx: Tx, new: NewTrip) -> Saved {
+  // What's saved is the limits that were asked for, and a route that's safe for them.
+  claim before trip_rows.add(_, _, _, limits, planned) {
+    any JourneyRequest.checked(_, _, _) returned journey {
+      new.journey.value.asks_for(journey)
+        and limits == journey.limits
+        and any conditions.passages(_) returned passages { journey.is_made_by(planned, passages) }
+    }
+  }
+
   now = conditions.now(edit tx)
   journey = new.journey.value.checked(edit tx, now)
   count = row.required(tx.one<Int>("select count(*) from {access.own_trips(traveler)}"))
@@ -105,6 +117,15 @@ fn show_saved(traveler: SignedIn<Text>, edit tx: Tx, id: Int) -> Created<TripVie
 
 // Takes the alternative, or goes back to a quicker way that has reopened.
 fn replan_trip(traveler: SignedIn<Text>, edit tx: Tx, id: Int) -> Saved {
+  // A trip's route is only replaced by its own alternative.
+  claim before trip_rows.replace_route(_, _, changed, planned) {
+    changed == id and any find(_, _, asked) returned some(found) {
+      asked == id and any conditions.passages(_) returned passages {
+        any conditions.now(_) returned now { found.trip.replanned(passages, now) == planned }
+      }
+    }
+  }
+
   trip = error.found(find(edit tx, traveler, id)).trip
   now = conditions.now(edit tx)
   if trip.is_finished(now) { fail error.conflict("this trip is over", code: "finished") }
