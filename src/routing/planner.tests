@@ -1,6 +1,6 @@
 import json
 import time { TimeOfDay }
-import ./hours { Opening, Weekday }
+import ./hours { Days, Opening, Weekday }
 import ./network { Link }
 import ./notices { Closure, Report }
 
@@ -110,15 +110,41 @@ type Place = Int where 0 <= it < 4
 type Length = Int where 1 <= it <= 9
 type Offset = Int where -10 <= it <= 30
 type Measure = slope | curb | width
-type Flaw = flawless | past_limit(Measure) | open_daily(Offset, Length)
 type Seconds = Int where 1 <= it <= 900
+
+type Flaw =
+  | flawless
+  | past_limit(Measure)
+  | open_daily(Offset, Length)
+  | open_on(days: Days, opens: Offset, closes: Offset)
 
 // It begins `late` seconds after its minute does, and has no end if it has no `length`.
 data Outage { minute: Offset, late: Seconds, length: Seconds? }
 
-data Sketch { one: Place, other: Place, length: Length, flaw: Flaw, closures: List<Outage> }
+type Gap = Int where -2 <= it <= 2
 
-fn Sketch.passage(self, link_id: Int) -> Passage {
+// An old one expires at the time that a new one is made. `all_clear` is how many microseconds
+// after it the link was found clear.
+data Sighting { minute: Offset, late: Seconds, is_old: Bool, all_clear: Gap? }
+
+fn Sighting.second(self) -> Int {
+  @minute * 60 + @late - if @is_old { 7200 } else { 0 }
+}
+
+// Its times are counted from nine o'clock on the day of the journey.
+data Sketch {
+  one: Place,
+  other: Place,
+  length: Length,
+  flaw: Flaw,
+  closures: List<Outage>,
+  reports: List<Sighting>,
+}
+
+fn nine_on(day: Weekday) -> Minute { nine + 1440 * Int(day) }
+
+fn Sketch.passage(self, link_id: Int, today: Weekday) -> Passage {
+  start = nine_on(today)
   var built = ramp(link_id, @one, @other, @length)
   match @flaw {
     :flawless => {}
@@ -126,48 +152,68 @@ fn Sketch.passage(self, link_id: Int) -> Passage {
     :past_limit(:curb) => built.link.curb_mm = 21
     :past_limit(:width) => built.link.width_mm = 799
     :open_daily(opens, length) => built = built.open_daily(opens, opens + length)
+    :open_on(days, opens, closes) => {
+      built = built.open_daily(opens, closes)
+      built.link.hours.value = [Opening { ..built.link.hours.value[0], days }]
+    }
   }
 
   for outage in @closures {
-    starts_at = minutes.moment(nine + outage.minute) + 1s * outage.late
+    starts_at = minutes.moment(start + outage.minute) + 1s * outage.late
     ends_at = outage.length.map(seconds => starts_at + 1s * seconds)
     built.closures.push(Closure { id: 1, starts_at, ends_at })
+  }
+
+  for sighting in @reports {
+    seen_at = minutes.moment(start) + 1s * sighting.second()
+    all_clear_at = sighting.all_clear.map(gap => seen_at + 1us * gap)
+    built.reports.push(Report { id: 1, seen_at, all_clear_at })
   }
 
   built
 }
 
-fn Sketch.is_usable_in(self, minute: Int) -> Bool {
+fn Sketch.is_usable_in(self, minute: Int, today: Weekday) -> Bool {
   for outage in @closures {
     begins = outage.minute * 60 + outage.late
     is_over = outage.length is some(seconds) and begins + seconds <= minute * 60
     if begins < (minute + 1) * 60 and not is_over { return false }
   }
 
+  for sighting in @reports {
+    if (sighting.all_clear else 0) > 0 { continue }
+    if minute * 60 - 7200 < sighting.second() < (minute + 1) * 60 { return false }
+  }
+
   match @flaw {
     :flawless => true
     :past_limit(_) => false
     :open_daily(opens, length) => (minute - opens).floor_mod(1440) < length
+    :open_on(days, opens, closes) => {
+      last_opened = Weekday.all[(Int(today) + (minute - opens).floor_div(1440)).floor_mod(7)]
+      length = if opens < closes { closes - opens } else { closes - opens + 1440 }
+      days.has(last_opened) and (minute - opens).floor_mod(1440) < length
+    }
   }
 }
 
-fn Sketch.can_start(self, start: Int) -> Bool {
+fn Sketch.can_start(self, start: Int, today: Weekday) -> Bool {
   for minute in start..start + @length {
-    if not @is_usable_in(minute) { return false }
+    if not @is_usable_in(minute, today) { return false }
   }
 
   true
 }
 
 // How long after nine someone could first be at each place, leaving from place 0.
-fn model_arrivals(sketches: [Sketch]) -> List<Int?> {
+fn model_arrivals(sketches: [Sketch], today: Weekday) -> List<Int?> {
   var arrivals: List<Int?> = [0, none, none, none]
   for minute in 0..1440 {
     for sketch in sketches {
       end = minute + sketch.length
       for (here, there) in [(sketch.one, sketch.other), (sketch.other, sketch.one)] {
         is_here = arrivals[here] is some(since) and since <= minute
-        if is_here and end < (arrivals[there] else 1441) and sketch.can_start(minute) {
+        if is_here and end < (arrivals[there] else 1441) and sketch.can_start(minute, today) {
           arrivals[there] = end
         }
       }
@@ -177,13 +223,14 @@ fn model_arrivals(sketches: [Sketch]) -> List<Int?> {
   arrivals
 }
 
-test "no route arrives sooner, and none is missed" (sketches: List<Sketch>) {
-  passages = List.filled_by(sketches.size, i => sketches[i].passage(i))
-  for destination, expected in model_arrivals(sketches) {
-    found = plan(passages, 0, destination)
-    expect found.map(best => best.arrival() - nine) == expected
+test "no route arrives sooner, and none is missed" (sketches: List<Sketch>, today: Weekday) {
+  departure = nine_on(today)
+  passages = List.filled_by(sketches.size, i => sketches[i].passage(i, today))
+  for destination, expected in model_arrivals(sketches, today) {
+    found = find_route(passages, Journey { origin: 0, destination, departure, limits })
+    expect found.map(best => best.arrival() - departure) == expected
     for leg in (found else continue).legs {
-      expect sketches[leg.link_id].can_start(leg.start - nine)
+      expect sketches[leg.link_id].can_start(leg.start - departure, today)
     }
   }
 }
