@@ -1,0 +1,259 @@
+// Takes drawn steps on the real server and on a plain model, and compares them after each one.
+import json
+import time
+import server/scenarios { TestClient, anonymous, wait }
+import server/test_db
+import ./model { City, Closure, Journey, Link, Measures, Place, Report }
+import ./routing/route { Itinerary }
+import ./scenes { add_account, add_place, moderator, with_server }
+
+with scenarios
+with keys.Keys, keys.KeyChecks = scenes.test_keys()
+
+// ## What's drawn
+
+type Two = Int where 0 <= it < 2
+type Index = Int where 0 <= it < 5
+type Soon = Int where 0 <= it <= 12
+type Length = Int where 1 <= it <= 12
+type Nudge = Int where -1 <= it <= 1  // microseconds
+
+// As a link, each is just within the limits of the same name, and of `most`.
+table Build | slope: Int | curb: Int | width: Int {
+  least     | 4          | 10        | 1000
+  steep     | 5          | 10        | 1000
+  high_curb | 4          | 11        | 1000
+  narrow    | 4          | 10        | 999
+  most      | 5          | 11        | 999
+}
+
+fn Build.measures(self) -> Measures { Measures { slope: @slope, curb: @curb, width: @width } }
+
+// Each time is in minutes from the start of the present one. A closure may have begun already.
+data Dates { start: Soon, early: Nudge, length: Length?, late: Nudge }
+data Plan { origin: Place, destination: Place, start: Soon, chair: Build }
+
+type Step =
+  | close(operator: Two, link: Index, dates: Dates)
+  | amend(closure: Index, dates: Dates)
+  | lift(closure: Index)
+  | report(traveler: Two, link: Index)
+  | confirm(report: Index)
+  | all_clear(operator: Two, link: Index, after_report: Index, gap: Nudge)
+  | rebuild(link: Index, build: Build, is_slower: Bool, hours: (Soon, Length)?)
+  | pause(Length)
+  | pause_until_reports_run_out(Length)
+
+// Each step has two seconds of its own in the minute, so the model and the server agree on what has
+// passed, although they read the clock at slightly different times.
+type Steps = List<Step> where it.size <= 24
+
+// ## Taking a step
+
+data Run { city: City, travelers: List<TestClient>, operators: List<TestClient> }
+
+fn this_minute() -> Moment { Moment.from_seconds(Clock.now().seconds() / 60 * 60) }
+
+fn exactly(moment: Moment) -> Text {
+  "{time.format(moment).first_bytes(19)}.{(moment.micros() % 1_000_000).zero_pad(6)}Z"
+}
+
+fn Link.json(self) -> Text {
+  clock = @hours.map(
+    ((opens, closes)) => [opens, closes].map(
+      at => "{(at / 60).zero_pad(2)}:{(at % 60).zero_pad(2)}"
+    )
+  )
+  days = `["mon", "tue", "wed", "thu", "fri", "sat", "sun"]`
+  hours = clock.map(at => "\{\"days\": {days}, \"opens\": \"{at[0]}\", \"closes\": \"{at[1]}\"}")
+  """
+    \{"name": "Ramp", "kind": "ramp", "from_place": {@ends.0}, "to_place": {@ends.1},
+     "minutes": {@minutes}, "slope_percent": {@measures.slope}, "curb_mm": {@measures.curb},
+     "width_mm": {@measures.width}, "hours": [{hours else ""}]}
+    """
+}
+
+// Four places in a ring, with a shortcut across it.
+fn Run.new() -> Run {
+  places = List.filled_by(model.place_count, i => add_place("Place {i}"))
+  var city = City { places }
+  for (one, other, minutes, build) in [
+    (0, 1, 2, Build.least),
+    (1, 2, 3, :least),
+    (2, 3, 2, :steep),
+    (3, 0, 4, :high_curb),
+    (0, 2, 1, :narrow),
+  ] {
+    link = Link { id: 0, ends: (places[one], places[other]), minutes, measures: build.measures() }
+    city.links.push(Link { ..link, id: moderator().post("/links", link.json()).int_at("id") })
+  }
+
+  Run {
+    city,
+    travelers: ["ann", "bo"].map(name => add_account(name, :traveler)),
+    operators: ["carris", "emel"].map(name => add_account(name, :operator)),
+  }
+}
+
+fn Dates.closure(self, id: Int, link_id: Int) -> Closure {
+  start = this_minute() + 1m * (@start - 1)
+  Closure {
+    id,
+    link_id,
+    starts_at: start - 1us * @early,
+    ends_at: @length.map(minutes => max(start, this_minute()) + 1m * minutes + 1us * @late),
+  }
+}
+
+fn Closure.json(self) -> Text {
+  json.object()
+    .put("starts_at", exactly(@starts_at))
+    .put("ends_at", @ends_at.map(end => exactly(end)))
+    .put("reason", "Repairs")
+    .finish()
+}
+
+fn pick<T>(items: [T], index: Index) -> Int? {
+  if items.is_empty() { none } else { index % items.size }
+}
+
+// The reply only has milliseconds, so the exact time comes from the database.
+fn Run.note_sighting(edit self, id: Int, link_id: Int, sent_at: Moment) {
+  rows =
+    test_db.rows("select (extract(epoch from seen_at) * 1e6)::bigint from report where id = {id}")
+  seen_at = Moment.epoch() + 1us * (rows[0][0]?.to_int() else panic("the report was saved"))
+  expect sent_at <= seen_at <= Clock.now()
+  @city.reports.retain(report => report.id != id)
+  @city.reports.push(Report { id, link_id, seen_at })
+}
+
+fn Run.take_step(edit self, step: Step) {
+  now = Clock.now()
+  match step {
+    :close(operator, link, dates) => {
+      closure = dates.closure(0, @city.links[link].id)
+      reply = @operators[operator].post("/links/{closure.link_id}/closures", closure.json())
+      @city.closures.push(Closure { ..closure, id: reply.int_at("id") })
+    }
+    :amend(index, dates) => {
+      edit closure = @city.closures[pick(@city.closures, index) else return]
+      amended = dates.closure(closure.id, closure.link_id)
+      status = moderator().put("/closures/{closure.id}", amended.json()).status()
+      expect status == if closure.has_ended(now) { 409 } else { 204 }
+      if status == 204 { closure = amended }
+    }
+    :lift(index) => {
+      lifted = @city.closures.remove(pick(@city.closures, index) else return)
+      expect moderator().delete("/closures/{lifted.id}").status() == 204
+    }
+    :report(traveler, link) => {
+      link_id = @city.links[link].id
+      @note_sighting(scenes.report(@travelers[traveler], link_id).int_at("id"), link_id, now)
+    }
+    :confirm(index) => {
+      report = @city.reports[pick(@city.reports, index) else return]
+      expect @travelers[0].post("/reports/{report.id}/confirmations", "").status() == 200
+      @note_sighting(report.id, report.link_id, now)
+    }
+    :all_clear(operator, link, index, gap) => {
+      near = pick(@city.reports, index).map(at => @city.reports[at])
+
+      // It's usually on the report's own link.
+      link_id = if link > 0 and near is some(report) {
+        report.link_id
+      } else {
+        @city.links[link].id
+      }
+
+      checked_at = (near?.seen_at else now - 1s) + 1us * gap
+      body = json.object().put("checked_at", exactly(checked_at)).finish()
+      expect @operators[operator].post("/links/{link_id}/all-clears", body).status() == 200
+      @city.all_clears.push((link_id, checked_at))
+    }
+    :rebuild(index, build, is_slower, hours) => {
+      // The model's openings end before midnight.
+      clock = min(time.time_of_day(now).ms_since_midnight() / 60_000, 1400)
+      edit link = @city.links[index]
+      link.measures = build.measures()
+      if is_slower { link.minutes += 1 }
+      link.hours = hours.map(((opens, length)) => (clock + opens, clock + opens + length))
+      expect moderator().put("/links/{link.id}", link.json()).status() == 204
+    }
+    :pause(minutes) => wait(1m * minutes)
+    :pause_until_reports_run_out(early) => wait(2h - 1m * early, jumps: 1)
+  }
+}
+
+// ## Comparing
+
+fn Run.journey(self, plan: Plan) -> Journey {
+  Journey {
+    origin: @city.places[plan.origin],
+    destination: @city.places[plan.destination],
+    departs_at: this_minute() + 1m * (1 + plan.start),
+    limits: plan.chair.measures(),
+  }
+}
+
+fn Run.allows(self, leg: route.ItineraryLeg, limits: Measures) -> Bool {
+  @city.links.any(link => {
+    link.id == leg.link_id
+      and (link.ends == (leg.from_place, leg.to_place)
+        or link.ends == (leg.to_place, leg.from_place))
+      and leg.ends_at == leg.starts_at + 1m * link.minutes
+      and @city.allows(link, limits, leg.starts_at, Clock.now())
+  })
+}
+
+// Expects a safe route that arrives first, or none just when there's no way.
+fn Run.expect_best(self, offered: Itinerary?, journey: Journey) {
+  expect offered?.arrives_at == @city.first_arrival(journey, Clock.now())
+  way = offered else return
+  expect (way.from_place, way.departs_at) == (journey.origin, journey.departs_at)
+
+  var place = journey.origin, clock = journey.departs_at
+  for leg in way.legs {
+    expect leg.from_place == place and @allows(leg, journey.limits)
+    expect leg.wait_minutes >= 0 and leg.starts_at == clock + 1m * leg.wait_minutes
+    (place, clock) = (leg.to_place, leg.starts_at + 1m * leg.travel_minutes)
+  }
+
+  expect (place, clock) == (journey.destination, way.arrives_at)
+  expect way.arrives_at == way.departs_at + 1m * way.total_minutes
+  expect way.travel_minutes + way.wait_minutes == way.total_minutes
+}
+
+fn Run.compare_route(self, journey: Journey) {
+  Measures { slope, curb, width } = journey.limits
+  places = "from_place={journey.origin}&to_place={journey.destination}"
+  limits = "max_slope_percent={slope}&max_curb_mm={curb}&min_width_mm={width}"
+  reply = anonymous().get("/route?{places}&{limits}&departs_at={journey.departs_at}")
+  if reply.status() == 422 { return @expect_best(none, journey) }
+  @expect_best(json.decode<Itinerary>(reply.body), journey)
+}
+
+fn Run.compare_reports(self) {
+  for report in @city.reports {
+    is_active = anonymous().get("/reports/{report.id}").text_at("status") == "active"
+    expect is_active == @city.stands(report, Clock.now())
+  }
+}
+
+fn play(steps: [Step], plan: Plan) {
+  with_server(() => {
+    var run = Run.new()
+    for at, step in steps {
+      slot = 4s + 2s * at
+      wait(this_minute() + slot - Clock.now())
+      run.take_step(step)
+      run.compare_route(run.journey(plan))
+      run.compare_reports()
+      expect Clock.now() - this_minute() < slot + 2s
+    }
+  })
+}
+
+test "the server agrees with a plain model" (steps: Steps, plan: Plan) {
+  set_time_limit(120s)
+  play(steps, plan)
+}

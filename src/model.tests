@@ -1,0 +1,84 @@
+// A slow, plain account of the network and of what's been said about it, for main.tests to compare
+// the server with. It uses none of the rules in src/routing, and only works in winter time.
+import time
+
+pub const place_count = 4
+pub type Place = Int where 0 <= it < place_count
+
+// A traveler's limits, or a link's measurements.
+pub data Measures { slope: Int, curb: Int, width: Int }
+
+// `hours` are minutes since midnight, on every day.
+pub data Link {
+  id: Int,
+  ends: (Int, Int),
+  minutes: Int,
+  measures: Measures,
+  hours: (Int, Int)? = none,
+}
+
+pub data Closure { id: Int, link_id: Int, starts_at: Moment, ends_at: Moment? }
+pub data Report { id: Int, link_id: Int, seen_at: Moment }
+
+// Nothing is dropped as it ends or expires, and every all-clear is kept.
+pub data City {
+  places: List<Int>,
+  links: List<Link> = [],
+  closures: List<Closure> = [],
+  reports: List<Report> = [],
+  all_clears: List<(Int, Moment)> = [],
+}
+
+pub fn Closure.has_ended(self, now: Moment) -> Bool { @ends_at is some(end) and end <= now }
+
+pub fn Closure.is_in_the_way(self, link_id: Int, start: Moment, end: Moment, now: Moment) -> Bool {
+  @link_id == link_id and not @has_ended(now) and not @has_ended(start) and @starts_at < end
+}
+
+pub fn City.stands(self, report: Report, now: Moment) -> Bool {
+  now < report.seen_at + 2h and not @all_clears.any(((link_id, checked_at)) => {
+    link_id == report.link_id and checked_at > report.seen_at
+  })
+}
+
+// Whether someone may be on the link from `start`, by what's known `now`.
+pub fn City.allows(self, link: Link, limits: Measures, start: Moment, now: Moment) -> Bool {
+  Measures { slope, curb, width } = link.measures
+  if slope > limits.slope or curb > limits.curb or width < limits.width { return false }
+
+  if link.hours is some((opens, closes)) {
+    clock = time.time_of_day(start).ms_since_midnight() / 60_000
+    if clock < opens or clock + link.minutes > closes { return false }
+  }
+
+  end = start + 1m * link.minutes
+  if @closures.any(closure => closure.is_in_the_way(link.id, start, end, now)) { return false }
+  not @reports.any(report => {
+    report.link_id == link.id
+      and @stands(report, now)
+      and report.seen_at < end
+      and start < report.seen_at + 2h
+  })
+}
+
+pub data Journey { origin: Int, destination: Int, departs_at: Moment, limits: Measures }
+
+// Moves the clock a minute at a time, for a day, and tries every link that someone could be at.
+pub fn City.first_arrival(self, journey: Journey, now: Moment) -> Moment? {
+  var arrivals = Map.of_pairs([(journey.origin, 0)])
+  for minute in 0..=1440 {
+    start = journey.departs_at + 1m * minute
+    if arrivals.get(journey.destination) == minute { return start }
+    for link in @links {
+      for (here, there) in [link.ends, (link.ends.1, link.ends.0)] {
+        is_here = (arrivals.get(here) else 1441) <= minute
+        is_sooner = minute + link.minutes < (arrivals.get(there) else 1441)
+        if is_here and is_sooner and @allows(link, journey.limits, start, now) {
+          arrivals[there] = minute + link.minutes
+        }
+      }
+    }
+  }
+
+  none
+}
