@@ -1,7 +1,7 @@
 // Takes drawn steps on the real server and on a plain model, and compares them after each one.
 import json
 import time
-import server/scenarios { TestClient, anonymous, wait }
+import server/scenarios { Reply, TestClient, anonymous, wait }
 import server/test_db
 import ./model { City, Closure, Journey, Link, Measures, Place, Report }
 import ./routing/route { Itinerary }
@@ -41,6 +41,8 @@ type Step =
   | confirm(report: Index)
   | all_clear(operator: Two, link: Index, after_report: Index, gap: Nudge)
   | rebuild(link: Index, build: Build, is_slower: Bool, hours: (Soon, Length)?)
+  | save_trip(traveler: Two, plan: Plan)
+  | replan(trip: Index)
   | pause(Length)
   | pause_until_reports_run_out(Length)
 
@@ -50,7 +52,14 @@ type Steps = List<Step> where it.size <= 24
 
 // ## Taking a step
 
-data Run { city: City, travelers: List<TestClient>, operators: List<TestClient> }
+data SavedTrip { id: Int, traveler: Two, limits: Measures, route: Itinerary }
+
+data Run {
+  city: City,
+  travelers: List<TestClient>,
+  operators: List<TestClient>,
+  trips: List<SavedTrip> = [],
+}
 
 fn this_minute() -> Moment { Moment.from_seconds(Clock.now().seconds() / 60 * 60) }
 
@@ -127,6 +136,41 @@ fn Run.note_sighting(edit self, id: Int, link_id: Int, sent_at: Moment) {
   @city.reports.push(Report { id, link_id, seen_at })
 }
 
+// The itinerary at `path`, if the reply has one there.
+fn itinerary_at(reply: Reply, path: Str) -> Itinerary? {
+  if reply.status() == 422 { none } else { json.decode<Itinerary?>(reply.json_at(path)) }
+}
+
+fn Run.save_trip(edit self, traveler: Two, journey: Journey) {
+  body = json.object()
+    .put("name", "Out")
+    .put("from_place", journey.origin)
+    .put("to_place", journey.destination)
+    .put("departs_at", journey.departs_at)
+    .put("max_slope_percent", journey.limits.slope)
+    .put("max_curb_mm", journey.limits.curb)
+    .put("min_width_mm", journey.limits.width)
+  reply = @travelers[traveler].post("/trips", body.finish())
+  planned = itinerary_at(reply, "route")
+  @expect_best(planned, journey)
+  if planned is some(way) {
+    @trips.push(SavedTrip { id: reply.int_at("id"), traveler, limits: journey.limits, route: way })
+  }
+}
+
+fn Run.replan(edit self, index: Int) {
+  trip = @trips[index]
+  reply = @travelers[trip.traveler].post("/trips/{trip.id}/replan", "")
+  if trip.route.arrives_at <= Clock.now() {
+    expect reply.status() == 409
+    return
+  }
+
+  planned = itinerary_at(reply, "route")
+  @expect_best(planned, @rest_of(trip))
+  @trips[index].route = planned else return
+}
+
 fn Run.take_step(edit self, step: Step) {
   now = Clock.now()
   match step {
@@ -179,6 +223,8 @@ fn Run.take_step(edit self, step: Step) {
       link.hours = hours.map(((opens, length)) => (clock + opens, clock + opens + length))
       expect moderator().put("/links/{link.id}", link.json()).status() == 204
     }
+    :save_trip(traveler, plan) => @save_trip(traveler, @journey(plan))
+    :replan(index) => @replan(pick(@trips, index) else return)
     :pause(minutes) => wait(1m * minutes)
     :pause_until_reports_run_out(early) => wait(2h - 1m * early, jumps: 1)
   }
@@ -239,15 +285,93 @@ fn Run.compare_reports(self) {
   }
 }
 
+fn SavedTrip.legs_ahead(self) -> List<route.ItineraryLeg> {
+  @route.legs.filter(leg => leg.ends_at > Clock.now())
+}
+
+fn SavedTrip.meets(self, closure: Closure) -> Bool {
+  @legs_ahead()
+    .any(leg => closure.is_in_the_way(leg.link_id, leg.starts_at, leg.ends_at, Clock.now()))
+}
+
+// The journey that's left for a traveler who has kept to the plan.
+fn Run.rest_of(self, trip: SavedTrip) -> Journey {
+  var origin = trip.route.from_place
+  var departs_at = max(trip.route.departs_at, this_minute() + 1m)
+  for leg in trip.route.legs {
+    if leg.starts_at < Clock.now() and (leg.ends_at <= Clock.now() or @allows(leg, trip.limits)) {
+      (origin, departs_at) = (leg.to_place, max(departs_at, leg.ends_at))
+    }
+  }
+
+  Journey { origin, destination: trip.route.to_place, departs_at, limits: trip.limits }
+}
+
+// Returns the alternative that the trip's owner is offered.
+fn Run.compare_trip(self, trip: SavedTrip) -> Itinerary? {
+  reply = @travelers[trip.traveler].get("/trips/{trip.id}")
+  expect itinerary_at(reply, "route") == trip.route
+
+  unsafe = trip.legs_ahead().filter(leg => not @allows(leg, trip.limits))
+  is_over = trip.route.arrives_at <= Clock.now()
+  expect reply.text_at("status")
+    == if is_over { "finished" } else if unsafe.is_empty() { "on_track" } else { "broken" }
+
+  var link_ids = Set<Int>(), closure_ids = Set<Int>()
+  for problem in json.parse(reply.body).at("problems").items() {
+    link_ids.add(problem.at("link_id").int())
+    cause = problem.at("cause")
+    if cause.at("type").text() == "closure" { closure_ids.add(cause.at("id").int()) }
+  }
+
+  expect link_ids == Set.of(unsafe.map(leg => leg.link_id))
+  expect closure_ids == Set.of(@city.closures.filter(each => trip.meets(each)).map(each => each.id))
+
+  alternative = itinerary_at(reply, "alternative")
+  if unsafe.is_empty() {
+    expect alternative is none
+  } else {
+    @expect_best(alternative, @rest_of(trip))
+  }
+
+  alternative
+}
+
+data Entry { trip_id: Int, route: Itinerary, alternative: Itinerary? }
+data Page is json.Json { items: List<Entry>, next: Text? }
+
+fn broken_by(closure: Closure) -> List<Entry> {
+  var entries = List<Entry>(), after = ""
+  loop {
+    reply = moderator().get("/closures/{closure.id}/broken-trips?limit=2&after={after}")
+    page = json.decode_strict<Page>(reply.body)
+    entries.extend(page.items)
+    after = page.next else return entries
+  }
+}
+
+fn Run.compare_trips(self) {
+  entries = @trips.map(trip => {
+    (trip, Entry { trip_id: trip.id, route: trip.route, alternative: @compare_trip(trip) })
+  })
+
+  for closure in @city.closures {
+    expect broken_by(closure)
+      == entries.filter_map(((trip, entry)) => if trip.meets(closure) { entry } else { none })
+  }
+}
+
 fn play(steps: [Step], plan: Plan) {
   with_server(() => {
     var run = Run.new()
+    run.save_trip(0, run.journey(plan))
     for at, step in steps {
       slot = 4s + 2s * at
       wait(this_minute() + slot - Clock.now())
       run.take_step(step)
       run.compare_route(run.journey(plan))
       run.compare_reports()
+      run.compare_trips()
       expect Clock.now() - this_minute() < slot + 2s
     }
   })
