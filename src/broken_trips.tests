@@ -1,3 +1,4 @@
+import json
 import keys
 import tasks
 import server/scenarios { TestClient, anonymous, wait }
@@ -36,6 +37,30 @@ test "a closure breaks just the trips that are on its link during it" {
     expect broken_by(open_ended, carris) == [ids[2], ids[3]]
     expect carris.get("/closures/{open_ended}/broken-trips").json_at("items.0.alternative")
       == "null"
+  })
+}
+
+test "the list and a trip's own status agree to the microsecond" {
+  with_server(() => {
+    ann = add_account("ann", :traveler)
+    trip_id = save_trip(ann, "12:00").int_at("id")
+    closure_id = close(moderator(), santa_justa, "12:00", none)
+
+    // She's in the elevator from the second of these times up to the fifth.
+    edges = ["03:59.999999", "04:00", "04:00.000001", "06:59.999999", "07:00", "07:00.000001"].map(
+      clock => "2027-03-01T12:{clock}Z"
+    )
+    for start in 0..edges.size {
+      for end in start + 1..=edges.size {
+        dates = json.object().put("starts_at", edges[start]).put("ends_at", edges.get(end))
+        amended = moderator().put("/closures/{closure_id}", dates.put("reason", "Repairs").finish())
+        expect amended.status() == 204
+
+        is_broken = start < 4 and end > 1
+        expect broken_by(closure_id, moderator()).has(trip_id) == is_broken
+        expect (ann.get("/trips/{trip_id}").text_at("status") == "broken") == is_broken
+      }
+    }
   })
 }
 
