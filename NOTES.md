@@ -1,7 +1,8 @@
 # Notes
 
 ## Open questions about the spec
-- **Who sees the trips that a closure breaks?** A saved trip tells where a disabled person will be, and when. So a traveler sees only their own. The operator who posted the closure, and moderators, see each broken route and its alternative, but not whose it is, its name or the traveler's limits.
+- **Who sees the trips that a closure breaks?** A saved trip tells where a disabled person will be, and when. So a traveler sees only their own. The operator who posted the closure, and moderators, see each broken route and its alternative, but not whose it is, its name or the traveler's limits. The two routes do hint at those limits, and an operator could narrow them down by trying closures.
+- **May a trip's id be a counter?** It is one, so a traveler who saves two trips can tell how many others were saved in between, though not by whom, or for where or when. Random ids would hide that, but lists would lose their order.
 - **How long does a report last?** Two hours from when it was made or last confirmed. A route may wait for that time to pass, though the obstacle may still be there.
 - **Who may report?** One report blocks a link for everyone, so reporting takes an account, and moderators hand those out. Anyone may read the network and plan a route.
 - **Does an operator run particular links?** No. Any operator may close or clear any link, but can't change another operator's closure.

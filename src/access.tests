@@ -1,7 +1,8 @@
 import keys
 import server/access_test { Customer }
-import server/scenarios
+import server/scenarios { anonymous }
 import server/test_db
+import server/two_worlds
 import ./scenes { add_account, moderator, santa_justa, with_server }
 
 with scenarios
@@ -59,4 +60,45 @@ test "each route keeps travelers apart, and out of what operators and moderators
     :shared_input("POST /trips", "from_place"),
     :shared_input("POST /trips", "to_place"),
   ])
+}
+
+test "someone who doesn't run a closure can't tell whether another traveler has a trip" {
+  set_time_limit(5m)
+  two_worlds.run(with_server, worlds => {
+    (ann, bo) = (add_account("ann", :traveler), add_account("bo", :traveler))
+    emel = add_account("emel", :operator)
+    _ = scenes.save_trip(bo, "12:00")
+
+    // Ids count all the trips that were ever saved (see NOTES.md), so both worlds use one up.
+    _ = worlds.secretly_either(
+      owner: ann,
+      outsiders: [bo, emel, anonymous()],
+      () => scenes.save_trip(ann, "12:00"),
+      () => ann.delete("/trips/{scenes.save_trip(ann, "18:00", "Never mind").int_at("id")}"),
+    )
+
+    closure_id = scenes.close(moderator(), santa_justa, "12:00", "14:00")
+    worlds.also_get(["/trips?limit=1", "/closures/{closure_id}/broken-trips?limit=1"])
+  })
+}
+
+test "those who run a closure can't tell a trip's owner, name or limits" {
+  set_time_limit(5m)
+  two_worlds.run(with_server, worlds => {
+    (ann, bo) = (add_account("ann", :traveler), add_account("bo", :traveler))
+    carris = add_account("carris", :operator)
+
+    // These limits lead to the same route and the same alternative as the usual ones.
+    limits = `"max_slope_percent": 7, "max_curb_mm": 25, "min_width_mm": 750`
+    _ = worlds.secretly_either(
+      owner: ann,
+      outsiders: [carris, moderator()],
+      () => scenes.save_trip(ann, "12:00"),
+      () => scenes.save_trip(bo, "12:00", "Chemotherapy", limits),
+    )
+
+    closure_id = scenes.close(carris, santa_justa, "12:00", "14:00")
+    listed = carris.get("/closures/{closure_id}/broken-trips")
+    expect scenes.links_of(listed, "items.0.alternative.") == [1, 4, 5, 6]
+  })
 }

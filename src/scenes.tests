@@ -85,12 +85,17 @@ pub fn report(traveler: TestClient, link_id: Int) -> Reply {
 }
 
 // Saves the journey of `route_to_carmo`.
-pub fn save_trip(traveler: TestClient, clock: Str, name: Str = "To the dentist") -> Reply {
+pub fn save_trip(
+  traveler: TestClient,
+  clock: Str,
+  name: Str = "To the dentist",
+  limits: Str = `"max_slope_percent": 6, "max_curb_mm": 20, "min_width_mm": 800`,
+) -> Reply {
   traveler.post(
     "/trips",
     """
       \{"name": {json.quote(name)}, "from_place": {rossio}, "to_place": {carmo},
-       "departs_at": "{today(clock)}", "max_slope_percent": 6, "max_curb_mm": 20, "min_width_mm": 800}
+       "departs_at": "{today(clock)}", {limits}}
       """,
   )
 }
