@@ -381,3 +381,13 @@ test "the server agrees with a plain model" (steps: Steps, plan: Plan) {
   set_time_limit(120s)
   play(steps, plan)
 }
+
+// Drawn steps seldom get here.
+test "a report reaches the planner until its last minute" {
+  play([:report(0, 0), :pause_until_reports_run_out(3), :pause(1), :pause(1), :pause(1)], Plan {
+    origin: 0,
+    destination: 1,
+    start: 0,
+    chair: :least,
+  })
+}
