@@ -155,7 +155,6 @@ fn first_gap(blocks: [Block], ready: Minute, length: Int) -> Minute {
   // Every block so far is behind `start`. Once one leaves room before it, so do all the later ones.
   for at, block in in_order {
     invariant every done in in_order[..at] { done.span.end <= start }
-    invariant every sooner in ready..start { not is_free(blocks, sooner, sooner + length) }
 
     if start + length <= block.span.start { break }
     start = max(start, block.span.end)

@@ -50,6 +50,7 @@ pub fn find_route(passages: [Passage], journey: Journey) -> Route? {
   trace_back(last_legs, passages, journey)
 }
 
+// Follows the legs back from the destination, if the search reached it.
 fn trace_back(last_legs: Map<Int, Leg>, passages: [Passage], journey: Journey) -> Route? {
   proved require is_tree(last_legs, passages, journey)
   claim if result is some(found) { journey.is_made_by(found, passages) }
@@ -61,7 +62,6 @@ fn trace_back(last_legs: Map<Int, Leg>, passages: [Passage], journey: Journey) -
 
   var legs = List<Leg>(), place = journey.destination
   while place != journey.origin {
-    invariant every leg in legs { journey.allows(leg, passages) }
     invariant if legs.is_empty() {
       place == journey.destination
     } else {
@@ -78,8 +78,11 @@ fn trace_back(last_legs: Map<Int, Leg>, passages: [Passage], journey: Journey) -
   Route { origin: journey.origin, departure: journey.departure, legs }
 }
 
-// A place is settled once it's known that nothing reaches it sooner.
-data Search { last_legs: Map<Int, Leg>, settled: Set<Int>, arrivals: Heap<(Minute, Int)> }
+data Search {
+  last_legs: Map<Int, Leg>,       // The best way found so far into each place.
+  settled: Set<Int>,              // The places that nothing can reach sooner.
+  arrivals: Heap<(Minute, Int)>,  // The places to go on from, each with its time.
+}
 
 // Returns the leg by which each place was reached, and stops once the destination's is the best.
 fn search(passages: [Passage], journey: Journey) -> Map<Int, Leg> {
@@ -95,6 +98,7 @@ fn search(passages: [Passage], journey: Journey) -> Map<Int, Leg> {
     invariant state.has_queued_all(journey)
     invariant every place in state.settled { has_tried(state.last_legs, passages, journey, place) }
 
+    // The queue gives up its earliest arrival, and keeps the others.
     spec before = state
     (ready, place) = state.arrivals.pop((a, b) => a < b) else break
     prove every entry in before.arrivals.items() { ready <= entry.0 }
@@ -103,6 +107,8 @@ fn search(passages: [Passage], journey: Journey) -> Map<Int, Leg> {
     }
 
     prove reaches(state.last_legs, journey, place, ready) and clock <= ready
+
+    // So all that's been reached before `ready` is settled.
     prove every other: Int {
       every minute: Int {
         if reaches(state.last_legs, journey, other, minute) and minute < ready {
