@@ -22,10 +22,17 @@ import ./trip_rows { TripRow }
 pub fn add_routes(edit router: http.Router<Text>) {
   router.with(journeys.many_searches, group => group.read("GET /trips", list_trips))
   router.query("GET /trips/:id", show_trip)
-  router.change_then("POST /trips", add_trip, show_saved)
-  router.change_then("POST /trips/:id/replan", replan_trip, find_view)
+  router.with(search_in_change, group => {
+    group.change_then("POST /trips", add_trip, show_saved)
+    group.change_then("POST /trips/:id/replan", replan_trip, find_view)
+  })
+
   router.change("DELETE /trips/:id", delete_trip)
 }
+
+// A change reads the network and searches it without a pause. On the largest network that comes
+// close to the usual limit on CPU time, so a slower machine would answer 500.
+const search_in_change = http.Options { cpu: 2s }
 
 const max_trips_per_traveler = 200
 
