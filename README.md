@@ -54,20 +54,28 @@ A moderator may do all that an operator may, and an operator all that a traveler
 `hours` is in Lisbon's local time, as in `[{"days": ["sat", "sun"], "opens": "07:00", "closes": "23:00"}]`, and `[]` means always open. Other times are RFC 3339, and replies give them in UTC. Lists of closures, reports and trips come in pages, so pass a reply's `next` as `after`. A write that's repeated with the same `Idempotency-Key` header is only made once, apart from a new token.
 
 ## What's proved, and what's tested
-The rules are in src/routing, which does no input or output.
+The rules are in src/routing, which does no input or output. A leg is *safe* if it's no steeper, narrower or higher at a curb than the traveler's limits, is within its link's opening hours, and overlaps no closure, nor the two hours after a report was made or last confirmed. The one exception is a report with a strictly newer all-clear.
 
-**Proved,** for any links, closures, reports and all-clears that the planner is given:
-- No leg of a route or of an alternative is steeper, narrower or higher at a curb than the traveler's limits.
-- No leg overlaps a closure of its link, or the two hours after a report was made or last confirmed.
-- The one exception is a report with a strictly newer all-clear. An older all-clear, or a tie, leaves the report in force and shown as active.
-- An itinerary's travel and waiting minutes are the sums of its legs', none is negative, and they add up exactly to its total, which is the time from its departure to its arrival.
-- A saved trip is only called `on_track` if each leg that's still ahead meets the first three of these.
+**Proved,** for any links, closures, reports and all-clears that the planner is given, as long as no two links share an id:
+- Every leg of a route or of an alternative is safe.
+- If safe legs can make a journey within 24 hours, a route is found, and none arrives sooner.
+- An older all-clear, or a tie, leaves a report in force and shown as active.
+- An opening runs from the last time that Lisbon's clocks show its `opens` to the first that they show its `closes`.
+- An itinerary has its route's legs, departure and arrival, and each wait is on the leg that it comes before. Its travel and waiting minutes are the sums of its legs', none is negative, and they add up exactly to its total, which is the time from its departure to its arrival.
+- A saved trip is `finished` just when its departure and all its legs have passed, and `broken` just when a leg that's still ahead isn't safe. Its `problems` name exactly the closures that are in force on such legs.
+- A broken trip has an alternative whenever there's one, and none arrives sooner. It has the trip's limits and destination, starts from the next stop as NOTES.md describes, and never leaves in the past or earlier than planned.
+- The entry that a closure's list makes for a broken trip has the alternative that its owner is offered. It tells nothing of their limits, beyond what its two routes do.
+- `GET /route` and `POST /trips` plan for the places, time and limits that were asked for, on the network that they read. Replanning saves nothing but that trip's own alternative.
 
-**Checked on every call:** each leg starts where the last one ended, and no earlier.
+**Where the proofs stop.** They cover calls that return, and so don't rule out a panic or a timeout. They trust Stet's libraries and its time zone data. They can't see what a SQL statement reads or writes, or the JSON that's sent.
+
+**Checked on every call:** each leg starts where the last one ended, and no earlier. Lisbon's clocks are on UTC or up to two hours ahead, which the search for openings relies on.
 
 **Only tested:**
-- That a route is found whenever there's one, and that none arrives sooner. The planner is compared with a model that moves the clock a minute at a time.
-- Opening hours, which are compared with a clock in Lisbon, across both of the year's changes.
-- The handlers and their SQL: reading each link's closures, reports and latest all-clear for the planner, saving trips, and picking out those that a closure breaks.
-- Who may see and change what, retries, and requests that race.
-- The largest network, which test/largest.py runs through the built server. There a route takes about 0.1 s, and a page of 20 alternatives about 1 s.
+- The SQL: reading each link's closures, reports and latest all-clear for the planner, and saving and loading trips. src/main.tests takes drawn steps on the real server and on a plain model, and compares a route, the reports and the trips after each one.
+- Which trips are on a closure's list, since SQL picks those out. It's compared with the model and with each trip's own `problems`, and to the microsecond at both ends of a leg.
+- An opening at a time that the clocks skip. Hours are compared with a clock in Lisbon, across both of the year's changes.
+- Which cause a problem gives, if it isn't a closure.
+- Who may see and change what. src/access.tests also runs the server in two worlds, and compares the replies. Other travelers can't tell whether someone has a trip, and those who run a closure can't tell a trip's owner, name or limits. NOTES.md says what ids and routes do give away.
+- That valid requests are accepted, retries, and requests that race.
+- The largest network, which test/largest.py runs through the built server. There a route takes 0.1 to 0.2 s, and a page of 20 alternatives 1 to 2 s.
