@@ -65,7 +65,7 @@ The rules are in src/routing, which does no input or output. A leg is *safe* if 
 - A saved trip is `finished` just when its departure and all its legs have passed, and `broken` just when a leg that's still ahead isn't safe. Its `problems` name exactly the closures that are in force on such legs.
 - A broken trip has an alternative whenever there's one, and none arrives sooner. It has the trip's limits and destination, starts from the next stop as NOTES.md describes, and never leaves in the past or earlier than planned.
 - The entry that a closure's list makes for a broken trip has the alternative that its owner is offered. It tells nothing of their limits, beyond what its two routes do.
-- `GET /route` and `POST /trips` plan for the places, time and limits that were asked for, on the network that they read. Replanning saves nothing but that trip's own alternative.
+- `GET /route` and `POST /trips` plan for the places, time and limits that were asked for, on the network that they read. The route that replanning hands on to be saved is that trip's own alternative.
 
 **Where the proofs stop.** They cover calls that return, and so don't rule out a panic or a timeout. They trust Stet's libraries and its time zone data. They can't see what a SQL statement reads or writes, or the JSON that's sent.
 
