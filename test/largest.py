@@ -20,7 +20,7 @@ HOURS = [{"days": DAYS, "opens": a, "closes": b} for a, b in zip(CHANGES, CHANGE
 DEPARTURE = datetime.now(timezone.utc).replace(second=0, microsecond=0) + timedelta(hours=3)
 
 
-def call(method, path, body=None, status=200):
+def send(method, path, body=None, status=200):
     connection = http.client.HTTPConnection("127.0.0.1", int(os.environ["PORT"]), timeout=60)
     headers = {"authorization": f"Bearer {ADMIN}", "content-type": "application/json"}
     connection.request(method, path, body and json.dumps(body), headers)
@@ -28,6 +28,11 @@ def call(method, path, body=None, status=200):
     text = reply.read()
     connection.close()
     assert reply.status == status, (method, path, reply.status, text[:300])
+    return text
+
+
+def call(method, path, body=None, status=200):
+    text = send(method, path, body, status)
     return json.loads(text) if text.startswith(b"{") else None
 
 
@@ -55,11 +60,39 @@ def wait_until_up():
     raise TimeoutError("the server didn't start")
 
 
-def link(one, other, minutes):
+def link(one, other, minutes, hours=HOURS):
     return {
         "name": "ç" * 100, "kind": "ramp", "from_place": one, "to_place": other, "minutes": minutes,
-        "slope_percent": 6, "curb_mm": 20, "width_mm": 800, "hours": HOURS,
+        "slope_percent": 6, "curb_mm": 20, "width_mm": 800, "hours": hours,
     }
+
+
+def journey_along(places):
+    return {"from_place": places[0], "to_place": places[-1], "departs_at": after(0), **LIMITS}
+
+
+def add_slower_links(places, chain):
+    """Lists broken trips as the network grows, so that a page's work rises in small steps."""
+    trip = {"name": "Across town", **journey_along(places)}
+    trips = [add("/trips", trip) for _ in range(TRIPS_ON_A_PAGE)]
+    closure = {"starts_at": after(0), "ends_at": after(1200), "reason": "Repairs"}
+    closure_path = f"/closures/{add(f'/links/{chain[-1]}/closures', closure)}"
+
+    slower, seconds = [], 0
+    for i in range(LINKS - len(chain)):
+        at = i % len(chain)
+        slower.append(add("/links", link(places[at], places[at + 1], 2)))
+
+        # This goes on until a page is well past the usual limit on CPU time, which is 0.25 s.
+        if i % 40 == 0 and seconds < 0.4:
+            for listing in [f"{closure_path}/broken-trips", "/trips"]:
+                began = time.monotonic()
+                assert send("GET", listing).count(b'"alternative":{') == TRIPS_ON_A_PAGE
+                seconds = time.monotonic() - began
+
+    for path in [closure_path, *(f"/trips/{trip_id}" for trip_id in trips)]:
+        call("DELETE", path, status=204)
+    return slower
 
 
 def build_network():
@@ -70,8 +103,11 @@ def build_network():
 
     places = [add("/places", {"name": f"Place {i}"}) for i in range(PLACES)]
     pairs = list(zip(places, places[1:]))
-    chain = [add("/links", link(*pair, 1)) for pair in pairs]
-    slower = [add("/links", link(*pairs[i % len(pairs)], 2)) for i in range(LINKS - len(chain))]
+    chain = [add("/links", link(*pair, 1, hours=[])) for pair in pairs]
+    slower = add_slower_links(places, chain)
+    for link_id, pair in zip(chain, pairs):
+        call("PUT", f"/links/{link_id}", link(*pair, 1), 204)
+
     assert call("POST", "/places", {"name": "One more"}, 409)["code"] == "over_quota"
     assert call("POST", "/links", link(*pairs[0], 1), 409)["code"] == "over_quota"
     return places, chain, slower
@@ -92,7 +128,7 @@ def main():
     for link_id in slower[:CLOSURES - 1]:
         add(f"/links/{link_id}/closures", {"starts_at": after(0), "reason": "ç" * 500})
 
-    journey = {"from_place": places[0], "to_place": places[-1], "departs_at": after(0), **LIMITS}
+    journey = journey_along(places)
     path = "/route?" + "&".join(f"{name}={value}" for name, value in journey.items())
     check_itinerary(timed("plan a route", lambda: call("GET", path)), len(chain), len(chain))
     with ThreadPoolExecutor(16) as pool:
