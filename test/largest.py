@@ -71,9 +71,14 @@ def journey_along(places):
     return {"from_place": places[0], "to_place": places[-1], "departs_at": after(0), **LIMITS}
 
 
+def route_path(journey):
+    return "/route?" + "&".join(f"{name}={value}" for name, value in journey.items())
+
+
 def add_slower_links(places, chain):
-    """Lists broken trips as the network grows, so that a page's work rises in small steps."""
-    trip = {"name": "Across town", **journey_along(places)}
+    """Makes each read of the whole network as that grows, so that its work rises in small steps."""
+    journey = journey_along(places)
+    trip = {"name": "Across town", **journey}
     trips = [add("/trips", trip) for _ in range(TRIPS_ON_A_PAGE)]
     closure = {"starts_at": after(0), "ends_at": after(1200), "reason": "Repairs"}
     closure_path = f"/closures/{add(f'/links/{chain[-1]}/closures', closure)}"
@@ -85,6 +90,8 @@ def add_slower_links(places, chain):
 
         # This goes on until a page is well past the usual limit on CPU time, which is 0.25 s.
         if i % 40 == 0 and seconds < 0.4:
+            for path in ["/links", route_path(journey), f"/trips/{trips[0]}"]:
+                send("GET", path)
             for listing in [f"{closure_path}/broken-trips", "/trips"]:
                 began = time.monotonic()
                 assert send("GET", listing).count(b'"alternative":{') == TRIPS_ON_A_PAGE
@@ -129,7 +136,7 @@ def main():
         add(f"/links/{link_id}/closures", {"starts_at": after(0), "reason": "ç" * 500})
 
     journey = journey_along(places)
-    path = "/route?" + "&".join(f"{name}={value}" for name, value in journey.items())
+    path = route_path(journey)
     check_itinerary(timed("plan a route", lambda: call("GET", path)), len(chain), len(chain))
     with ThreadPoolExecutor(16) as pool:
         timed("plan 32, 16 at a time", lambda: list(pool.map(lambda _: call("GET", path), range(32))))
@@ -145,6 +152,9 @@ def main():
         assert len(items) == TRIPS_ON_A_PAGE
         for item in items:
             check_itinerary(item["alternative"], len(chain), len(chain) + 1)
+
+    shown = timed("show a broken trip", lambda: call("GET", f"/trips/{trips[0]}"))
+    check_itinerary(shown["alternative"], len(chain), len(chain) + 1)
 
     replanned = timed("replan a trip", lambda: call("POST", f"/trips/{trips[0]}/replan"))
     assert replanned["status"] == "on_track"
