@@ -8,16 +8,13 @@ import server/owned
 import server/verbs { Verbs }
 import ./access
 import ./conditions
-import ./journeys
 import ./routing/passage { Passage }
 import ./routing/route { Itinerary }
 import ./routing/trip { Trip }
 import ./trip_rows { TripRow }
 
 pub fn add_routes(edit router: http.Router<Text>) {
-  router.with(journeys.many_searches, group => {
-    group.read("GET /closures/:id/broken-trips", list_broken_trips)
-  })
+  router.read("GET /closures/:id/broken-trips", list_broken_trips)
 }
 
 // An operator may see this, so it has no owner, name or limits.

@@ -14,10 +14,6 @@ import ./routing/route { Itinerary }
 
 pub fn add_routes(edit router: http.Router<Text>) { router.read("GET /route", plan_route) }
 
-// For a route that makes a search for each trip on a page. On the largest network that takes most
-// of a second, which is past the usual limit on a request's CPU time.
-pub const many_searches = http.Options { slow: :finish }
-
 pub data JourneyRequest is Json, http.Query {
   from_place: Int,
   to_place: Int,

@@ -20,9 +20,9 @@ import ./routing/trip { Outlook, Trip }
 import ./trip_rows { TripRow }
 
 pub fn add_routes(edit router: http.Router<Text>) {
-  router.with(journeys.many_searches, group => group.read("GET /trips", list_trips))
-  router.query("GET /trips/:id", show_trip)
-  router.with(search_in_change, group => {
+  router.read("GET /trips", list_trips)
+  router.with(search_in_transaction, group => {
+    group.query("GET /trips/:id", show_trip)
     group.change_then("POST /trips", add_trip, show_saved)
     group.change_then("POST /trips/:id/replan", replan_trip, find_view)
   })
@@ -30,9 +30,9 @@ pub fn add_routes(edit router: http.Router<Text>) {
   router.change("DELETE /trips/:id", delete_trip)
 }
 
-// A change reads the network and searches it without a pause. On the largest network that comes
-// close to the usual limit on CPU time, so a slower machine would answer 500.
-const search_in_change = http.Options { cpu: 2s }
+// A transaction reads the network and searches it without a pause. On the largest network that
+// comes close to the usual limit on CPU time, so a slower machine would answer 500.
+const search_in_transaction = http.Options { cpu: 2s }
 
 const max_trips_per_traveler = 200
 
@@ -77,7 +77,9 @@ fn find_view(traveler: SignedIn<Text>, edit tx: Tx, id: Int) -> TripView? {
   found.view(conditions.passages(edit tx), now)
 }
 
-// Each trip may need a search, so those are made once the connection has been given back.
+// Each trip may need a search, so those are made once the connection has been given back. A plain
+// read may then go on past the limit on CPU time, whereas one with the option `slow` gets 500 if it
+// passes that outside `compute`.
 fn list_trips(
   traveler: SignedIn<Text>,
   request: http.Request,
