@@ -148,3 +148,17 @@ test "a trip that has begun is replanned from its next stop, and one that's over
     expect ann.post("{path}/replan", "").text_at("code") == "finished"
   })
 }
+
+test "the link that a traveler is on can still break their trip after they replan" {
+  with_server(() => {
+    ann = add_account("ann", :traveler)
+    path = "/trips/{save_trip(ann, "09:01").int_at("id")}"
+    (link_id, minutes) = each((1, 2), (santa_justa, 6))
+    wait(1m * minutes)
+    expect ann.post("{path}/replan", "").text_at("status") == "on_track"
+
+    closure_id = close(moderator(), link_id, "09:00", none)
+    expect ann.get(path).text_at("status") == "broken"
+    expect moderator().get("/closures/{closure_id}/broken-trips").int_at("items.size") == 1
+  })
+}
