@@ -135,6 +135,15 @@ fn replan_trip(traveler: SignedIn<Text>, edit tx: Tx, id: Int) -> Saved {
     }
   }
 
+  // Nobody is lost track of while they're on a link.
+  claim before trip_rows.replace_route(_, _, _, planned) {
+    any find(_, _, _) returned some(found) {
+      any conditions.passages(_) returned passages {
+        any conditions.now(_) returned now { found.trip.is_continued_by(planned, passages, now) }
+      }
+    }
+  }
+
   trip = error.found(find(edit tx, traveler, id)).trip
   now = conditions.now(edit tx)
   if trip.is_finished(now) { fail error.conflict("this trip is over", code: "finished") }

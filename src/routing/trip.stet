@@ -120,6 +120,21 @@ spec fn Trip.is_finished_by(self, way: Route, passages: [Passage]) -> Bool {
   }
 }
 
+// Whether the traveler is partway along this leg, and can go on to its end.
+spec fn Trip.is_crossing(self, leg: Leg, passages: [Passage], now: Moment) -> Bool {
+  minutes.micros(leg.start) < now.micros()
+    and is_ahead(leg, now)
+    and planner.is_safe(leg, @limits, passages)
+}
+
+// Whether a route still has the leg that the traveler is on, so that a closure there would break
+// it.
+pub spec fn Trip.is_continued_by(self, way: Route, passages: [Passage], now: Moment) -> Bool {
+  every leg in @route.legs {
+    if has_each_link_once(passages) and @is_crossing(leg, passages, now) { way.legs.has(leg) }
+  }
+}
+
 // Returns the best route for the rest of the trip, within the same limits.
 pub fn Trip.replanned(self, passages: [Passage], now: Moment) -> Route? {
   claim if result is some(found) { @is_finished_by(found, passages) }
