@@ -29,5 +29,6 @@
 - A saved trip's route only changes when its owner replans it. Reports and moderators' edits can break it too. Nobody is notified, so a client has to ask.
 - An alternative keeps the trip's limits, and never leaves earlier than planned.
 - Once a trip has begun, the traveler is taken to have kept to its times. Legs behind them no longer count, and an alternative starts from their next stop, or from the start of their present link if that's the broken one.
+- Replanning keeps the link that the traveler is on, unless that's the broken one, so it can still break the trip. The saved route then starts with that link, which isn't counted in the 24 hours.
 - A closure that has ended, or a report that has expired, no longer breaks a trip, even on the link that the traveler is on.
 - There may be 1,000 places, 3,000 links, 14 openings for a link, 1,000 closures that haven't ended for an operator, and 200 saved trips for a traveler. A link takes 1 to 240 minutes, and times are in the years 2000 to 2999.

@@ -43,7 +43,7 @@ A moderator may do all that an operator may, and an operator all that a traveler
 | Traveler | `POST /reports/:id/confirmations` | Says that the obstacle is still there |
 | Traveler | `POST /trips` | `name`, and the fields of `GET /route` |
 | Traveler | `GET /trips`, `GET` or `DELETE /trips/:id` | Each has its `route`, a `status` (`on_track`, `broken` or `finished`), its `problems` and an `alternative` |
-| Traveler | `POST /trips/:id/replan` | Replaces the route with the best one now |
+| Traveler | `POST /trips/:id/replan` | Replaces the route with the best one now, after any link that the traveler is partway along |
 | Traveler | `GET /closures/:id/broken-trips` | Their own broken trips, with alternatives. The closure's operator and moderators get everyone's, without names |
 | Operator | `POST /links/:id/closures`, `PUT` or `DELETE /closures/:id` | `starts_at`, `reason`, and `ends_at` unless it's until further notice |
 | Operator | `POST /links/:id/all-clears` | `checked_at`. Gives the reports that still stand |
@@ -65,7 +65,8 @@ The rules are in src/routing, which does no input or output. A leg is *safe* if 
 - A saved trip is `finished` just when its departure and all its legs have passed, and `broken` just when a leg that's still ahead isn't safe. Its `problems` name exactly the closures that are in force on such legs.
 - A broken trip has an alternative whenever there's one, and none arrives sooner. It has the trip's limits and destination, starts from the next stop as NOTES.md describes, and never leaves in the past or earlier than planned.
 - The entry that a closure's list makes for a broken trip has the alternative that its owner is offered. It tells nothing of their limits, beyond what its two routes do.
-- `GET /route` and `POST /trips` plan for the places, time and limits that were asked for, on the network that they read. The route that replanning hands on to be saved is that trip's own alternative.
+- `GET /route` and `POST /trips` plan for the places, time and limits that were asked for, on the network that they read.
+- The route that replanning hands on to be saved is that trip's own alternative. If the traveler is partway along a safe leg, that leg stays in front of it.
 
 **Where the proofs stop.** They cover calls that return, and so don't rule out a panic or a timeout. They trust Stet's libraries and its time zone data. They can't see what a SQL statement reads or writes, or the JSON that's sent.
 

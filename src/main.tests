@@ -166,9 +166,26 @@ fn Run.replan(edit self, index: Int) {
     return
   }
 
-  planned = itinerary_at(reply, "route")
-  @expect_best(planned, @rest_of(trip))
-  @trips[index].route = planned else return
+  planned = itinerary_at(reply, "route") else return @expect_best(none, @rest_of(trip))
+  crossing =
+    trip.legs_ahead().first_where(leg => leg.starts_at < Clock.now() and @allows(leg, trip.limits))
+  onward = if crossing is some(leg) { after_first_leg(planned, leg) } else { planned }
+  @expect_best(onward, @rest_of(trip))
+  @trips[index].route = planned
+}
+
+// Expects `way` to begin with `leg`, and returns the rest of it.
+fn after_first_leg(way: Itinerary, leg: route.ItineraryLeg) -> Itinerary {
+  expect (way.from_place, way.departs_at) == (leg.from_place, leg.starts_at)
+  expect way.legs[0] == route.ItineraryLeg { ..leg, wait_minutes: 0 }
+  Itinerary {
+    ..way,
+    from_place: leg.to_place,
+    departs_at: leg.ends_at,
+    total_minutes: way.total_minutes - leg.travel_minutes,
+    travel_minutes: way.travel_minutes - leg.travel_minutes,
+    legs: copy way.legs[1..],
+  }
 }
 
 fn Run.take_step(edit self, step: Step) {
@@ -387,6 +404,15 @@ test "a report reaches the planner until its last minute" {
   play([:report(0, 0), :pause_until_reports_run_out(3), :pause(1), :pause(1), :pause(1)], Plan {
     origin: 0,
     destination: 1,
+    start: 0,
+    chair: :least,
+  })
+}
+
+test "a traveler replans on each of their links in turn" {
+  play([:pause(1), :replan(0), :report(0, 1), :replan(0), :pause(2), :replan(0)], Plan {
+    origin: 0,
+    destination: 2,
     start: 0,
     chair: :least,
   })

@@ -126,11 +126,14 @@ fn show_saved(traveler: SignedIn<Text>, edit tx: Tx, id: Int) -> Created<TripVie
 
 // Takes the alternative, or goes back to a quicker way that has reopened.
 fn replan_trip(traveler: SignedIn<Text>, edit tx: Tx, id: Int) -> Saved {
-  // A trip's route is only replaced by its own alternative.
+  // A trip's route is only replaced by its own alternative, and the leg that leads up to that.
   claim before trip_rows.replace_route(_, _, changed, planned) {
     changed == id and any find(_, _, asked) returned some(found) {
       asked == id and any conditions.passages(_) returned passages {
-        any conditions.now(_) returned now { found.trip.replanned(passages, now) == planned }
+        any conditions.now(_) returned now {
+          found.trip.replanned(passages, now) is some(alternative)
+            and found.trip.joins(planned, alternative, passages, now)
+        }
       }
     }
   }
@@ -148,7 +151,7 @@ fn replan_trip(traveler: SignedIn<Text>, edit tx: Tx, id: Int) -> Saved {
   now = conditions.now(edit tx)
   if trip.is_finished(now) { fail error.conflict("this trip is over", code: "finished") }
 
-  planned = trip.replanned(conditions.passages(edit tx), now) else fail journeys.no_route()
+  planned = trip.switched(conditions.passages(edit tx), now) else fail journeys.no_route()
   trip_rows.replace_route(edit tx, traveler, id, planned)
   replies.saved(id)
 }

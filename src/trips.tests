@@ -139,12 +139,21 @@ test "a trip that has begun is replanned from its next stop, and one that's over
   with_server(() => {
     ann = add_account("ann", :traveler)
     path = "/trips/{save_trip(ann, "09:01").int_at("id")}"
+    planned = ann.get(path).json_at("route")
     wait(2m)
     replanned = ann.post("{path}/replan", "")
-    expect links_of(replanned, "route.") == [santa_justa]
-    expect replanned.text_at("route.departs_at") == today("09:05")
+    expect replanned.json_at("route") == planned
 
-    wait(6m)
+    // She finishes the first link, and goes round from there.
+    _ = close(moderator(), santa_justa, "09:00", none)
+    detour = ann.post("{path}/replan", "")
+    expect links_of(detour, "route.") == [1, 4, 5, 6] and detour.text_at("status") == "on_track"
+    expect detour.text_at("route.legs.1.starts_at") == today("09:05")
+
+    wait(3m)
+    expect links_of(ann.post("{path}/replan", ""), "route.") == [4, 5, 6]
+
+    wait(68m)
     expect ann.post("{path}/replan", "").text_at("code") == "finished"
   })
 }

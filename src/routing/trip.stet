@@ -166,8 +166,55 @@ pub fn Trip.replanned(self, passages: [Passage], now: Moment) -> Route? {
   planner.find_route(passages, Journey { origin, destination, departure, limits: @limits })
 }
 
-// Where and when the traveler can next change course, if they've kept to the plan so far. Someone
-// who's on a link goes on to its end, unless that's the link that's out of use.
+// Whether `way` is `alternative`, with nothing in front but a leg that the traveler is crossing.
+pub spec fn Trip.joins(
+  self,
+  way: Route,
+  alternative: Route,
+  passages: [Passage],
+  now: Moment,
+) -> Bool {
+  way == alternative or any leg in @route.legs {
+    @is_crossing(leg, passages, now)
+      and way.origin == leg.from_place
+      and way.departure == leg.start
+      and way.legs == [leg] + alternative.legs
+  }
+}
+
+// Returns the route to save for a traveler who takes the alternative.
+pub fn Trip.switched(self, passages: [Passage], now: Moment) -> Route? {
+  claim if result is some(way) { @is_continued_by(way, passages, now) }
+  claim if @replanned(passages, now) is some(found) {
+    result is some(way) and @joins(way, found, passages, now)
+  } else {
+    result is none
+  }
+
+  found = try @replanned(passages, now)
+  leg = @leg_to_finish(passages, now) else return found
+  Route { origin: leg.from_place, departure: leg.start, legs: [leg] + found.legs }
+}
+
+// Someone who's on a link goes on to its end, unless that's the link that's out of use.
+fn Trip.leg_to_finish(self, passages: [Passage], now: Moment) -> Leg? {
+  claim if result is some(leg) { @route.legs.has(leg) and @is_crossing(leg, passages, now) }
+  claim every leg in @route.legs {
+    if has_each_link_once(passages) and @is_crossing(leg, passages, now) { result == leg }
+  }
+
+  proof route.legs_are_in_order(@route)
+  leg = try @next_leg(now)
+  has_begun = leg.start < minutes.round_up(now)
+  if has_begun and causes(leg, @limits, passages).is_empty() { leg } else { none }
+}
+
+// The first leg that isn't behind the traveler.
+fn Trip.next_leg(self, now: Moment) -> read Leg? {
+  @route.legs.first_where(leg => leg.end > minutes.round_down(now))
+}
+
+// Where and when the traveler can next change course, if they've kept to the plan so far.
 fn Trip.next_stop(self, passages: [Passage], now: Moment) -> (Int, Minute) {
   claim every place: Int {
     every minute: Int {
@@ -178,15 +225,9 @@ fn Trip.next_stop(self, passages: [Passage], now: Moment) -> (Int, Minute) {
   }
 
   proof route.legs_are_in_order(@route)
+  if @leg_to_finish(passages, now) is some(leg) { return (leg.to_place, leg.end) }
   ready = max(@route.departure, minutes.round_up(now))
-  leg = @route.legs.first_where(each => each.end > minutes.round_down(now))
-    else return (@route.destination(), ready)
-
-  if leg.start < ready and causes(leg, @limits, passages).is_empty() {
-    (leg.to_place, leg.end)
-  } else {
-    (leg.from_place, ready)
-  }
+  (@next_leg(now)?.from_place else @route.destination(), ready)
 }
 
 fn causes(leg: Leg, limits: Limits, passages: [Passage]) -> List<Cause> {
