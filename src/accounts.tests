@@ -15,3 +15,10 @@ test "only moderators hand out tokens, and a new token ends the last one" {
     expect ann.post("/accounts/2/token", "").status() == 401
   })
 }
+
+test "the first moderator's token is a setting, so asking for a new one is refused" {
+  with_server(() => {
+    refused = moderator().post("/accounts/1/token", "")
+    expect refused.status() == 409 and refused.text_at("code") == "admin_token"
+  })
+}
