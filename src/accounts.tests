@@ -1,5 +1,6 @@
 import keys
-import server/scenarios { anonymous }
+import server/scenarios { TestClient, anonymous }
+import ./access
 import ./scenes { moderator, with_server }
 
 with scenarios
@@ -20,5 +21,26 @@ test "the first moderator's token is a setting, so asking for a new one is refus
   with_server(() => {
     refused = moderator().post("/accounts/1/token", "")
     expect refused.status() == 409 and refused.text_at("code") == "admin_token"
+  })
+}
+
+test "however often it's replaced, just an account's latest token signs in" {
+  with_server(() => {
+    roles = access.Role.all
+    holders = [moderator()] + roles.map(role => scenes.add_account(role.name, role))
+    for at, holder in holders {
+      var tokens: List<TestClient> = [holder]
+      for _ in 0..2 {
+        reply = moderator().post("/accounts/{at + 1}/token", "")
+        if reply.status() == 201 {
+          tokens.push(scenes.with_token("new", reply.text_at("token")))
+        }
+
+        expect tokens.map(token => token.get("/trips").status())
+          == List.filled(tokens.size - 1, 401) + [200]
+      }
+
+      expect at == 0 or tokens.size == 3
+    }
   })
 }
