@@ -49,7 +49,7 @@ A moderator may do all that an operator may, and an operator all that a traveler
 | Operator | `POST /links/:id/all-clears` | `checked_at`. Gives the reports that still stand |
 | Moderator | `POST /places`, `PUT` or `DELETE /places/:id` | `name` |
 | Moderator | `POST /links`, `PUT` or `DELETE /links/:id` | `name`, `kind` (`sidewalk`, `ramp` or `elevator`), `from_place`, `to_place`, `minutes`, `slope_percent`, `curb_mm`, `width_mm` and `hours` |
-| Moderator | `POST /accounts`, `POST /accounts/:id/token` | `name` and `role`. A new token ends the last |
+| Moderator | `POST /accounts`, `POST /accounts/:id/token` | `name` and `role`. A new token ends the last. Account 1 only has ADMIN_TOKEN, so change that instead |
 
 `hours` is in Lisbon's local time, as in `[{"days": ["sat", "sun"], "opens": "07:00", "closes": "23:00"}]`, and `[]` means always open. Other times are RFC 3339, and replies give them in UTC. Lists of closures, reports and trips come in pages, so pass a reply's `next` as `after`. A write that's repeated with the same `Idempotency-Key` header is only made once, apart from a new token.
 

@@ -1,4 +1,5 @@
 // Moderators add accounts, and hand out their tokens.
+import error
 import json { Json }
 import server/auth
 import server/db { Tx }
@@ -27,6 +28,10 @@ fn add_account(moderator: Moderator, edit tx: Tx, new: NewAccount) -> Created<Ad
 
 // The account's last token stops working. `must_change` fails with 404 if no row matches.
 fn replace_token(moderator: Moderator, edit tx: Tx, id: Int) -> http.Response {
+  if id == access.admin_id {
+    fail error.conflict("change ADMIN_TOKEN to replace this account's token", code: "admin_token")
+  }
+
   token = auth.new_token()
   tx.must_change(
     "update {access.accounts_for(moderator)} set token_hash = {token.hash} where id = {id}"

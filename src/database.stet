@@ -119,5 +119,13 @@ pub Migrations is db.Schema {
         create index trip_leg_by_link on trip_leg (link_id, ends_at)
         """,
     ),
+    db.step(
+      "store_no_admin_token",
+      """
+        update account set token_hash = null where id = 1;
+        alter table account add constraint admin_token_is_a_setting
+          check (id <> 1 or token_hash is null)
+        """,
+    ),
   ]
 }
