@@ -43,6 +43,12 @@ test "a time that the clocks show twice, or skip, is read on the safe side" {
   expect closed_spans([opening([:sun], "01:10", "01:50")], spring) == [spring]
 }
 
+test "a link that closes at a skipped time is open until the clocks go forward" {
+  spring = between("2027-03-28T00:00:00Z", "2027-03-28T03:00:00Z")
+  expect closed_spans([opening([:sat], "06:30", each("01:00", "01:30"))], spring)
+    == [between("2027-03-28T01:00:00Z", "2027-03-28T03:00:00Z")]
+}
+
 test "an opening just after midnight in summer is found from the day before in UTC" {
   sunday_night = between("2027-07-04T22:00:00Z", "2027-07-04T23:30:00Z")
   expect closed_spans([opening([:mon], "00:00", "06:00")], sunday_night)
