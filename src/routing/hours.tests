@@ -79,6 +79,23 @@ fn sign_says_open(hours: [Opening], minute: Minute) -> Bool {
   })
 }
 
+// A link may be taken as closed in the hour after the clocks change, since its timer may be an hour
+// out. So it may in the hour before they go back, whose times are about to come again.
+fn expect_as_the_sign_says(hours: [Opening], window: Span) {
+  change = lisbon.next_change(minutes.moment(window.start) - 2h) else panic("the clocks change")
+  goes_back = lisbon.offset_at(change).seconds == 0
+  unclear_from = minutes.round_down(change) - if goes_back { 60 } else { 0 }
+  closed = closed_spans(hours, window)
+  for minute in window.start..window.end {
+    is_open = not closed.any(span => span.start <= minute < span.end)
+    if unclear_from <= minute < minutes.round_down(change) + 60 {
+      expect not is_open or sign_says_open(hours, minute)
+    } else {
+      expect is_open == sign_says_open(hours, minute)
+    }
+  }
+}
+
 type HalfHour = Int where 0 <= it < 48
 type MinuteOfWeek = Int where 0 <= it < 7 * 24 * 60
 
@@ -94,16 +111,16 @@ test "each minute is as the sign says, or closed when the clocks change" (
 
   for week in ["2027-01-04", "2027-03-27", "2027-07-05", "2027-10-30"] {
     start = at("{week}T00:00:00Z") + offset
-    window = Span { start, end: start + 24 * 60 }
-    change = lisbon.next_change(minutes.moment(start) - 2h) else panic("the clocks still change")
-    closed = closed_spans(hours, window)
-    for minute in window.start..window.end {
-      is_open = not closed.any(span => span.start <= minute < span.end)
-      if (minute - minutes.round_down(change)).abs() <= 60 {
-        expect not is_open or sign_says_open(hours, minute)
-      } else {
-        expect is_open == sign_says_open(hours, minute)
-      }
+    expect_as_the_sign_says(hours, Span { start, end: start + 24 * 60 })
+  }
+}
+
+test "so is each minute of the nights when they change, whatever the sign" {
+  night = at(each("2027-03-28T01:00:00Z", "2027-10-31T01:00:00Z"))
+  for opens in 0..48 {
+    for closes in 0..48 {
+      daily = Opening { days: copy Weekday.all, opens: half_hour(opens), closes: half_hour(closes) }
+      expect_as_the_sign_says([daily], Span { start: night - 120, end: night + 120 })
     }
   }
 }
