@@ -20,7 +20,7 @@
 - A traveler may wait at any place, for any time, but a route that would take over 24 hours in all isn't offered.
 - Routes are in whole minutes. A departure is rounded up, and one in the past is refused. A minute that's partly closed or reported counts as blocked.
 - A link has to be usable for the whole time that the traveler is on it, and not only as they reach it.
-- An opening whose `closes` isn't after its `opens` runs into the next day. When the clocks change, an unclear time is read as the later opening and the earlier closing.
+- An opening whose `closes` isn't after its `opens` runs into the next day. When the clocks go back, a time that comes twice is read as the later opening and the earlier closing. When they go forward, a skipped time closes a link as they jump, and opens one when it would have in winter time.
 - A report is dated when it arrives. Each person has one for a link, and reporting that link again renews it and replaces its note. Who made it is never shown.
 - Anyone with an account may confirm a report, even its author. That makes it active again if it had expired or been cleared.
 - An all-clear says when the link was checked, which can't be in the future. It never lifts a closure.

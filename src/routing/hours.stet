@@ -176,7 +176,9 @@ fn readings(day: DayNumber, time_of_day: TimeOfDay) -> (Moment, Moment) {
   date = Date.from_day_number(day)
   (earliest, latest) = match lisbon.to_moment(LocalTime { date, time: time_of_day }) {
     :unique(moment) => (moment, moment)
-    :ambiguous(earlier, later) | :skipped(earlier, later) => (earlier, later)
+    :ambiguous(earlier, later) => (earlier, later)
+    // The clocks don't pass a skipped time until they go forward.
+    :skipped(earlier, later) => (lisbon.next_change(earlier) else panic("they skip a time"), later)
   }
 
   in_utc = date.at(time_of_day)
