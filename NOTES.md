@@ -1,10 +1,14 @@
 # Notes
 
 ## Open questions about the spec
-- **Who sees the trips that a closure breaks?** A saved trip tells where a disabled person will be, and when. So a traveler sees only their own. The operator who posted the closure, and moderators, see each broken route and its alternative, but not whose it is, its name or the traveler's limits. The two routes do hint at those limits, and an operator could narrow them down by trying closures.
+- **Should a trip go on past a leg that was broken?** It does, since the service doesn't know where the traveler is. Once that leg's planned minutes are over, the trip is `on_track` or `finished` again, and leaves the closure's list. Someone who's still below a closed elevator is then replanned from the top of it, and has to ask `GET /route` instead. The alternative is to keep a trip broken until its owner replans it, and have them say where they are.
+- **May a moderator sign in as a traveler?** They can, by issuing that account a new token, and can then read and change its trips. The traveler only sees that their own token has stopped working. To stop that, a new token would have to delete the account's trips, or need the old token.
+- **Who sees the trips that a closure breaks?** A saved trip tells where a disabled person will be, and when. So a traveler sees only their own. The operator who posted the closure, and moderators, see each broken route and its alternative, but not whose it is, its name or the traveler's limits. But any operator can post a closure on any link, read its list and delete it. The two routes also hint at the limits: an operator can narrow them down by trying closures, and a moderator can find one exactly in about ten edits of a link. The alternative is to show them only how many trips break, and how many have another way.
 - **May a trip's id be a counter?** It is one, so a traveler who saves two trips can tell how many others were saved in between, though not by whom, or for where or when. Random ids would hide that, but lists would lose their order.
 - **How long does a report last?** Two hours from when it was made or last confirmed. A route may wait for that time to pass, though the obstacle may still be there.
 - **Who may report?** One report blocks a link for everyone, so reporting takes an account, and moderators hand those out. Anyone may read the network and plan a route.
+- **Should an account's requests be limited?** They aren't, and an account can't be listed or removed, only given a new token. One traveler can report every link, and nobody can delete a report's note. Each write with a new `Idempotency-Key` stores about 600 bytes for a day, which can come to tens of gigabytes. Each search reads every live report: with 40 on each of 3,000 links, trips that are saved at the same time get 503. The alternative is a rate limit, and a quota of live reports.
+- **Should `GET /route` refuse a field that it doesn't know?** It ignores one, so a misspelled or empty `departs_at` plans for now. `POST /trips` refuses both.
 - **Does an operator run particular links?** No. Any operator may close or clear any link, but can't change another operator's closure.
 
 ## Rules that must always hold

@@ -51,7 +51,7 @@ A moderator may do all that an operator may, and an operator all that a traveler
 | Moderator | `POST /links`, `PUT` or `DELETE /links/:id` | `name`, `kind` (`sidewalk`, `ramp` or `elevator`), `from_place`, `to_place`, `minutes`, `slope_percent`, `curb_mm`, `width_mm` and `hours` |
 | Moderator | `POST /accounts`, `POST /accounts/:id/token` | `name` and `role`. A new token ends the last. Account 1 only has ADMIN_TOKEN, so change that instead |
 
-`hours` is in Lisbon's local time, as in `[{"days": ["sat", "sun"], "opens": "07:00", "closes": "23:00"}]`, and `[]` means always open. Other times are RFC 3339, and replies give them in UTC. Lists of closures, reports and trips come in pages, so pass a reply's `next` as `after`. A write that's repeated with the same `Idempotency-Key` header is only made once, apart from a new token.
+`hours` is in Lisbon's local time, as in `[{"days": ["sat", "sun"], "opens": "07:00", "closes": "23:00"}]`, and `[]` means always open. Other times are RFC 3339, and replies give them in UTC. Lists of closures, reports and trips come in pages, so pass a reply's `next` as `after`. A write that's repeated with the same `Idempotency-Key` header within a day is only made once, apart from a new token.
 
 ## What's proved, and what's tested
 The rules are in src/routing, which does no input or output. A leg is *safe* if it's no steeper, narrower or higher at a curb than the traveler's limits, is within its link's opening hours, and overlaps no closure, nor the two hours after a report was made or last confirmed. The one exception is a report with a strictly newer all-clear.
@@ -59,7 +59,7 @@ The rules are in src/routing, which does no input or output. A leg is *safe* if 
 **Proved,** for any links, closures, reports and all-clears that the planner is given, as long as no two links share an id:
 - Every leg of a route or of an alternative is safe.
 - If safe legs can make a journey within 24 hours, a route is found, and none arrives sooner.
-- An older all-clear, or a tie, leaves a report in force and shown as active.
+- An older all-clear, or a tie, leaves a report in force and `active` until its two hours are up.
 - An opening runs from the last time that Lisbon's clocks show its `opens` to the first that they show its `closes`.
 - An itinerary has its route's legs, departure and arrival, and each wait is on the leg that it comes before. Its travel and waiting minutes are the sums of its legs', none is negative, and they add up exactly to its total, which is the time from its departure to its arrival.
 - A saved trip is `finished` just when its departure and all its legs have passed, and `broken` just when a leg that's still ahead isn't safe. Its `problems` name exactly the closures that are in force on such legs.
@@ -68,7 +68,7 @@ The rules are in src/routing, which does no input or output. A leg is *safe* if 
 - `GET /route` and `POST /trips` plan for the places, time and limits that were asked for, on the network that they read.
 - The route that replanning hands on to be saved is that trip's own alternative. If the traveler is partway along a safe leg, that leg stays in front of it.
 
-**Where the proofs stop.** They cover calls that return, and so don't rule out a panic or a timeout. They trust Stet's libraries and its time zone data. They can't see what a SQL statement reads or writes, or the JSON that's sent.
+**Where the proofs stop.** They cover calls that return, and so don't rule out a panic or a timeout. They trust Stet's libraries and its time zone data. They can't see what a SQL statement reads or writes, or the JSON that's sent. They take the present time as given, so that a handler passes the right one is only tested. So is the name that a leg gives its link.
 
 **Checked on every call:** each leg starts where the last one ended, and no earlier. Lisbon's clocks are on UTC or up to two hours ahead, which the search for openings relies on.
 
@@ -77,6 +77,6 @@ The rules are in src/routing, which does no input or output. A leg is *safe* if 
 - Which trips are on a closure's list, since SQL picks those out. It's compared with the model and with each trip's own `problems`, and to the microsecond at both ends of a leg.
 - An opening at a time that the clocks skip. Hours are compared with a clock in Lisbon, across both of the year's changes.
 - Which cause a problem gives, if it isn't a closure.
-- Who may see and change what. src/access.tests also runs the server in two worlds, and compares the replies. Other travelers can't tell whether someone has a trip, and those who run a closure can't tell a trip's owner, name or limits. NOTES.md says what ids and routes do give away.
+- Who may see and change what. src/access.tests also runs the server in two worlds, and compares the replies. Other travelers can't tell whether someone has a trip, and those who run a closure aren't shown a trip's owner, name or limits. NOTES.md says what ids and routes do give away, and that a moderator can sign in as a traveler.
 - That valid requests are accepted, retries, and requests that race.
-- The largest network, which test/largest.py runs through the built server. There a route takes 0.1 to 0.2 s, and a page of 20 alternatives 1 to 2 s.
+- The largest network, and the sizes on the way up to it, which test/largest.py runs through the built server. On the largest, a route takes 0.1 to 0.2 s, and a page of 20 alternatives 1 to 2 s.
