@@ -1,18 +1,13 @@
 import json
 import keys
 import tasks
-import server/scenarios { TestClient, anonymous, wait }
+import server/scenarios { anonymous, wait }
 import ./scenes {
-  add_account, close, links_of, moderator, santa_justa, save_trip, today, with_server,
+  add_account, broken_by, close, links_of, moderator, santa_justa, save_trip, today, with_server,
 }
 
 with scenarios
 with keys.Keys, keys.KeyChecks = scenes.test_keys()
-
-fn broken_by(closure_id: Int, caller: TestClient) -> List<Int> {
-  reply = caller.get("/closures/{closure_id}/broken-trips")
-  List.filled_by(reply.int_at("items.size"), i => reply.int_at("items.{i}.trip_id"))
-}
 
 test "a closure breaks just the trips that are on its link during it" {
   with_server(() => {

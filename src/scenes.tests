@@ -2,8 +2,9 @@
 // clock. The clock starts on Monday 2027-03-01, just after 09:00, when Lisbon is on UTC.
 import json
 import keys { FakeKeys }
+import time
 import server/db { Schema }
-import server/scenarios { Reply, TestClient, anonymous, as_user }
+import server/scenarios { Reply, TestClient, anonymous, as_user, wait }
 import server/test_db
 import ./access { Role }
 import ./database
@@ -49,11 +50,19 @@ pub const carmo = 3
 pub const castle = 10
 
 pub const santa_justa = 2  // The elevator, open from 07:00 to 23:00.
+pub const baixa = 10       // The elevator that's the only way up to the castle.
 
 pub const usual_limits: Str = "max_slope_percent=6&max_curb_mm=20&min_width_mm=800"
 
 // A time of day such as "09:30", on the day that the scene begins.
 pub fn today(clock: Str) -> Text { "2027-03-01T{clock}:00.000Z" }
+
+pub fn tomorrow(clock: Str) -> Text { "2027-03-02T{clock}:00.000Z" }
+
+// Requests take time, so none can be made on the dot. By default the next is made just after.
+pub fn wait_until(moment: Str, offset: Duration = 10ms) {
+  wait((time.parse(moment) else panic("the test gives a time")) + offset - Clock.now(), jumps: 1)
+}
 
 // By Santa Justa, that's links 1 and 2, and the traveler is in the elevator 4 to 7 minutes after
 // leaving. By the Chiado's elevator, which opens at 10:00, it's links 1, 4, 5 and 6, in 21 minutes.
@@ -84,18 +93,25 @@ pub fn report(traveler: TestClient, link_id: Int) -> Reply {
   traveler.post("/links/{link_id}/reports", `{"note": "A van is parked across the door"}`)
 }
 
-// Saves the journey of `route_to_carmo`.
+// Saves the journey of `route_to_carmo`, unless it's to another place.
 pub fn save_trip(
   traveler: TestClient,
   clock: Str,
   name: Str = "To the dentist",
   limits: Str = `"max_slope_percent": 6, "max_curb_mm": 20, "min_width_mm": 800`,
+  to_place: Int = carmo,
 ) -> Reply {
   traveler.post(
     "/trips",
     """
-      \{"name": {json.quote(name)}, "from_place": {rossio}, "to_place": {carmo},
+      \{"name": {json.quote(name)}, "from_place": {rossio}, "to_place": {to_place},
        "departs_at": "{today(clock)}", {limits}}
       """,
   )
+}
+
+// The ids of the trips on the closure's list.
+pub fn broken_by(closure_id: Int, caller: TestClient) -> List<Int> {
+  reply = caller.get("/closures/{closure_id}/broken-trips")
+  List.filled_by(reply.int_at("items.size"), i => reply.int_at("items.{i}.trip_id"))
 }

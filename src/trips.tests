@@ -2,8 +2,8 @@ import keys
 import tasks
 import server/scenarios { anonymous, kill, start, wait }
 import ./scenes {
-  add_account, close, links_of, moderator, report, today, route_to_carmo, santa_justa, save_trip,
-  with_server,
+  add_account, baixa, broken_by, castle, close, links_of, moderator, report, route_to_carmo,
+  santa_justa, save_trip, today, tomorrow, wait_until, with_server,
 }
 
 with scenarios
@@ -169,5 +169,32 @@ test "the link that a traveler is on can still break their trip after they repla
     closure_id = close(moderator(), link_id, "09:00", none)
     expect ann.get(path).text_at("status") == "broken"
     expect moderator().get("/closures/{closure_id}/broken-trips").int_at("items.size") == 1
+  })
+}
+
+// ## Held by a closure, at a leg whose minutes have passed
+
+test "a trip stays broken below a closed elevator, until a day after it should have arrived" {
+  with_server(() => {
+    ann = add_account("ann", :traveler)
+    saved = save_trip(ann, "12:00", to_place: castle)
+    expect saved.text_at("route.legs.3.starts_at") == today("12:13")
+    expect saved.text_at("route.arrives_at") == today("12:22")
+
+    path = "/trips/{saved.int_at("id")}"
+    closure_id = close(moderator(), baixa, "11:00", none)
+    for moment in [today("12:17"), today("12:24"), tomorrow("12:21")] {
+      wait_until(moment)
+      held = ann.get(path)
+      expect held.text_at("status") == "broken" and held.json_at("alternative") == "null"
+      expect held.json_at("problems")
+        == `[{"link_id":10,"cause":{"type":"closure","id":#}}]`.replace("#", "{closure_id}")
+      expect broken_by(closure_id, moderator()) == [saved.int_at("id")]
+      expect ann.post("{path}/replan", "").status() == 422
+    }
+
+    wait_until(tomorrow("12:22"))
+    expect ann.get(path).text_at("status") == "finished"
+    expect broken_by(closure_id, moderator()).is_empty()
   })
 }
