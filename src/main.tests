@@ -45,6 +45,7 @@ type Step =
   | replan(trip: Index)
   | pause(Length)
   | pause_until_reports_run_out(Length)
+  | pause_for_nearly_a_day(Length)
 
 // Each step has two seconds of its own in the minute, so the model and the server agree on what has
 // passed, although they read the clock at slightly different times.
@@ -161,7 +162,7 @@ fn Run.save_trip(edit self, traveler: Two, journey: Journey) {
 fn Run.replan(edit self, index: Int) {
   trip = @trips[index]
   reply = @travelers[trip.traveler].post("/trips/{trip.id}/replan", "")
-  if trip.route.arrives_at <= Clock.now() {
+  if @is_over(trip) {
     expect reply.status() == 409
     return
   }
@@ -169,7 +170,13 @@ fn Run.replan(edit self, index: Int) {
   planned = itinerary_at(reply, "route") else return @expect_best(none, @rest_of(trip))
   crossing =
     trip.legs_ahead().first_where(leg => leg.starts_at < Clock.now() and @allows(leg, trip.limits))
-  onward = if crossing is some(leg) { after_first_leg(planned, leg) } else { planned }
+  is_held = @held_at(trip) is not none
+  onward = if not is_held and crossing is some(leg) {
+    after_first_leg(planned, leg)
+  } else {
+    planned
+  }
+
   @expect_best(onward, @rest_of(trip))
   @trips[index].route = planned
 }
@@ -244,6 +251,7 @@ fn Run.take_step(edit self, step: Step) {
     :replan(index) => @replan(pick(@trips, index) else return)
     :pause(minutes) => wait(1m * minutes)
     :pause_until_reports_run_out(early) => wait(2h - 1m * early, jumps: 1)
+    :pause_for_nearly_a_day(early) => wait(24h - 1m * early, jumps: 1)
   }
 }
 
@@ -306,22 +314,47 @@ fn SavedTrip.legs_ahead(self) -> List<route.ItineraryLeg> {
   @route.legs.filter(leg => leg.ends_at > Clock.now())
 }
 
-fn SavedTrip.meets(self, closure: Closure) -> Bool {
-  @legs_ahead()
-    .any(leg => closure.is_in_the_way(leg.link_id, leg.starts_at, leg.ends_at, Clock.now()))
+fn SavedTrip.is_broken_at(self, leg: route.ItineraryLeg, closure: Closure) -> Bool {
+  Clock.now() < @route.arrives_at + 24h
+    and closure.is_in_the_way(leg.link_id, leg.starts_at, leg.ends_at, Clock.now())
 }
 
-// The journey that's left for a traveler who has kept to the plan.
+fn SavedTrip.meets(self, closure: Closure) -> Bool {
+  @route.legs.any(leg => @is_broken_at(leg, closure))
+}
+
+fn Run.is_closed(self, trip: SavedTrip, leg: route.ItineraryLeg) -> Bool {
+  @city.closures.any(closure => trip.is_broken_at(leg, closure))
+}
+
+// The start of the first leg that has passed, and that a closure overlaps.
+fn Run.held_at(self, trip: SavedTrip) -> Int? {
+  trip.route.legs.first_where(
+    leg => leg.ends_at <= Clock.now() and @is_closed(trip, leg)
+  )?.from_place
+}
+
+fn Run.is_over(self, trip: SavedTrip) -> Bool {
+  trip.route.arrives_at <= Clock.now() and @held_at(trip) is none
+}
+
+fn SavedTrip.journey_from(self, origin: Int) -> Journey {
+  departs_at = max(@route.departs_at, this_minute() + 1m)
+  Journey { origin, destination: @route.to_place, departs_at, limits: @limits }
+}
+
+// The journey that's left for a traveler who has kept to the plan, as far as closures let them.
 fn Run.rest_of(self, trip: SavedTrip) -> Journey {
-  var origin = trip.route.from_place
-  var departs_at = max(trip.route.departs_at, this_minute() + 1m)
+  if @held_at(trip) is some(place) { return trip.journey_from(place) }
+
+  var rest = trip.journey_from(trip.route.from_place)
   for leg in trip.route.legs {
     if leg.starts_at < Clock.now() and (leg.ends_at <= Clock.now() or @allows(leg, trip.limits)) {
-      (origin, departs_at) = (leg.to_place, max(departs_at, leg.ends_at))
+      (rest.origin, rest.departs_at) = (leg.to_place, max(rest.departs_at, leg.ends_at))
     }
   }
 
-  Journey { origin, destination: trip.route.to_place, departs_at, limits: trip.limits }
+  rest
 }
 
 // Returns the alternative that the trip's owner is offered.
@@ -330,7 +363,8 @@ fn Run.compare_trip(self, trip: SavedTrip) -> Itinerary? {
   expect itinerary_at(reply, "route") == trip.route
 
   unsafe = trip.legs_ahead().filter(leg => not @allows(leg, trip.limits))
-  is_over = trip.route.arrives_at <= Clock.now()
+    + trip.route.legs.filter(leg => @is_closed(trip, leg))
+  is_over = @is_over(trip)
   expect reply.text_at("status")
     == if is_over { "finished" } else if unsafe.is_empty() { "on_track" } else { "broken" }
 
@@ -416,4 +450,11 @@ test "a traveler replans on each of their links in turn" {
     start: 0,
     chair: :least,
   })
+}
+
+test "a closure holds a traveler until its last minute, and a report doesn't" {
+  until_further_notice = Dates { start: 0, early: 0, length: none, late: 0 }
+  closing = [Step.report(0, 0), :close(0, 1, until_further_notice), :pause(7)]
+  a_day_on = [Step.pause_for_nearly_a_day(3), :pause(1), :pause(1), :pause(1), :replan(0)]
+  play(closing[..] + a_day_on, Plan { origin: 0, destination: 2, start: 0, chair: :least })
 }

@@ -28,6 +28,11 @@ spec fn is_closed(leg: Leg, closure_id: Int, passages: [Passage]) -> Bool {
   any passage in passages { passage.is_closed_for(leg, closure_id) }
 }
 
+// Whether it's not yet a day since the trip should have arrived.
+spec fn Trip.is_recent(self, now: Moment) -> Bool {
+  now.micros() < minutes.micros(@route.arrival() + 1440)
+}
+
 pub fn Trip.is_finished(self, now: Moment) -> Bool {
   claim result
     == (minutes.micros(@route.departure) <= now.micros()
@@ -47,6 +52,15 @@ pub fn Trip.outlook(self, passages: [Passage], now: Moment) -> Outlook {
   claim if result.status != :broken { is_sound }
   claim if result.status == :broken and has_each_link_once(passages) { not is_sound }
   claim (result.status == :broken) == not result.problems.is_empty()
+
+  // Nobody is taken to have passed a closure, until a day after they should have arrived.
+  claim every leg in @route.legs {
+    every id: Int {
+      if has_each_link_once(passages) and @is_recent(now) and is_closed(leg, id, passages) {
+        result.status == :broken
+      }
+    }
+  }
 
   // Its problems name just the closures that are in force on a leg that's still ahead.
   claim every link_id: Int {
