@@ -1,7 +1,6 @@
 # Notes
 
 ## Open questions about the spec
-- **Should a trip go on past a leg that was broken?** It does, since the service doesn't know where the traveler is. Once that leg's planned minutes are over, the trip is `on_track` or `finished` again, and leaves the closure's list. Someone who's still below a closed elevator is then replanned from the top of it, and has to ask `GET /route` instead. The alternative is to keep a trip broken until its owner replans it, and have them say where they are.
 - **May a moderator sign in as a traveler?** They can, by issuing that account a new token, and can then read and change its trips. The traveler only sees that their own token has stopped working. To stop that, a new token would have to delete the account's trips, or need the old token.
 - **Who sees the trips that a closure breaks?** A saved trip tells where a disabled person will be, and when. So a traveler sees only their own. The operator who posted the closure, and moderators, see each broken route and its alternative, but not whose it is, its name or the traveler's limits. But any operator can post a closure on any link, read its list and delete it. The two routes also hint at the limits: an operator can narrow them down by trying closures, and a moderator can find one exactly in about ten edits of a link. The alternative is to show them only how many trips break, and how many have another way.
 - **May a trip's id be a counter?** It is one, so a traveler who saves two trips can tell how many others were saved in between, though not by whom, or for where or when. Random ids would hide that, but lists would lose their order.
@@ -17,7 +16,8 @@
 3. An operator's older all-clear never overrides a newer obstacle report.
 4. My travel and waiting minutes add up exactly to the journey time that I'm told.
 5. If a closure breaks my saved trip, it's listed as broken, with another way if there is one.
-6. No other traveler can see or change my trips.
+6. While a closure that hasn't ended overlaps a leg of my trip, the trip is `broken`, until a day after I should have arrived.
+7. No other traveler can see or change my trips.
 
 ## Other rules
 - A link works in both directions, and its slope counts the same uphill and down. A link that's exactly at a traveler's limit is allowed.
@@ -32,7 +32,8 @@
 - Removing a link removes its closures, reports and all-clears. A place can't be removed while a link leads to it.
 - A saved trip's route only changes when its owner replans it. Reports and moderators' edits can break it too. Nobody is notified, so a client has to ask.
 - An alternative keeps the trip's limits, and never leaves earlier than planned.
-- Once a trip has begun, the traveler is taken to have kept to its times. Legs behind them no longer count, and an alternative starts from their next stop, or from the start of their present link if that's the broken one.
-- Replanning keeps the link that the traveler is on, unless that's the broken one, so it can still break the trip. The saved route then starts with that link, which isn't counted in the 24 hours.
+- Once a trip has begun, a traveler whom no closure holds (see README.md) is taken to have kept to its times. Legs behind them no longer count, and an alternative starts from their next stop, or from the start of their present link if that's the broken one.
+- A held trip's `problems` have each closure on its passed legs, and all that's wrong with the legs ahead.
+- Replanning keeps the link that the traveler is on, unless that's the broken one or they're held, so it can still break the trip. The saved route then starts with that link, which isn't counted in the 24 hours.
 - A closure that has ended, or a report that has expired, no longer breaks a trip, even on the link that the traveler is on.
 - There may be 1,000 places, 3,000 links, 14 openings for a link, 1,000 closures that haven't ended for an operator, and 200 saved trips for a traveler. A link takes 1 to 240 minutes, and times are in the years 2000 to 2999.

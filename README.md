@@ -53,6 +53,11 @@ A moderator may do all that an operator may, and an operator all that a traveler
 
 `hours` is in Lisbon's local time, as in `[{"days": ["sat", "sun"], "opens": "07:00", "closes": "23:00"}]`, and `[]` means always open. Other times are RFC 3339, and replies give them in UTC. Lists of closures, reports and trips come in pages, so pass a reply's `next` as `after`. A write that's repeated with the same `Idempotency-Key` header within a day is only made once, apart from a new token.
 
+## Where a traveler is taken to be
+The service can't know, so it takes them to have kept to the saved route's times, unless a closure *holds* them. A closure that hasn't ended breaks a trip if it overlaps any leg, even one whose minutes have passed. The traveler is then taken to be at the start of the first such leg, and the alternative and a replan leave from there now. That stops once the closure has ended, been deleted or been amended to miss the leg, and at the latest 24 hours after the route's arrival.
+
+**Only closures hold a traveler.** If a report, opening hours or an edit of a link stopped them, the trip is `on_track` or `finished` again once that leg's minutes have passed.
+
 ## What's proved, and what's tested
 The rules are in src/routing, which does no input or output. A leg is *safe* if it's no steeper, narrower or higher at a curb than the traveler's limits, is within its link's opening hours, and overlaps no closure, nor the two hours after a report was made or last confirmed. The one exception is a report with a strictly newer all-clear.
 
@@ -62,11 +67,11 @@ The rules are in src/routing, which does no input or output. A leg is *safe* if 
 - An older all-clear, or a tie, leaves a report in force and `active` until its two hours are up.
 - An opening runs from the last time that Lisbon's clocks show its `opens` to the first that they show its `closes`.
 - An itinerary has its route's legs, departure and arrival, and each wait is on the leg that it comes before. Its travel and waiting minutes are the sums of its legs', none is negative, and they add up exactly to its total, which is the time from its departure to its arrival.
-- A saved trip is `finished` just when its departure and all its legs have passed, and `broken` just when a leg that's still ahead isn't safe. Its `problems` name exactly the closures that are in force on such legs.
-- A broken trip has an alternative whenever there's one, and none arrives sooner. It has the trip's limits and destination, starts from the next stop as NOTES.md describes, and never leaves in the past or earlier than planned.
+- A saved trip is `finished` just when its departure and all its legs have passed and no closure holds the traveler. It's `broken` just when one does, or a leg that's still ahead isn't safe. Until a day after its arrival, its `problems` name exactly the closures that overlap its legs. Leaving out closures that have ended is done in SQL, so that's only tested.
+- A broken trip has an alternative whenever there's one, and none arrives sooner. It has the trip's limits and destination, starts where the traveler is held or else from the next stop as NOTES.md describes, and never leaves in the past or earlier than planned.
 - The entry that a closure's list makes for a broken trip has the alternative that its owner is offered. It tells nothing of their limits, beyond what its two routes do.
 - `GET /route` and `POST /trips` plan for the places, time and limits that were asked for, on the network that they read.
-- The route that replanning hands on to be saved is that trip's own alternative. If the traveler is partway along a safe leg, that leg stays in front of it.
+- The route that replanning hands on to be saved is that trip's own alternative. If the traveler is partway along a safe leg, and isn't held, that leg stays in front of it.
 
 **Where the proofs stop.** They cover calls that return, and so don't rule out a panic or a timeout. They trust Stet's libraries and its time zone data. They can't see what a SQL statement reads or writes, or the JSON that's sent. They take the present time as given, so that a handler passes the right one is only tested. So is the name that a leg gives its link.
 

@@ -9,6 +9,7 @@ import server/verbs { Verbs }
 import ./access
 import ./conditions
 import ./routing/passage { Passage }
+import ./routing/planner
 import ./routing/route { Itinerary }
 import ./routing/trip { Trip }
 import ./trip_rows { TripRow }
@@ -44,6 +45,11 @@ pub proof fn limits_are_hidden(id: Int, one: Trip, other: Trip, passages: [Passa
   }
 }
 
+const max_hold = 1m * trip.max_hold_minutes
+
+// No leg ends more than a longest journey before its trip does, so the index can skip older ones.
+const max_leg_age = max_hold + 1m * planner.max_journey_minutes
+
 // The searches are made here, and not as the closure is posted, so that they can never hold it up.
 fn list_broken_trips(
   caller: SignedIn<Text>,
@@ -59,9 +65,12 @@ fn list_broken_trips(
     broken: sql.Rows<TripRow> = """
       select * from {visible.trips} where id in (
         select leg.trip_id from (select * from {visible.legs}) leg, {closure}
-        where leg.link_id = closure.link_id and leg.ends_at > now()
+        where leg.link_id = closure.link_id and leg.ends_at > now() - {max_leg_age}::interval
           and leg.ends_at > closure.starts_at
-          and (closure.ends_at is null or leg.starts_at < closure.ends_at))
+          and (closure.ends_at is null or leg.starts_at < closure.ends_at)
+          and exists (
+            select 1 from (select * from {visible.legs}) late
+            where late.trip_id = leg.trip_id and late.ends_at > now() - {max_hold}::interval))
       """
 
     page = tx.page<TripRow>(broken, "id", paging.page())

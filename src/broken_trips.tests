@@ -1,9 +1,10 @@
 import json
 import keys
 import tasks
-import server/scenarios { anonymous, wait }
+import server/scenarios { anonymous }
 import ./scenes {
-  add_account, broken_by, close, links_of, moderator, santa_justa, save_trip, today, with_server,
+  add_account, broken_by, close, links_of, moderator, santa_justa, save_trip, today, tomorrow,
+  wait_until, with_server,
 }
 
 with scenarios
@@ -75,19 +76,25 @@ test "only those who run a closure see other people's trips, and not whose they 
   })
 }
 
-test "the list has pages, and drops a trip once it's past the link" {
+test "the list has pages, and drops a trip a day after it should have arrived" {
   with_server(() => {
     ann = add_account("ann", :traveler)
-    ids = ["09:01", "12:00"].map(clock => save_trip(ann, clock).int_at("id"))
+    ids = ["22:54", "12:00"].map(clock => save_trip(ann, clock).int_at("id"))
     closure_id = close(moderator(), 1, "09:00", none)
     path = "/closures/{closure_id}/broken-trips?limit=1"
     expect ann.get("{path}&after={ann.get(path).text_at("next")}").int_at("items.0.trip_id")
       == ids[1]
 
-    wait(4m)
+    // The first waits overnight for the elevator, so its closed leg grows well over a day old.
+    expect ann.get("/trips/{ids[0]}").text_at("route.arrives_at") == tomorrow("07:03")
+    wait_until(tomorrow("12:07"), offset: -5s)
     expect broken_by(closure_id, ann) == ids
-    wait(1m)
-    expect broken_by(closure_id, ann) == [ids[1]]
+    wait_until(tomorrow("12:07"))
+    expect broken_by(closure_id, ann) == [ids[0]]
+    wait_until("2027-03-03T07:03:00Z", offset: -5s)
+    expect broken_by(closure_id, ann) == [ids[0]]
+    wait_until("2027-03-03T07:03:00Z")
+    expect broken_by(closure_id, ann).is_empty()
   })
 }
 

@@ -149,9 +149,10 @@ fn replan_trip(traveler: SignedIn<Text>, edit tx: Tx, id: Int) -> Saved {
 
   trip = error.found(find(edit tx, traveler, id)).trip
   now = conditions.now(edit tx)
-  if trip.is_finished(now) { fail error.conflict("this trip is over", code: "finished") }
+  passages = conditions.passages(edit tx)
+  if trip.is_finished(passages, now) { fail error.conflict("this trip is over", code: "finished") }
 
-  planned = trip.switched(conditions.passages(edit tx), now) else fail journeys.no_route()
+  planned = trip.switched(passages, now) else fail journeys.no_route()
   trip_rows.replace_route(edit tx, traveler, id, planned)
   replies.saved(id)
 }

@@ -97,23 +97,24 @@ test "a moderator's change can break a trip too" {
   })
 }
 
-test "once a trip has begun, only what's ahead counts, and the alternative starts from there" {
+test "once a trip has begun, an edit behind it doesn't count, and the alternative starts from its next stop" {
   with_server(() => {
     ann = add_account("ann", :traveler)
     path = "/trips/{save_trip(ann, "09:50").int_at("id")}"
-    _ = close(moderator(), santa_justa, "09:00", none)
+    closure_id = close(moderator(), santa_justa, "09:00", none)
 
     wait(51m)  // She's on the first link.
     expect ann.get(path).text_at("alternative.departs_at") == today("09:54")
     expect links_of(ann.get(path), "alternative.") == [4, 5, 6]
 
     wait(4m)  // She's at the elevator.
-    _ = close(moderator(), 1, "09:00", none)
+    _ = moderator().put("/links/1", scenes.ramp_json(scenes.rossio, 2))
     expect ann.get(path).int_at("problems.size") == 1
     expect ann.get(path).text_at("alternative.departs_at") == today("09:56")
     expect links_of(ann.get(path), "alternative.") == [4, 5, 6]
 
     wait(2m)
+    _ = moderator().delete("/closures/{closure_id}")
     expect ann.get(path).text_at("status") == "finished"
   })
 }
@@ -196,5 +197,65 @@ test "a trip stays broken below a closed elevator, until a day after it should h
     wait_until(tomorrow("12:22"))
     expect ann.get(path).text_at("status") == "finished"
     expect broken_by(closure_id, moderator()).is_empty()
+  })
+}
+
+test "a traveler who's held is replanned from below the closure, with no leg in front" {
+  with_server(() => {
+    ann = add_account("ann", :traveler)
+    trip_id = save_trip(ann, "12:00").int_at("id")
+    closure_id = close(moderator(), santa_justa, "11:00", none)
+
+    wait_until(today("12:10"), offset: -5s)
+    held = ann.get("/trips/{trip_id}")
+    expect held.text_at("status") == "broken" and links_of(held, "alternative.") == [4, 5, 6]
+    expect held.int_at("alternative.from_place") == 2
+    expect held.text_at("alternative.departs_at") == today("12:10")
+    expect held.text_at("alternative.arrives_at") == today("12:27")
+
+    replanned = ann.post("/trips/{trip_id}/replan", "")
+    expect replanned.json_at("route") == held.json_at("alternative")
+    expect replanned.text_at("status") == "on_track"
+    expect broken_by(closure_id, moderator()).is_empty()
+  })
+}
+
+test "a traveler who's held may wait for the closure to end, and isn't held after that" {
+  with_server(() => {
+    ann = add_account("ann", :traveler)
+    path = "/trips/{save_trip(ann, "12:00", to_place: castle).int_at("id")}"
+    _ = close(moderator(), baixa, "11:00", "12:40")
+
+    wait_until(today("12:17"), offset: -5s)
+    held = ann.get(path)
+    expect held.int_at("alternative.from_place") == 7
+    expect links_of(held, "alternative.") == [10, 11, 12]
+    expect held.int_at("alternative.legs.0.wait_minutes") == 23
+    expect held.text_at("alternative.arrives_at") == today("12:49")
+    expect held.int_at("alternative.total_minutes") == 32
+
+    wait_until(today("12:40"), offset: -5s)
+    expect ann.get(path).text_at("status") == "broken"
+    wait_until(today("12:40"))
+    expect ann.get(path).text_at("status") == "finished"
+  })
+}
+
+test "of several closures behind a traveler, the first on their route holds them" {
+  with_server(() => {
+    ann = add_account("ann", :traveler)
+    path = "/trips/{save_trip(ann, "12:00", to_place: castle).int_at("id")}"
+    wait_until(today("12:20"))
+    closure_ids = [baixa, 4].map(link_id => close(moderator(), link_id, "11:00", "13:00"))
+    expect ann.get(path).int_at("problems.size") == 2
+    expect ann.get(path).int_at("alternative.from_place") == 2
+
+    _ = moderator().delete("/closures/{closure_ids[1]}")
+    expect ann.get(path).int_at("alternative.from_place") == 7
+
+    // She's taken to be on the last link again.
+    _ = moderator().put("/closures/{closure_ids[0]}", scenes.closure_json("12:15", none))
+    expect ann.get(path).text_at("status") == "on_track"
+    expect links_of(ann.post("{path}/replan", ""), "route.") == [12]
   })
 }

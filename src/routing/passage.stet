@@ -38,6 +38,11 @@ pub spec fn Passage.is_closed_for(self, leg: Leg, closure_id: Int) -> Bool {
   }
 }
 
+pub spec fn Passage.is_closed_during(self, leg: Leg) -> Bool {
+  leg.link_id == @link_id
+    and any closure in @closures { closure.is_in_force_during(leg.start, leg.end) }
+}
+
 pub data Notice { id: Int }
 
 // Why a leg can't be made.
@@ -141,6 +146,19 @@ pub fn Passage.objections_to(self, leg: Leg, limits: Limits) -> List<Cause> {
 
   causes.dedup()
   causes
+}
+
+// Returns just the closures among `objections_to`, without the cost of looking for the rest.
+pub fn Passage.closures_during(self, leg: Leg) -> List<Cause> {
+  require leg.link_id == @link_id
+  proved require leg.start < leg.end
+  claim result.is_empty() == not @is_closed_during(leg)
+  claim every id: Int {
+    result.has(:closure(Notice { id })) == @is_closed_for(leg, id)
+  }
+
+  in_the_way = @closures.filter(closure => closure.span(leg.span()).overlaps(leg.span()))
+  in_the_way.map(closure => :closure(Notice { id: closure.id }))
 }
 
 // Returns the first minute, from `ready` on, that begins `length` minutes with no block in them.

@@ -8,6 +8,9 @@ import ./route { Itinerary, Leg, Route }
 
 pub data Trip { route: Route, limits: Limits }
 
+// How long after a trip's planned arrival a closure can still hold its traveler.
+pub const max_hold_minutes = 24 * 60
+
 pub type Status = on_track | broken | finished
 
 pub data Problem { link_id: Int, cause: Cause }
@@ -33,24 +36,46 @@ spec fn Trip.is_recent(self, now: Moment) -> Bool {
   now.micros() < minutes.micros(@route.arrival() + 1440)
 }
 
-pub fn Trip.is_finished(self, now: Moment) -> Bool {
-  claim result
-    == (minutes.micros(@route.departure) <= now.micros()
-      and every leg in @route.legs { not is_ahead(leg, now) })
+// Whether this leg's minutes have passed, but a closure may have kept the traveler from making it.
+spec fn Trip.is_held_at(self, leg: Leg, passages: [Passage], now: Moment) -> Bool {
+  not is_ahead(leg, now)
+    and @is_recent(now)
+    and any passage in passages { passage.is_closed_during(leg) }
+}
 
-  @route.arrival() <= minutes.round_down(now)
+spec fn Trip.is_held(self, passages: [Passage], now: Moment) -> Bool {
+  any leg in @route.legs { @is_held_at(leg, passages, now) }
+}
+
+spec fn Trip.is_first_held_at(self, index: Int, passages: [Passage], now: Moment) -> Bool {
+  0 <= index < @route.legs.size
+    and @is_held_at(@route.legs[index], passages, now)
+    and every before in 0..index { not @is_held_at(@route.legs[before], passages, now) }
+}
+
+pub fn Trip.is_finished(self, passages: [Passage], now: Moment) -> Bool {
+  spec has_passed = minutes.micros(@route.departure) <= now.micros()
+    and every leg in @route.legs { not is_ahead(leg, now) }
+
+  claim if result { has_passed }
+  claim if has_each_link_once(passages) { result == (has_passed and not @is_held(passages, now)) }
+
+  @route.arrival() <= minutes.round_down(now) and @held_leg(passages, now) is none
 }
 
 pub fn Trip.outlook(self, passages: [Passage], now: Moment) -> Outlook {
-  claim (result.status == :finished) == @is_finished(now)
+  claim (result.status == :finished) == @is_finished(passages, now)
 
-  // A trip is always called broken if a leg that's still ahead is unsafe, and never otherwise.
+  // A trip is broken just when a leg that's still ahead is unsafe, or a closure holds the traveler.
   spec is_sound = every leg in @route.legs {
     if is_ahead(leg, now) { planner.is_safe(leg, @limits, passages) }
   }
 
   claim if result.status != :broken { is_sound }
-  claim if result.status == :broken and has_each_link_once(passages) { not is_sound }
+  claim if has_each_link_once(passages) {
+    (result.status == :broken) == (not is_sound or @is_held(passages, now))
+  }
+
   claim (result.status == :broken) == not result.problems.is_empty()
 
   // Nobody is taken to have passed a closure, until a day after they should have arrived.
@@ -62,13 +87,13 @@ pub fn Trip.outlook(self, passages: [Passage], now: Moment) -> Outlook {
     }
   }
 
-  // Its problems name just the closures that are in force on a leg that's still ahead.
+  // Its problems name just the closures that are in force on its legs, until a day after it.
   claim every link_id: Int {
     every id: Int {
       if has_each_link_once(passages) {
         result.problems.has(Problem { link_id, cause: :closure(Notice { id }) })
           == any leg in @route.legs {
-            leg.link_id == link_id and is_ahead(leg, now) and is_closed(leg, id, passages)
+            leg.link_id == link_id and @is_recent(now) and is_closed(leg, id, passages)
           }
       }
     }
@@ -81,7 +106,7 @@ pub fn Trip.outlook(self, passages: [Passage], now: Moment) -> Outlook {
     result.alternative is none
   }
 
-  if @is_finished(now) {
+  if @is_finished(passages, now) {
     return Outlook { status: :finished, problems: [], alternative: none }
   }
 
@@ -94,9 +119,13 @@ pub fn Trip.outlook(self, passages: [Passage], now: Moment) -> Outlook {
       }
     }
 
-    if leg.end <= this_minute { continue }
-    problems.append(causes(leg, @limits, passages)
-      .map(cause => Problem { link_id: leg.link_id, cause }))
+    found = if leg.end > this_minute {
+      causes(leg, @limits, passages)
+    } else {
+      @holds_on(leg, passages, now)
+    }
+
+    problems.append(found.map(cause => Problem { link_id: leg.link_id, cause }))
   }
 
   if problems.is_empty() {
@@ -107,10 +136,22 @@ pub fn Trip.outlook(self, passages: [Passage], now: Moment) -> Outlook {
   Outlook { status: :broken, problems, alternative }
 }
 
-// Where and when someone who has kept to the plan sets off on another way.
+// Whether this is the next whole minute, or the trip's departure if that's later.
+spec fn Trip.can_first_leave_at(self, minute: Int, now: Moment) -> Bool {
+  minute == max(@route.departure, (now.micros() + 59_999_999).floor_div(60_000_000))
+}
+
+// Where and when someone sets off on another way, if they've kept to the plan as far as closures
+// let them.
 spec fn Trip.resumes_at(self, passages: [Passage], now: Moment, place: Int, minute: Int) -> Bool {
   legs = @route.legs
-  is_soonest = minute == max(@route.departure, (now.micros() + 59_999_999).floor_div(60_000_000))
+  is_soonest = @can_first_leave_at(minute, now)
+  if @is_held(passages, now) {
+    return is_soonest and any i in 0..legs.size {
+      @is_first_held_at(i, passages, now) and place == legs[i].from_place
+    }
+  }
+
   if legs.is_empty() or not is_ahead(legs[legs.size - 1], now) {
     return place == @route.destination() and is_soonest
   }
@@ -139,6 +180,7 @@ spec fn Trip.is_crossing(self, leg: Leg, passages: [Passage], now: Moment) -> Bo
   minutes.micros(leg.start) < now.micros()
     and is_ahead(leg, now)
     and planner.is_safe(leg, @limits, passages)
+    and if has_each_link_once(passages) { not @is_held(passages, now) } else { true }
 }
 
 // Whether a route still has the leg that the traveler is on, so that a closure there would break
@@ -210,7 +252,7 @@ pub fn Trip.switched(self, passages: [Passage], now: Moment) -> Route? {
   Route { origin: leg.from_place, departure: leg.start, legs: [leg] + found.legs }
 }
 
-// Someone who's on a link goes on to its end, unless that's the link that's out of use.
+// Someone who's on a link goes on to its end, unless it's out of use or they're held before it.
 fn Trip.leg_to_finish(self, passages: [Passage], now: Moment) -> Leg? {
   claim if result is some(leg) { @route.legs.has(leg) and @is_crossing(leg, passages, now) }
   claim every leg in @route.legs {
@@ -218,17 +260,46 @@ fn Trip.leg_to_finish(self, passages: [Passage], now: Moment) -> Leg? {
   }
 
   proof route.legs_are_in_order(@route)
+  if @held_leg(passages, now) is not none { return none }
   leg = try @next_leg(now)
   has_begun = leg.start < minutes.round_up(now)
   if has_begun and causes(leg, @limits, passages).is_empty() { leg } else { none }
 }
 
-// The first leg that isn't behind the traveler.
+// The first leg whose minutes haven't passed.
 fn Trip.next_leg(self, now: Moment) -> read Leg? {
   @route.legs.first_where(leg => leg.end > minutes.round_down(now))
 }
 
-// Where and when the traveler can next change course, if they've kept to the plan so far.
+// The first leg whose minutes have passed, but which a closure may have kept the traveler from.
+fn Trip.held_leg(self, passages: [Passage], now: Moment) -> read Leg? {
+  claim if has_each_link_once(passages) { (result is not none) == @is_held(passages, now) }
+  claim if has_each_link_once(passages) and result is some(leg) {
+    any i in 0..@route.legs.size {
+      @route.legs[i] == leg and @is_first_held_at(i, passages, now)
+    }
+  }
+
+  proof route.legs_are_in_order(@route)
+  @route.legs.first_where(leg => not @holds_on(leg, passages, now).is_empty())
+}
+
+// The closures that hold the traveler at a leg whose minutes have passed. Nothing else does.
+fn Trip.holds_on(self, leg: Leg, passages: [Passage], now: Moment) -> List<Cause> {
+  proved require leg.start < leg.end
+  claim if has_each_link_once(passages) {
+    result.is_empty() == not @is_held_at(leg, passages, now) and every id: Int {
+      result.has(:closure(Notice { id }))
+        == (not is_ahead(leg, now) and @is_recent(now) and is_closed(leg, id, passages))
+    }
+  }
+
+  if not (leg.end <= minutes.round_down(now) < @route.arrival() + max_hold_minutes) { return [] }
+  used = passages.first_where(each => each.link_id == leg.link_id) else return []
+  used.closures_during(leg)
+}
+
+// Where and when the traveler can next change course.
 fn Trip.next_stop(self, passages: [Passage], now: Moment) -> (Int, Minute) {
   claim every place: Int {
     every minute: Int {
@@ -241,7 +312,8 @@ fn Trip.next_stop(self, passages: [Passage], now: Moment) -> (Int, Minute) {
   proof route.legs_are_in_order(@route)
   if @leg_to_finish(passages, now) is some(leg) { return (leg.to_place, leg.end) }
   ready = max(@route.departure, minutes.round_up(now))
-  (@next_leg(now)?.from_place else @route.destination(), ready)
+  next = @held_leg(passages, now) else @next_leg(now)
+  (next?.from_place else @route.destination(), ready)
 }
 
 fn causes(leg: Leg, limits: Limits, passages: [Passage]) -> List<Cause> {
