@@ -17,7 +17,8 @@
 4. My travel and waiting minutes add up exactly to the journey time that I'm told.
 5. If a closure breaks my saved trip, it's listed as broken, with another way if there is one.
 6. While a closure that hasn't ended overlaps a leg of my trip, the trip is `broken`, until a day after I should have arrived.
-7. No other traveler can see or change my trips.
+7. A route from where I say I am is as safe as any other.
+8. No other traveler can see or change my trips.
 
 ## Other rules
 - A link works in both directions, and its slope counts the same uphill and down. A link that's exactly at a traveler's limit is allowed.
@@ -34,6 +35,7 @@
 - An alternative keeps the trip's limits, and never leaves earlier than planned.
 - Once a trip has begun, a traveler whom no closure holds (see README.md) is taken to have kept to its times. Legs behind them no longer count, and an alternative starts from their next stop, or from the start of their present link if that's the broken one.
 - A held trip's `problems` have each closure on its passed legs, and all that's wrong with the legs ahead.
-- Replanning keeps the link that the traveler is on, unless that's the broken one or they're held, so it can still break the trip. The saved route then starts with that link, which isn't counted in the 24 hours.
+- A replan with no body, `{}` or a null `from_place` is a plain one, which gets 409 on a `finished` trip.
+- A plain replan keeps the link that the traveler is on, unless that's the broken one or they're held, so it can still break the trip. The saved route then starts with that link, which isn't counted in the 24 hours.
 - A closure that has ended, or a report that has expired, no longer breaks a trip, even on the link that the traveler is on.
 - There may be 1,000 places, 3,000 links, 14 openings for a link, 1,000 closures that haven't ended for an operator, and 200 saved trips for a traveler. A link takes 1 to 240 minutes, and times are in the years 2000 to 2999.

@@ -43,7 +43,7 @@ A moderator may do all that an operator may, and an operator all that a traveler
 | Traveler | `POST /reports/:id/confirmations` | Says that the obstacle is still there |
 | Traveler | `POST /trips` | `name`, and the fields of `GET /route` |
 | Traveler | `GET /trips`, `GET` or `DELETE /trips/:id` | Each has its `route`, a `status` (`on_track`, `broken` or `finished`), its `problems` and an `alternative` |
-| Traveler | `POST /trips/:id/replan` | Replaces the route with the best one now, after any link that the traveler is partway along |
+| Traveler | `POST /trips/:id/replan` | Replaces the route with the best one now, after any link that the traveler is partway along. A body with `from_place` says where they really are |
 | Traveler | `GET /closures/:id/broken-trips` | Their own broken trips, with alternatives. The closure's operator and moderators get everyone's, without names |
 | Operator | `POST /links/:id/closures`, `PUT` or `DELETE /closures/:id` | `starts_at`, `reason`, and `ends_at` unless it's until further notice |
 | Operator | `POST /links/:id/all-clears` | `checked_at`. Gives the reports that still stand |
@@ -58,6 +58,8 @@ The service can't know, so it takes them to have kept to the saved route's times
 
 **Only closures hold a traveler.** If a report, opening hours or an edit of a link stopped them, the trip is `on_track` or `finished` again once that leg's minutes have passed.
 
+A traveler can always correct this, even on a `finished` trip, by replanning with a body such as `{"from_place": 2}`. The route becomes the best one from there, with the trip's destination and limits. It leaves now, or at the saved route's departure if that's later, with no leg kept in front. From the destination itself it's empty. An unknown place or field gets 400, no route gets 422, and neither changes the trip.
+
 ## What's proved, and what's tested
 The rules are in src/routing, which does no input or output. A leg is *safe* if it's no steeper, narrower or higher at a curb than the traveler's limits, is within its link's opening hours, and overlaps no closure, nor the two hours after a report was made or last confirmed. The one exception is a report with a strictly newer all-clear.
 
@@ -71,7 +73,8 @@ The rules are in src/routing, which does no input or output. A leg is *safe* if 
 - A broken trip has an alternative whenever there's one, and none arrives sooner. It has the trip's limits and destination, starts where the traveler is held or else from the next stop as NOTES.md describes, and never leaves in the past or earlier than planned.
 - The entry that a closure's list makes for a broken trip has the alternative that its owner is offered. It tells nothing of their limits, beyond what its two routes do.
 - `GET /route` and `POST /trips` plan for the places, time and limits that were asked for, on the network that they read.
-- The route that replanning hands on to be saved is that trip's own alternative. If the traveler is partway along a safe leg, and isn't held, that leg stays in front of it.
+- The route that a plain replan hands on to be saved is that trip's own alternative. If the traveler is partway along a safe leg, and isn't held, that leg stays in front of it.
+- Given a place, the route that's handed on goes from there to the trip's destination, leaves as described above, and is safe for the trip's limits. One is found whenever there's one, and none arrives sooner. Reading that place from the body is only tested.
 
 **Where the proofs stop.** They cover calls that return, and so don't rule out a panic or a timeout. They trust Stet's libraries and its time zone data. They can't see what a SQL statement reads or writes, or the JSON that's sent. They take the present time as given, so that a handler passes the right one is only tested. So is the name that a leg gives its link.
 

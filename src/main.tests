@@ -43,6 +43,7 @@ type Step =
   | rebuild(link: Index, build: Build, is_slower: Bool, hours: (Soon, Length)?)
   | save_trip(traveler: Two, plan: Plan)
   | replan(trip: Index)
+  | replan_from(trip: Index, place: Place)
   | pause(Length)
   | pause_until_reports_run_out(Length)
   | pause_for_nearly_a_day(Length)
@@ -181,6 +182,14 @@ fn Run.replan(edit self, index: Int) {
   @trips[index].route = planned
 }
 
+fn Run.replan_from(edit self, index: Int, place: Int) {
+  trip = @trips[index]
+  body = json.object().put("from_place", place).finish()
+  planned = itinerary_at(@travelers[trip.traveler].post("/trips/{trip.id}/replan", body), "route")
+  @expect_best(planned, trip.journey_from(place))
+  @trips[index].route = planned else return
+}
+
 // Expects `way` to begin with `leg`, and returns the rest of it.
 fn after_first_leg(way: Itinerary, leg: route.ItineraryLeg) -> Itinerary {
   expect (way.from_place, way.departs_at) == (leg.from_place, leg.starts_at)
@@ -249,6 +258,7 @@ fn Run.take_step(edit self, step: Step) {
     }
     :save_trip(traveler, plan) => @save_trip(traveler, @journey(plan))
     :replan(index) => @replan(pick(@trips, index) else return)
+    :replan_from(index, place) => @replan_from(pick(@trips, index) else return, @city.places[place])
     :pause(minutes) => wait(1m * minutes)
     :pause_until_reports_run_out(early) => wait(2h - 1m * early, jumps: 1)
     :pause_for_nearly_a_day(early) => wait(24h - 1m * early, jumps: 1)

@@ -11,6 +11,7 @@ import server/verbs { Verbs }
 import ./access
 import ./conditions
 import ./journeys { JourneyRequest }
+import ./places
 import ./replies { Saved }
 import ./routing/network { Limits, Name }
 import ./routing/passage { Passage }
@@ -124,23 +125,45 @@ fn show_saved(traveler: SignedIn<Text>, edit tx: Tx, id: Int) -> Created<TripVie
   Created(try find_view(traveler, edit tx, id))
 }
 
-// Takes the alternative, or goes back to a quicker way that has reopened.
-fn replan_trip(traveler: SignedIn<Text>, edit tx: Tx, id: Int) -> Saved {
-  // A trip's route is only replaced by its own alternative, and the leg that leads up to that.
+data Whereabouts is Json { from_place: Int? = none }
+
+// The body may be left out, which the library's reader doesn't allow for.
+fn replan_trip(
+  traveler: SignedIn<Text>,
+  edit tx: Tx,
+  id: Int,
+  body: http.Body,
+  said: http.Later<Whereabouts>,
+) -> Saved {
+  from_place = if body.bytes.is_empty() { none } else { said.read().from_place }
+  replan(edit tx, traveler, id, from_place)
+  replies.saved(id)
+}
+
+// Takes the alternative, goes back to a quicker way that has reopened, or starts again from where
+// the traveler says that they are.
+fn replan(edit tx: Tx, traveler: SignedIn<Text>, id: Int, from_place: Int?) {
+  // A trip's route is only replaced by a safe one from the place that was given, or else by its own
+  // alternative and the leg that leads up to that.
   claim before trip_rows.replace_route(_, _, changed, planned) {
     changed == id and any find(_, _, asked) returned some(found) {
       asked == id and any conditions.passages(_) returned passages {
         any conditions.now(_) returned now {
-          found.trip.replanned(passages, now) is some(alternative)
-            and found.trip.joins(planned, alternative, passages, now)
+          if from_place is some(place) {
+            found.trip.restarted(place, passages, now) == planned
+              and found.trip.is_restarted_by(planned, place, passages, now)
+          } else {
+            found.trip.replanned(passages, now) is some(alternative)
+              and found.trip.joins(planned, alternative, passages, now)
+          }
         }
       }
     }
   }
 
-  // Nobody is lost track of while they're on a link.
+  // Nobody is lost track of while they're on a link, unless they say that they're elsewhere.
   claim before trip_rows.replace_route(_, _, _, planned) {
-    any find(_, _, _) returned some(found) {
+    from_place is not none or any find(_, _, _) returned some(found) {
       any conditions.passages(_) returned passages {
         any conditions.now(_) returned now { found.trip.is_continued_by(planned, passages, now) }
       }
@@ -150,11 +173,18 @@ fn replan_trip(traveler: SignedIn<Text>, edit tx: Tx, id: Int) -> Saved {
   trip = error.found(find(edit tx, traveler, id)).trip
   now = conditions.now(edit tx)
   passages = conditions.passages(edit tx)
-  if trip.is_finished(passages, now) { fail error.conflict("this trip is over", code: "finished") }
+  best = if from_place is some(place) {
+    places.check_exists(edit tx, "from_place", place)
+    trip.restarted(place, passages, now)
+  } else {
+    if trip.is_finished(passages, now) {
+      fail error.conflict("this trip is over", code: "finished")
+    }
 
-  planned = trip.switched(passages, now) else fail journeys.no_route()
-  trip_rows.replace_route(edit tx, traveler, id, planned)
-  replies.saved(id)
+    trip.switched(passages, now)
+  }
+
+  trip_rows.replace_route(edit tx, traveler, id, best else fail journeys.no_route())
 }
 
 fn delete_trip(traveler: SignedIn<Text>, edit tx: Tx, id: Int) {

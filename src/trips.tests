@@ -1,3 +1,4 @@
+import json
 import keys
 import tasks
 import server/scenarios { anonymous, kill, start, wait }
@@ -257,5 +258,81 @@ test "of several closures behind a traveler, the first on their route holds them
     _ = moderator().put("/closures/{closure_ids[0]}", scenes.closure_json("12:15", none))
     expect ann.get(path).text_at("status") == "on_track"
     expect links_of(ann.post("{path}/replan", ""), "route.") == [12]
+  })
+}
+
+// ## Saying where the traveler is
+
+test "a traveler who got past a closure says so, and is no longer held" {
+  with_server(() => {
+    ann = add_account("ann", :traveler)
+    path = "/trips/{save_trip(ann, "12:00", to_place: castle).int_at("id")}"
+    wait_until(today("12:17"), offset: -5s)
+    closure_id = close(moderator(), baixa, "12:15", none)
+    expect ann.get(path).text_at("status") == "on_track"
+    _ = moderator().put("/closures/{closure_id}", scenes.closure_json("12:14", none))
+    expect ann.get(path).text_at("status") == "broken"
+
+    replanned = ann.post("{path}/replan", `{"from_place": 9}`)
+    expect links_of(replanned, "route.") == [12] and replanned.text_at("status") == "on_track"
+    expect replanned.text_at("route.departs_at") == today("12:17")
+    expect replanned.text_at("route.arrives_at") == today("12:20")
+  })
+}
+
+test "a report doesn't hold a traveler, but they can start a finished trip again" {
+  with_server(() => {
+    (ann, bo) = (add_account("ann", :traveler), add_account("bo", :traveler))
+    path = "/trips/{save_trip(ann, "12:00").int_at("id")}"
+    wait_until(today("12:05"))
+    _ = report(ann, santa_justa)
+
+    wait_until(today("12:10"), offset: -5s)
+    expect ann.get(path).text_at("status") == "finished"
+    for body in ["", `{}`, `{"from_place": null}`] {
+      expect ann.post("{path}/replan", body).status() == 409
+    }
+
+    expect ann.post("{path}/replan", `{"from_place": 99}`).status() == 400
+
+    replanned = ann.post("{path}/replan", `{"from_place": 2}`)
+    expect links_of(replanned, "route.") == [4, 5, 6] and replanned.text_at("status") == "on_track"
+    expect replanned.text_at("route.arrives_at") == today("12:27")
+    expect bo.post("{path}/replan", `{"from_place": 2}`).status() == 404
+  })
+}
+
+test "a replan that's refused changes nothing" {
+  with_server(() => {
+    ann = add_account("ann", :traveler)
+    saved = save_trip(ann, "12:00")
+    path = "/trips/{saved.int_at("id")}"
+    for (body, field) in [
+      (`{"from_place": 99}`, "from_place"),
+      (`{"from_place": ""}`, "from_place"),
+      (`{"from_place": 2, "to_place": 4}`, "to_place"),
+      (`{"form_place": 2}`, "form_place"),
+    ] {
+      refused = ann.post("{path}/replan", body)
+      expect refused.status() == 400 and refused.text_at("field") == field
+    }
+
+    expect ann.post("{path}/replan", `{"from_place": 2`).status() == 400
+    _ = close(moderator(), baixa, "11:00", none)
+    expect ann.post("{path}/replan", `{"from_place": 10}`).status() == 422
+    expect ann.get(path).body == saved.body
+  })
+}
+
+test "from a given place a route leaves no sooner than planned, and from its end it's empty" {
+  with_server(() => {
+    ann = add_account("ann", :traveler)
+    path = "/trips/{save_trip(ann, "12:00").int_at("id")}"
+    for (place, link_ids) in [(scenes.carmo, List<Int>()), (2, [santa_justa])] {
+      replanned = ann.post("{path}/replan", json.object().put("from_place", place).finish())
+      expect links_of(replanned, "route.") == link_ids
+      expect replanned.int_at("route.to_place") == scenes.carmo
+      expect replanned.text_at("route.departs_at") == today("12:00")
+    }
   })
 }

@@ -218,8 +218,41 @@ pub fn Trip.replanned(self, passages: [Passage], now: Moment) -> Route? {
   }
 
   (origin, departure) = @next_stop(passages, now)
+  @best_route_from(origin, departure, passages)
+}
+
+// Whether a route finishes the trip from `place`, and leaves as soon as the traveler may.
+pub spec fn Trip.is_restarted_by(
+  self,
+  way: Route,
+  place: Int,
+  passages: [Passage],
+  now: Moment,
+) -> Bool {
+  way.origin == place and @can_first_leave_at(way.departure, now) and @is_finished_by(way, passages)
+}
+
+// Returns the best route for a traveler who says that they're at `place`.
+pub fn Trip.restarted(self, place: Int, passages: [Passage], now: Moment) -> Route? {
+  claim if result is some(found) { @is_restarted_by(found, place, passages, now) }
+
+  // It's found whenever there's one, and none arrives sooner.
+  claim every other: Route {
+    if @is_restarted_by(other, place, passages, now) {
+      result is some(found) and found.arrival() <= other.arrival()
+    }
+  }
+
+  @best_route_from(place, @soonest_departure(now), passages)
+}
+
+fn Trip.best_route_from(self, origin: Int, departure: Minute, passages: [Passage]) -> Route? {
   destination = @route.destination()
   planner.find_route(passages, Journey { origin, destination, departure, limits: @limits })
+}
+
+fn Trip.soonest_departure(self, now: Moment) -> Minute {
+  max(@route.departure, minutes.round_up(now))
 }
 
 // Whether `way` is `alternative`, with nothing in front but a leg that the traveler is crossing.
@@ -273,6 +306,7 @@ fn Trip.next_leg(self, now: Moment) -> read Leg? {
 
 // The first leg whose minutes have passed, but which a closure may have kept the traveler from.
 fn Trip.held_leg(self, passages: [Passage], now: Moment) -> read Leg? {
+  claim if result is not none { minutes.micros(@route.departure) < now.micros() }
   claim if has_each_link_once(passages) { (result is not none) == @is_held(passages, now) }
   claim if has_each_link_once(passages) and result is some(leg) {
     any i in 0..@route.legs.size {
@@ -287,6 +321,7 @@ fn Trip.held_leg(self, passages: [Passage], now: Moment) -> read Leg? {
 // The closures that hold the traveler at a leg whose minutes have passed. Nothing else does.
 fn Trip.holds_on(self, leg: Leg, passages: [Passage], now: Moment) -> List<Cause> {
   proved require leg.start < leg.end
+  claim if is_ahead(leg, now) { result.is_empty() }
   claim if has_each_link_once(passages) {
     result.is_empty() == not @is_held_at(leg, passages, now) and every id: Int {
       result.has(:closure(Notice { id }))
@@ -311,9 +346,8 @@ fn Trip.next_stop(self, passages: [Passage], now: Moment) -> (Int, Minute) {
 
   proof route.legs_are_in_order(@route)
   if @leg_to_finish(passages, now) is some(leg) { return (leg.to_place, leg.end) }
-  ready = max(@route.departure, minutes.round_up(now))
   next = @held_leg(passages, now) else @next_leg(now)
-  (next?.from_place else @route.destination(), ready)
+  (next?.from_place else @route.destination(), @soonest_departure(now))
 }
 
 fn causes(leg: Leg, limits: Limits, passages: [Passage]) -> List<Cause> {
