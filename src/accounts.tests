@@ -1,7 +1,7 @@
 import keys
 import server/scenarios { TestClient, anonymous }
 import ./access
-import ./scenes { moderator, with_server }
+import ./scenes { broken_by, moderator, save_trip, with_server }
 
 with scenarios
 with Keys, keys.KeyChecks = scenes.test_keys()
@@ -42,5 +42,40 @@ test "however often it's replaced, just an account's latest token signs in" {
 
       expect at == 0 or tokens.size == 3
     }
+  })
+}
+
+// Returns a client with the account's new token.
+fn issue(issuer: TestClient, account_id: Int) -> TestClient {
+  reply = issuer.post("/accounts/{account_id}/token", "")
+  expect reply.status() == 201
+  scenes.with_token("new", reply.text_at("token"))
+}
+
+fn trip_ids(holder: TestClient) -> List<Int> {
+  reply = holder.get("/trips")
+  List.filled_by(reply.int_at("items.size"), i => reply.int_at("items.{i}.id"))
+}
+
+test "a token from a moderator shows none of the account's trips, but its notices stay" {
+  with_server(() => {
+    ann = scenes.add_account("ann", each(access.Role.traveler, :operator))
+    bo = scenes.add_account("bo", :traveler)
+    retrying = ann.with_header("idempotency-key", "1")
+    ids = [save_trip(retrying, "12:00", "Clinic").int_at("id"), save_trip(bo, "12:00").int_at("id")]
+    _ = scenes.report(ann, 7)
+    _ = ann.post("/links/9/closures", scenes.closure_json("11:00", none))
+    closure_id = scenes.close(moderator(), scenes.santa_justa, "11:00", none)
+    expect broken_by(closure_id, moderator()) == ids
+
+    others = [(anonymous(), "/reports"), (anonymous(), "/closures"), (bo, "/trips")]
+    before = others.map(((client, path)) => client.get(path).body)
+    holder = issue(moderator(), 2)
+    expect trip_ids(holder).is_empty() and holder.get("/trips/{ids[0]}").status() == 404
+    expect broken_by(closure_id, moderator()) == [ids[1]]
+    expect others.map(((client, path)) => client.get(path).body) == before
+
+    // Nor does a repeat of the request that saved one.
+    expect save_trip(holder.with_header("idempotency-key", "1"), "12:00", "Clinic").status() == 409
   })
 }
