@@ -79,3 +79,35 @@ test "a token from a moderator shows none of the account's trips, but its notice
     expect save_trip(holder.with_header("idempotency-key", "1"), "12:00", "Clinic").status() == 409
   })
 }
+
+// Accounts 1 to 5, of which the first is ADMIN_TOKEN's.
+const account_roles: List<Role> = [:moderator, :traveler, :traveler, :operator, :moderator]
+
+type Account = Int where 0 <= it < 5
+data Issue { issuer: Account, account: Account }
+type Issues = List<Issue> where it.size <= 6
+
+test "whoever asks for whose token, it shows saved trips just if they're the asker's own" (
+  issues: Issues,
+) {
+  set_time_limit(120s)
+  with_server(() => {
+    var holders =
+      [moderator()] + account_roles[1..].map(role => scenes.add_account(role.name, role))
+    for holder in holders { expect save_trip(holder, "12:00").status() == 201 }
+    var trips = holders.map(holder => trip_ids(holder))
+    for Issue { issuer, account } in issues {
+      reply = holders[issuer].post("/accounts/{account + 1}/token", "")
+      may_ask = issuer == account or account_roles[issuer] == :moderator
+      expect reply.status() == if not may_ask { 403 } else if account == 0 { 409 } else { 201 }
+      if reply.status() == 201 {
+        expect holders[account].get("/trips").status() == 401
+        holders[account] = scenes.with_token("new", reply.text_at("token"))
+        if issuer != account { trips[account].clear() }
+      }
+
+      expect holders.map(holder => trip_ids(holder)) == trips
+      trips[account].push(save_trip(holders[account], "12:00").int_at("id"))
+    }
+  })
+}
