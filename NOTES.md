@@ -1,7 +1,6 @@
 # Notes
 
 ## Open questions about the spec
-- **May a moderator sign in as a traveler?** They can, by issuing that account a new token, and can then read and change its trips. The traveler only sees that their own token has stopped working. To stop that, a new token would have to delete the account's trips, or need the old token.
 - **Who sees the trips that a closure breaks?** A saved trip tells where a disabled person will be, and when. So a traveler sees only their own. The operator who posted the closure, and moderators, see each broken route and its alternative, but not whose it is, its name or the traveler's limits. But any operator can post a closure on any link, read its list and delete it. The two routes also hint at the limits: an operator can narrow them down by trying closures, and a moderator can find one exactly in about ten edits of a link. The alternative is to show them only how many trips break, and how many have another way.
 - **May a trip's id be a counter?** It is one, so a traveler who saves two trips can tell how many others were saved in between, though not by whom, or for where or when. Random ids would hide that, but lists would lose their order.
 - **How long does a report last?** Two hours from when it was made or last confirmed. A route may wait for that time to pass, though the obstacle may still be there.
@@ -19,6 +18,7 @@
 6. While a closure that hasn't ended overlaps a leg of my trip, the trip is `broken`, until a day after I should have arrived.
 7. A route from where I say I am is as safe as any other.
 8. No other traveler can see or change my trips.
+9. A token that someone else issues for my account never shows a trip that I'd already saved.
 
 ## Other rules
 - A link works in both directions, and its slope counts the same uphill and down. A link that's exactly at a traveler's limit is allowed.
@@ -38,4 +38,6 @@
 - A replan with no body, `{}` or a null `from_place` is a plain one, which gets 409 on a `finished` trip.
 - A plain replan keeps the link that the traveler is on, unless that's the broken one or they're held, so it can still break the trip. The saved route then starts with that link, which isn't counted in the 24 hours.
 - A closure that has ended, or a report that has expired, no longer breaks a trip, even on the link that the traveler is on.
+- A token that a moderator issues leaves the account's reports and closures, and lets the moderator act as that account, and read the trips that it saves later, until it's replaced.
+- A new token is only sent once. Someone who replaces their own and loses the reply needs a moderator, and so loses their trips.
 - There may be 1,000 places, 3,000 links, 14 openings for a link, 1,000 closures that haven't ended for an operator, and 200 saved trips for a traveler. A link takes 1 to 240 minutes, and times are in the years 2000 to 2999.

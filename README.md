@@ -16,11 +16,12 @@ Plan a route from Rossio (1) up to Largo do Carmo (3). It waits six minutes for 
 
     curl '127.0.0.1:8080/route?from_place=1&to_place=3&departs_at=2030-01-07T06:50:00Z&max_slope_percent=6&max_curb_mm=20&min_width_mm=800'
 
-Give Ann an account, and save a trip as her:
+Give Ann an account. She replaces the token that she's given, and saves a trip:
 
     admin="Authorization: Bearer $ADMIN_TOKEN"
     curl 127.0.0.1:8080/accounts -H "$admin" --json '{"name": "Ann", "role": "traveler"}'
     ann="Authorization: Bearer $(curl -s -X POST 127.0.0.1:8080/accounts/2/token -H "$admin" | cut -d '"' -f 4)"
+    ann="Authorization: Bearer $(curl -s -X POST 127.0.0.1:8080/accounts/2/token -H "$ann" | cut -d '"' -f 4)"
     curl 127.0.0.1:8080/trips -H "$ann" --json '{"name": "Lunch", "from_place": 1, "to_place": 3,
       "departs_at": "2030-01-07T12:00:00Z", "max_slope_percent": 6, "max_curb_mm": 20, "min_width_mm": 800}'
 
@@ -31,6 +32,8 @@ Close the elevator. Her trip is listed as broken, with a way round by the Chiado
     curl 127.0.0.1:8080/closures/1/broken-trips -H "$admin"
     curl -X POST 127.0.0.1:8080/trips/1/replan -H "$ann"
 
+**If you're a traveler, replace your token first,** by calling `POST /accounts/:id/token` with your own id. The moderator has seen the one that they gave you, and can read your trips with it until you do. Keep the new one safe: if you lose it, a moderator can issue another, but that deletes your saved trips.
+
 ## Routes
 A moderator may do all that an operator may, and an operator all that a traveler may.
 
@@ -39,6 +42,7 @@ A moderator may do all that an operator may, and an operator all that a traveler
 | Anyone | `GET /route` | `from_place`, `to_place`, `max_slope_percent`, `max_curb_mm`, `min_width_mm`, and `departs_at` unless it's now. Gives the route that arrives first, or 422 `no_route` |
 | Anyone | `GET /places`, `/links`, `/links/:id` | The network |
 | Anyone | `GET /closures`, `/closures/:id`, `/reports`, `/reports/:id` | The lists have those that haven't ended or expired, and take a `link_id` |
+| Traveler | `POST /accounts/:id/token`, for their own id | Gives a new token, ends the last and keeps their trips |
 | Traveler | `POST /links/:id/reports` | `note` |
 | Traveler | `POST /reports/:id/confirmations` | Says that the obstacle is still there |
 | Traveler | `POST /trips` | `name`, and the fields of `GET /route` |
@@ -49,7 +53,7 @@ A moderator may do all that an operator may, and an operator all that a traveler
 | Operator | `POST /links/:id/all-clears` | `checked_at`. Gives the reports that still stand |
 | Moderator | `POST /places`, `PUT` or `DELETE /places/:id` | `name` |
 | Moderator | `POST /links`, `PUT` or `DELETE /links/:id` | `name`, `kind` (`sidewalk`, `ramp` or `elevator`), `from_place`, `to_place`, `minutes`, `slope_percent`, `curb_mm`, `width_mm` and `hours` |
-| Moderator | `POST /accounts`, `POST /accounts/:id/token` | `name` and `role`. A new token ends the last. Account 1 only has ADMIN_TOKEN, so change that instead |
+| Moderator | `POST /accounts`, `POST /accounts/:id/token` | `name` and `role`. A new token ends the last, and if the account is someone else's, deletes its saved trips. Account 1 only has ADMIN_TOKEN, so change that instead |
 
 `hours` is in Lisbon's local time, as in `[{"days": ["sat", "sun"], "opens": "07:00", "closes": "23:00"}]`, and `[]` means always open. Other times are RFC 3339, and replies give them in UTC. Lists of closures, reports and trips come in pages, so pass a reply's `next` as `after`. A write that's repeated with the same `Idempotency-Key` header within a day is only made once, apart from a new token.
 
@@ -85,6 +89,7 @@ The rules are in src/routing, which does no input or output. A leg is *safe* if 
 - Which trips are on a closure's list, since SQL picks those out. It's compared with the model and with each trip's own `problems`, and to the microsecond at both ends of a leg.
 - An opening at a time that the clocks skip. Hours are compared with a clock in Lisbon, across both of the year's changes.
 - Which cause a problem gives, if it isn't a closure.
-- Who may see and change what. src/access.tests also runs the server in two worlds, and compares the replies. Other travelers can't tell whether someone has a trip, and those who run a closure aren't shown a trip's owner, name or limits. NOTES.md says what ids and routes do give away, and that a moderator can sign in as a traveler.
+- Who may see and change what. src/access.tests also runs the server in two worlds, and compares the replies. Other travelers can't tell whether someone has a trip, and those who run a closure aren't shown a trip's owner, name or limits. NOTES.md says what ids and routes do give away.
+- That a token which someone else issues shows none of the account's earlier trips. src/accounts.tests draws who asks for whose.
 - That valid requests are accepted, retries, and requests that race.
 - The largest network, and the sizes on the way up to it, which test/largest.py runs through the built server. On the largest, a route takes 0.1 to 0.2 s, and a page of 20 alternatives 1 to 2 s.

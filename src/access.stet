@@ -5,6 +5,7 @@ import json { Json }
 import keys
 import sql { Row }
 import server/auth
+import server/db { Tx }
 import server/http { SignedIn, Staff }
 import server/tables
 import server/verbs
@@ -60,6 +61,10 @@ Accounts is tables.OfMember {
 
 pub fn accounts_for(moderator: Moderator) -> sql.Writable<Accounts, sql.Everyone> {
   Accounts.whole().for_staff(moderator)
+}
+
+pub fn own_account(caller: SignedIn<Text>) -> sql.Writable<Accounts> {
+  Accounts.writable(caller.owner())
 }
 
 // ## The network, which anyone may read and only moderators may change
@@ -148,6 +153,11 @@ pub fn own_trips(traveler: SignedIn<Text>) -> sql.Writable<Trips> {
 
 pub fn own_legs(traveler: SignedIn<Text>) -> sql.Writable<Legs, sql.Children> {
   Legs.under(Trips.as_parents(traveler.owner())).writable()
+}
+
+// A moderator may not read other people's trips, so this hands out no rows.
+pub fn delete_trips_of(edit tx: Tx, moderator: Moderator, traveler_id: Int) {
+  tx.execute("delete from {Trips.whole().for_staff(moderator)} where traveler_id = {traveler_id}")
 }
 
 // Some trips and their legs, without the columns that tell whose they are.

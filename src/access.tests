@@ -28,7 +28,7 @@ fn set_up_traveler(name: Str) -> Customer {
     people: [traveler],
     staff: [moderator()],
     staff_only: [
-      "/accounts/*",
+      "POST /accounts",
       "POST PUT DELETE /places/*",
       "POST /links",
       "PUT DELETE /links/:id",
@@ -37,7 +37,8 @@ fn set_up_traveler(name: Str) -> Customer {
       "PUT DELETE /closures/:id",
     ],
     never_changes: [
-      ([traveler], "select account::text from account"),
+      ([traveler], "select id, name, role from account"),
+      ([traveler], "select account::text from account where name <> {name}"),
       ([traveler], "select * from place"),
       ([traveler], "select * from link"),
       ([traveler], "select * from closure"),

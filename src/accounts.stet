@@ -1,9 +1,9 @@
-// Moderators add accounts, and hand out their tokens.
+// Moderators add accounts and hand out their tokens, and anyone may replace their own.
 import error
 import json { Json }
 import server/auth
 import server/db { Tx }
-import server/http { Created }
+import server/http { Created, MaybeStaff }
 import server/row
 import server/verbs { Verbs }
 import ./access { Moderator, Role }
@@ -27,14 +27,25 @@ fn add_account(moderator: Moderator, edit tx: Tx, new: NewAccount) -> Created<Ad
 }
 
 // The account's last token stops working. `must_change` fails with 404 if no row matches.
-fn replace_token(moderator: Moderator, edit tx: Tx, id: Int) -> http.Response {
+fn replace_token(asker: MaybeStaff<Text>, edit tx: Tx, id: Int) -> http.Response {
+  is_own = id == access.account_id(asker.caller)
+  if not is_own and asker.staff is none { fail error.forbidden() }
   if id == access.admin_id {
     fail error.conflict("change ADMIN_TOKEN to replace this account's token", code: "admin_token")
   }
 
   token = auth.new_token()
-  tx.must_change(
-    "update {access.accounts_for(moderator)} set token_hash = {token.hash} where id = {id}"
-  )
+  if not is_own and asker.staff is some(moderator) {
+    // The moderator sees this token, and could read the account's trips with it.
+    access.delete_trips_of(edit tx, moderator, id)
+    tx.must_change(
+      "update {access.accounts_for(moderator)} set token_hash = {token.hash} where id = {id}"
+    )
+  } else {
+    tx.must_change(
+      "update {access.own_account(asker.caller)} set token_hash = {token.hash} where id = {id}"
+    )
+  }
+
   http.json_with_token(201, "token", token)
 }

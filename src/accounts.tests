@@ -6,11 +6,12 @@ import ./scenes { broken_by, moderator, save_trip, with_server }
 with scenarios
 with Keys, keys.KeyChecks = scenes.test_keys()
 
-test "only moderators hand out tokens, and a new token ends the last one" {
+test "only moderators hand out other people's tokens, and a new token ends the last one" {
   with_server(() => {
     (ann, carris) = (scenes.add_account("ann", :traveler), scenes.add_account("carris", :operator))
     expect anonymous().post("/accounts/2/token", "").status() == 401
-    expect ann.post("/accounts/2/token", "").status() == 403
+    for id in [1, 3, 99] { expect ann.post("/accounts/{id}/token", "").status() == 403 }
+    expect moderator().post("/accounts/99/token", "").status() == 404
     expect carris.post("/accounts", `{"name": "bo", "role": "moderator"}`).status() == 403
     expect moderator().post("/accounts/2/token", "").status() == 201
     expect ann.post("/accounts/2/token", "").status() == 401
@@ -55,6 +56,16 @@ fn issue(issuer: TestClient, account_id: Int) -> TestClient {
 fn trip_ids(holder: TestClient) -> List<Int> {
   reply = holder.get("/trips")
   List.filled_by(reply.int_at("items.size"), i => reply.int_at("items.{i}.id"))
+}
+
+test "a traveler replaces their own token, and keeps their trips" {
+  with_server(() => {
+    (ann, bo) = (scenes.add_account("ann", :traveler), scenes.add_account("bo", :traveler))
+    trip_id = save_trip(ann, "12:00").int_at("id")
+    holder = issue(ann, 2)
+    expect ann.get("/trips").status() == 401 and trip_ids(holder) == [trip_id]
+    expect bo.post("/accounts/2/token", "").status() == 403 and trip_ids(holder) == [trip_id]
+  })
 }
 
 test "a token from a moderator shows none of the account's trips, but its notices stay" {
