@@ -1,5 +1,6 @@
 import keys
-import server/scenarios { TestClient, anonymous }
+import tasks
+import server/scenarios { Reply, TestClient, anonymous, wait }
 import ./access
 import ./scenes { broken_by, moderator, save_trip, with_server }
 
@@ -120,5 +121,40 @@ test "whoever asks for whose token, it shows saved trips just if they're the ask
       expect holders.map(holder => trip_ids(holder)) == trips
       trips[account].push(save_trip(holders[account], "12:00").int_at("id"))
     }
+  })
+}
+
+// The request signs in at once, but only gets to its handler after `meanwhile`.
+fn send_slowly(
+  send: concurrent fn() -> Reply,
+  meanwhile: concurrent fn() -> TestClient,
+) -> (Reply, TestClient) {
+  tasks.all(send, () => {
+    wait(100ms)
+    meanwhile()
+  })
+}
+
+test "a trip that's on its way as a moderator issues a token isn't saved for them to read" {
+  with_server(() => {
+    ann = scenes.add_account("ann", :traveler)
+    (saved, holder) =
+      send_slowly(() => save_trip(ann.with_slow_body(500ms), "12:00"), () => issue(moderator(), 2))
+    expect trip_ids(holder).is_empty() and saved.status() == 401
+  })
+}
+
+test "a token that has been replaced can't get another, by a request that was on its way" {
+  with_server(() => {
+    seen_by_moderator = scenes.add_account("ann", :traveler)
+    (taken_back, ann) = send_slowly(
+      () => seen_by_moderator.with_slow_body(500ms).post("/accounts/2/token", `{"padding": 0}`),
+      () => {
+        ann = issue(seen_by_moderator, 2)
+        _ = save_trip(ann, "12:00", "Clinic")
+        ann
+      },
+    )
+    expect taken_back.status() == 401 and trip_ids(ann).size == 1
   })
 }
