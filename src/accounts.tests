@@ -158,3 +158,36 @@ test "a token that has been replaced can't get another, by a request that was on
     expect taken_back.status() == 401 and trip_ids(ann).size == 1
   })
 }
+
+test "once a token is replaced, no request that was on its way reaches the account's trips" {
+  with_server(() => {
+    ann = scenes.add_account("ann", :traveler)
+    trip_id = save_trip(ann, "12:00").int_at("id")
+    closure_id = scenes.close(moderator(), scenes.santa_justa, "11:00", none)
+    (method, path) = each(
+      ("GET", "/trips"),
+      ("GET", "/trips/{trip_id}"),
+      ("GET", "/closures/{closure_id}/broken-trips"),
+      ("POST", "/trips/{trip_id}/replan"),
+      ("DELETE", "/trips/{trip_id}"),
+    )
+
+    before = ann.get("/trips").body
+    (late, holder) = send_slowly(
+      () => ann.with_slow_body(500ms).call(method, path, `{"from_place": 2}`),
+      () => issue(ann, 2),
+    )
+    expect late.status() == 401 and holder.get("/trips").body == before
+  })
+}
+
+test "in any order, a trip that's saved as a moderator issues a token isn't shown by that token" {
+  with_server(() => {
+    ann = scenes.add_account("ann", :traveler)
+    (saved, holder) = simulate(only: [], () => {
+      tasks.all(() => save_trip(ann, "12:00"), () => issue(moderator(), 2))
+    })
+
+    expect trip_ids(holder).is_empty() and saved.status() is 201 | 401
+  })
+}
