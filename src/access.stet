@@ -18,10 +18,16 @@ pub type Role = traveler | operator | moderator
 pub Role is Json
 pub Role is Row
 
-// An operator or a moderator.
-pub type Operator = verbs.HasRole<Text, 1>
+// Who signed in, and with which token. The first moderator's isn't stored, so it has no hash.
+pub type Bearer { account_id: Int, token_hash: [u8; 32]? }
 
-pub type Moderator = Staff<Text>
+// The library knows an account's rows and idempotency keys by this.
+fn Bearer.account_name(self) -> Text { "{@account_id}" }
+
+// An operator or a moderator.
+pub type Operator = verbs.HasRole<Bearer, 1>
+
+pub type Moderator = Staff<Bearer>
 
 // The first migration adds this account, which is a moderator.
 pub const admin_id = 1
@@ -29,26 +35,29 @@ pub const admin_id = 1
 data TokenOwner is Row { id: Int, role: Role }
 
 // The admin's token is a setting. Every other is stored, as its hash.
-pub fn sign_in(request: http.SignInRequest, admin_token: keys.Key) -> auth.SignIn<Text> {
+pub fn sign_in(request: http.SignInRequest, admin_token: keys.Key) -> auth.SignIn<Bearer> {
   proof = auth.verify_key("ADMIN_TOKEN", request.bearer(), admin_token) catch e {
     return auth.key_unavailable(e)
   }
 
   if proof is not none {
-    return auth.by_proof_lookup(proof, _ => :found("{admin_id}", Int(Role.moderator)))
+    admin = Bearer { account_id: admin_id, token_hash: none }
+    return auth.by_proof_lookup_with_id(
+      proof,
+      _ => :found(admin, Int(Role.moderator)),
+      Bearer.account_name,
+    )
   }
 
-  auth.by_hash(request.bearer(), hash => {
+  auth.by_hash_with_id(request.bearer(), hash => {
     owner = Accounts.whole().find_by_token<TokenOwner>("token_hash", hash) else return :unknown
-    :found("{owner.id}", Int(owner.role))
-  })
+    :found(Bearer { account_id: owner.id, token_hash: hash }, Int(owner.role))
+  }, Bearer.account_name)
 }
 
-pub fn account_id(caller: SignedIn<Text>) -> Int {
-  caller.id.to_int() else panic("sign_in gives an account's id")
-}
+pub fn account_id(caller: SignedIn<Bearer>) -> Int { caller.id.account_id }
 
-fn is_moderator(caller: SignedIn<Text>) -> Bool { caller.role >= Int(Role.moderator) }
+fn is_moderator(caller: SignedIn<Bearer>) -> Bool { caller.role >= Int(Role.moderator) }
 
 // ## Accounts
 
@@ -63,7 +72,7 @@ pub fn accounts_for(moderator: Moderator) -> sql.Writable<Accounts, sql.Everyone
   Accounts.whole().for_staff(moderator)
 }
 
-pub fn own_account(caller: SignedIn<Text>) -> sql.Writable<Accounts> {
+pub fn own_account(caller: SignedIn<Bearer>) -> sql.Writable<Accounts> {
   Accounts.writable(caller.owner())
 }
 
@@ -114,7 +123,7 @@ Reports is tables.Shared {
 
 pub fn reports() -> sql.Rows<Reports> { Reports.rows().read_only() }
 
-pub fn reports_for(_: SignedIn<Text>) -> sql.Writable<Reports, sql.Everyone> { Reports.rows() }
+pub fn reports_for(_: SignedIn<Bearer>) -> sql.Writable<Reports, sql.Everyone> { Reports.rows() }
 
 // ## All-clears, of which each operator's latest is kept for each link
 
@@ -147,11 +156,11 @@ Legs is tables.OfParent {
   parent_column = "trip_id"
 }
 
-pub fn own_trips(traveler: SignedIn<Text>) -> sql.Writable<Trips> {
+pub fn own_trips(traveler: SignedIn<Bearer>) -> sql.Writable<Trips> {
   Trips.writable(traveler.owner())
 }
 
-pub fn own_legs(traveler: SignedIn<Text>) -> sql.Writable<Legs, sql.Children> {
+pub fn own_legs(traveler: SignedIn<Bearer>) -> sql.Writable<Legs, sql.Children> {
   Legs.under(Trips.as_parents(traveler.owner())).writable()
 }
 
@@ -163,7 +172,7 @@ pub fn delete_trips_of(edit tx: Tx, moderator: Moderator, traveler_id: Int) {
 // Some trips and their legs, without the columns that tell whose they are.
 pub data TripRows { trips: sql.Rows<TripRow>, legs: sql.Rows<LegOfTrip> }
 
-pub fn own_trip_rows(traveler: SignedIn<Text>) -> TripRows {
+pub fn own_trip_rows(traveler: SignedIn<Bearer>) -> TripRows {
   TripRows {
     trips: "select * from {own_trips(traveler)}",
     legs: "select * from {own_legs(traveler)}",
@@ -172,7 +181,7 @@ pub fn own_trip_rows(traveler: SignedIn<Text>) -> TripRows {
 
 // The trips among which the caller may look for those that a closure breaks: everyone's if they run
 // the closure, and otherwise their own. package.stet lets only broken_trips.stet call this.
-pub fn trip_rows_for_closure(caller: SignedIn<Text>, closure_operator_id: Int) -> TripRows {
+pub fn trip_rows_for_closure(caller: SignedIn<Bearer>, closure_operator_id: Int) -> TripRows {
   if not is_moderator(caller) and account_id(caller) != closure_operator_id {
     return own_trip_rows(caller)
   }

@@ -6,11 +6,11 @@ import server/db { Tx }
 import server/http { Created, MaybeStaff }
 import server/row
 import server/verbs { Verbs }
-import ./access { Moderator, Role }
+import ./access { Bearer, Moderator, Role }
 import ./replies { Added }
 import ./routing/network { Name }
 
-pub fn add_routes(edit router: http.Router<Text>) {
+pub fn add_routes(edit router: http.Router<Bearer>) {
   router.change("POST /accounts", add_account)
 
   // A token is never stored, so a retry can't be sent the same one. It gets a new one.
@@ -27,7 +27,7 @@ fn add_account(moderator: Moderator, edit tx: Tx, new: NewAccount) -> Created<Ad
 }
 
 // The account's last token stops working. `must_change` fails with 404 if no row matches.
-fn replace_token(asker: MaybeStaff<Text>, edit tx: Tx, id: Int) -> http.Response {
+fn replace_token(asker: MaybeStaff<Bearer>, edit tx: Tx, id: Int) -> http.Response {
   is_own = id == access.account_id(asker.caller)
   if not is_own and asker.staff is none { fail error.forbidden() }
   if id == access.admin_id {

@@ -3,13 +3,13 @@ import json { Json }
 import server/db { Tx }
 import server/http
 import server/verbs { Verbs }
-import ./access { Operator }
+import ./access { Bearer, Operator }
 import ./conditions { PostedReport }
 import ./links
 import ./replies
 import ./routing/minutes { Instant }
 
-pub fn add_routes(edit router: http.Router<Text>) {
+pub fn add_routes(edit router: http.Router<Bearer>) {
   router.change("POST /links/:link_id/all-clears", post_all_clear)
 }
 

@@ -6,7 +6,7 @@ import server/db { Page }
 import server/http { SignedIn }
 import server/owned
 import server/verbs { Verbs }
-import ./access
+import ./access { Bearer }
 import ./conditions
 import ./routing/passage { Passage }
 import ./routing/planner
@@ -14,7 +14,7 @@ import ./routing/route { Itinerary }
 import ./routing/trip { Trip }
 import ./trip_rows { TripRow }
 
-pub fn add_routes(edit router: http.Router<Text>) {
+pub fn add_routes(edit router: http.Router<Bearer>) {
   router.read("GET /closures/:id/broken-trips", list_broken_trips)
 }
 
@@ -52,7 +52,7 @@ const max_leg_age = max_hold + 1m * planner.max_journey_minutes
 
 // The searches are made here, and not as the closure is posted, so that they can never hold it up.
 fn list_broken_trips(
-  caller: SignedIn<Text>,
+  caller: SignedIn<Bearer>,
   request: http.Request,
   id: Int,
   paging: owned.Wanted<20>,

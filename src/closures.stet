@@ -7,13 +7,13 @@ import server/http { Anyone, Created }
 import server/owned
 import server/row
 import server/verbs { Verbs }
-import ./access { Operator }
+import ./access { Bearer, Operator }
 import ./conditions
 import ./links
 import ./replies { Added }
 import ./routing/minutes { Instant }
 
-pub fn add_routes(edit router: http.Router<Text>) {
+pub fn add_routes(edit router: http.Router<Bearer>) {
   router.read("GET /closures", list_closures)
   router.read("GET /closures/:id", show_closure)
   router.change("POST /links/:link_id/closures", post_closure)

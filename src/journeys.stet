@@ -4,6 +4,7 @@ import json { Json }
 import server/db { Tx }
 import server/http { Anyone }
 import server/verbs { Verbs }
+import ./access { Bearer }
 import ./conditions
 import ./places
 import ./replies
@@ -12,7 +13,7 @@ import ./routing/network { Limits, Millimeters, SlopePercent }
 import ./routing/planner { Journey }
 import ./routing/route { Itinerary }
 
-pub fn add_routes(edit router: http.Router<Text>) { router.read("GET /route", plan_route) }
+pub fn add_routes(edit router: http.Router<Bearer>) { router.read("GET /route", plan_route) }
 
 pub data JourneyRequest is Json, http.Query {
   from_place: Int,

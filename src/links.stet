@@ -7,12 +7,12 @@ import server/db { Tx }
 import server/http { Anyone, Created }
 import server/row
 import server/verbs { Verbs }
-import ./access { Moderator }
+import ./access { Bearer, Moderator }
 import ./places
 import ./replies { Added, Items }
 import ./routing/network { Link }
 
-pub fn add_routes(edit router: http.Router<Text>) {
+pub fn add_routes(edit router: http.Router<Bearer>) {
   router.query("GET /links", list_links)
   router.query("GET /links/:id", show_link)
   router.change("POST /links", add_link)

@@ -8,7 +8,7 @@ import system
 import server/config
 import server/db { Db, Tx }
 import server/http
-import ./access { Role }
+import ./access { Bearer, Role }
 import ./accounts
 import ./all_clears
 import ./broken_trips
@@ -20,7 +20,7 @@ import ./places
 import ./reports
 import ./trips
 
-fn add_routes(edit router: http.Router<Text>) {
+fn add_routes(edit router: http.Router<Bearer>) {
   accounts.add_routes(edit router)
   places.add_routes(edit router)
   links.add_routes(edit router)

@@ -6,11 +6,11 @@ import server/db { Tx }
 import server/http { Anyone, Created }
 import server/row
 import server/verbs { Verbs }
-import ./access { Moderator }
+import ./access { Bearer, Moderator }
 import ./replies { Added, Items }
 import ./routing/network { Name }
 
-pub fn add_routes(edit router: http.Router<Text>) {
+pub fn add_routes(edit router: http.Router<Bearer>) {
   router.read("GET /places", list_places)
   router.change("POST /places", add_place)
   router.change("PUT /places/:id", rename_place)

@@ -6,13 +6,13 @@ import server/http { Anyone, Created, SignedIn }
 import server/owned
 import server/row
 import server/verbs { Verbs }
-import ./access
+import ./access { Bearer }
 import ./conditions { PostedReport }
 import ./links
 import ./replies { Saved }
 import ./routing/notices { ReportStatus }
 
-pub fn add_routes(edit router: http.Router<Text>) {
+pub fn add_routes(edit router: http.Router<Bearer>) {
   router.query("GET /reports", list_reports)
   router.query("GET /reports/:id", show_report)
   router.change_then("POST /links/:link_id/reports", post_report, show_posted)
@@ -66,7 +66,7 @@ type Note = Text where 1 <= it.char_count() <= 500
 data NewReport is Json { note: Note }
 
 // Each person has one report for a link, which limits how many they can store. Another renews it.
-fn post_report(traveler: SignedIn<Text>, edit tx: Tx, link_id: Int, new: NewReport) -> Saved {
+fn post_report(traveler: SignedIn<Bearer>, edit tx: Tx, link_id: Int, new: NewReport) -> Saved {
   _ = links.find(edit tx, link_id)
   id = row.required(tx.execute_one<Int>("""
     insert into {access.reports_for(traveler)} (link_id, reporter_id, note, seen_at)
@@ -78,16 +78,16 @@ fn post_report(traveler: SignedIn<Text>, edit tx: Tx, link_id: Int, new: NewRepo
   replies.saved(id)
 }
 
-fn show_posted(_: SignedIn<Text>, edit tx: Tx, id: Int) -> Created<ReportView>? {
+fn show_posted(_: SignedIn<Bearer>, edit tx: Tx, id: Int) -> Created<ReportView>? {
   Created(try find(edit tx, id))
 }
 
 // Someone has just seen the obstacle, so this counts whatever became of the report before.
-fn confirm(traveler: SignedIn<Text>, edit tx: Tx, id: Int) -> Saved {
+fn confirm(traveler: SignedIn<Bearer>, edit tx: Tx, id: Int) -> Saved {
   tx.must_change(
     "update {access.reports_for(traveler)} set seen_at = greatest(seen_at, now()) where id = {id}"
   )
   replies.saved(id)
 }
 
-fn show_confirmed(_: SignedIn<Text>, edit tx: Tx, id: Int) -> ReportView? { find(edit tx, id) }
+fn show_confirmed(_: SignedIn<Bearer>, edit tx: Tx, id: Int) -> ReportView? { find(edit tx, id) }

@@ -3,7 +3,7 @@ import sql { Row }
 import server/db { Tx }
 import server/http { SignedIn }
 import server/row
-import ./access
+import ./access { Bearer }
 import ./routing/minutes
 import ./routing/network { Limits }
 import ./routing/route { Leg, Route }
@@ -61,7 +61,7 @@ pub fn TripRow.with_legs(self, edit tx: Tx, legs: sql.Rows<LegOfTrip>) -> Trip {
 // Returns the new trip's id.
 pub fn add(
   edit tx: Tx,
-  traveler: SignedIn<Text>,
+  traveler: SignedIn<Bearer>,
   name: Str,
   limits: Limits,
   planned: Route,
@@ -77,7 +77,7 @@ pub fn add(
   id
 }
 
-pub fn replace_route(edit tx: Tx, traveler: SignedIn<Text>, id: Int, planned: Route) {
+pub fn replace_route(edit tx: Tx, traveler: SignedIn<Bearer>, id: Int, planned: Route) {
   tx.must_change("""
     update {access.own_trips(traveler)}
     set from_place = {planned.origin}, departs_at = {minutes.moment(planned.departure)}
@@ -87,7 +87,7 @@ pub fn replace_route(edit tx: Tx, traveler: SignedIn<Text>, id: Int, planned: Ro
   add_legs(edit tx, traveler, id, planned)
 }
 
-fn add_legs(edit tx: Tx, traveler: SignedIn<Text>, id: Int, planned: Route) {
+fn add_legs(edit tx: Tx, traveler: SignedIn<Bearer>, id: Int, planned: Route) {
   rows = planned.legs.map(leg => LegRow.of(leg))
   _ = tx.insert_all(access.own_legs(traveler).under_parent(id), rows)
 }
