@@ -39,5 +39,6 @@
 - A plain replan keeps the link that the traveler is on, unless that's the broken one or they're held, so it can still break the trip. The saved route then starts with that link, which isn't counted in the 24 hours.
 - A closure that has ended, or a report that has expired, no longer breaks a trip, even on the link that the traveler is on.
 - A token that a moderator issues leaves the account's reports and closures, and lets the moderator act as that account, and read the trips that it saves later, until it's replaced.
+- A request for trips or for a token gets 401 if its token is replaced while it's on its way. Any other, such as a report, may still land for a second or two.
 - A new token is only sent once. Someone who replaces their own and loses the reply needs a moderator, and so loses their trips.
 - There may be 1,000 places, 3,000 links, 14 openings for a link, 1,000 closures that haven't ended for an operator, and 200 saved trips for a traveler. A link takes 1 to 240 minutes, and times are in the years 2000 to 2999.

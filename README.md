@@ -90,6 +90,6 @@ The rules are in src/routing, which does no input or output. A leg is *safe* if 
 - An opening at a time that the clocks skip. Hours are compared with a clock in Lisbon, across both of the year's changes.
 - Which cause a problem gives, if it isn't a closure.
 - Who may see and change what. src/access.tests also runs the server in two worlds, and compares the replies. Other travelers can't tell whether someone has a trip, and those who run a closure aren't shown a trip's owner, name or limits. NOTES.md says what ids and routes do give away.
-- That a token which someone else issues shows none of the account's earlier trips. src/accounts.tests draws who asks for whose.
+- That a token which someone else issues shows none of the account's earlier trips. src/accounts.tests draws who asks for whose, and replaces a token while a request is using it.
 - That valid requests are accepted, retries, and requests that race.
 - The largest network, and the sizes on the way up to it, which test/largest.py runs through the built server. On the largest, a route takes 0.1 to 0.2 s, and a page of 20 alternatives 1 to 2 s.

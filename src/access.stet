@@ -1,6 +1,7 @@
 // Who is calling, and which rows they may reach. A statement takes each table from one of these
 // functions, and the library adds the owner's condition, so a handler can't forget it.
 
+import error
 import json { Json }
 import keys
 import sql { Row }
@@ -23,6 +24,17 @@ pub type Bearer { account_id: Int, token_hash: [u8; 32]? }
 
 // The library knows an account's rows and idempotency keys by this.
 fn Bearer.account_name(self) -> Text { "{@account_id}" }
+
+// Anyone with an account, whose token has passed `check_token`. Only they can reach trips.
+pub check Traveler { caller: SignedIn<Bearer> }
+
+pub Traveler is verbs.Caller<Bearer> {
+  checks = ["latest token"]
+  fn admit(take by: SignedIn<Bearer>, _: (), edit tx: Tx) -> Traveler {
+    check_token(edit tx, by)
+    Traveler { caller: by }
+  }
+}
 
 // An operator or a moderator.
 pub type Operator = verbs.HasRole<Bearer, 1>
@@ -53,6 +65,16 @@ pub fn sign_in(request: http.SignInRequest, admin_token: keys.Key) -> auth.SignI
     owner = Accounts.whole().find_by_token<TokenOwner>("token_hash", hash) else return :unknown
     :found(Bearer { account_id: owner.id, token_hash: hash }, Int(owner.role))
   }, Bearer.account_name)
+}
+
+// A request signs in before its body has arrived, so its token may have been replaced since. A
+// change that has read this row also conflicts with one that's replacing the token at the same
+// time.
+pub fn check_token(edit tx: Tx, caller: SignedIn<Bearer>) {
+  holder = tx.one<Int>("""
+    select id from {own_account(caller)} where token_hash is not distinct from {caller.id.token_hash}
+    """)
+  if holder is none { fail error.new(401) }
 }
 
 pub fn account_id(caller: SignedIn<Bearer>) -> Int { caller.id.account_id }
@@ -156,12 +178,12 @@ Legs is tables.OfParent {
   parent_column = "trip_id"
 }
 
-pub fn own_trips(traveler: SignedIn<Bearer>) -> sql.Writable<Trips> {
-  Trips.writable(traveler.owner())
+pub fn own_trips(traveler: Traveler) -> sql.Writable<Trips> {
+  Trips.writable(traveler.caller.owner())
 }
 
-pub fn own_legs(traveler: SignedIn<Bearer>) -> sql.Writable<Legs, sql.Children> {
-  Legs.under(Trips.as_parents(traveler.owner())).writable()
+pub fn own_legs(traveler: Traveler) -> sql.Writable<Legs, sql.Children> {
+  Legs.under(Trips.as_parents(traveler.caller.owner())).writable()
 }
 
 // A moderator may not read other people's trips, so this hands out no rows.
@@ -172,7 +194,7 @@ pub fn delete_trips_of(edit tx: Tx, moderator: Moderator, traveler_id: Int) {
 // Some trips and their legs, without the columns that tell whose they are.
 pub data TripRows { trips: sql.Rows<TripRow>, legs: sql.Rows<LegOfTrip> }
 
-pub fn own_trip_rows(traveler: SignedIn<Bearer>) -> TripRows {
+pub fn own_trip_rows(traveler: Traveler) -> TripRows {
   TripRows {
     trips: "select * from {own_trips(traveler)}",
     legs: "select * from {own_legs(traveler)}",
@@ -181,9 +203,9 @@ pub fn own_trip_rows(traveler: SignedIn<Bearer>) -> TripRows {
 
 // The trips among which the caller may look for those that a closure breaks: everyone's if they run
 // the closure, and otherwise their own. package.stet lets only broken_trips.stet call this.
-pub fn trip_rows_for_closure(caller: SignedIn<Bearer>, closure_operator_id: Int) -> TripRows {
-  if not is_moderator(caller) and account_id(caller) != closure_operator_id {
-    return own_trip_rows(caller)
+pub fn trip_rows_for_closure(asker: Traveler, closure_operator_id: Int) -> TripRows {
+  if not is_moderator(asker.caller) and account_id(asker.caller) != closure_operator_id {
+    return own_trip_rows(asker)
   }
 
   TripRows {

@@ -28,6 +28,7 @@ fn add_account(moderator: Moderator, edit tx: Tx, new: NewAccount) -> Created<Ad
 
 // The account's last token stops working. `must_change` fails with 404 if no row matches.
 fn replace_token(asker: MaybeStaff<Bearer>, edit tx: Tx, id: Int) -> http.Response {
+  access.check_token(edit tx, asker.caller)
   is_own = id == access.account_id(asker.caller)
   if not is_own and asker.staff is none { fail error.forbidden() }
   if id == access.admin_id {

@@ -3,10 +3,10 @@ import error
 import json { Json }
 import sql
 import server/db { Page }
-import server/http { SignedIn }
+import server/http
 import server/owned
 import server/verbs { Verbs }
-import ./access { Bearer }
+import ./access { Bearer, Traveler }
 import ./conditions
 import ./routing/passage { Passage }
 import ./routing/planner
@@ -52,7 +52,7 @@ const max_leg_age = max_hold + 1m * planner.max_journey_minutes
 
 // The searches are made here, and not as the closure is posted, so that they can never hold it up.
 fn list_broken_trips(
-  caller: SignedIn<Bearer>,
+  caller: Traveler,
   request: http.Request,
   id: Int,
   paging: owned.Wanted<20>,

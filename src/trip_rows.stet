@@ -1,9 +1,8 @@
 // How a saved trip is kept in the tables `trip` and `trip_leg`.
 import sql { Row }
 import server/db { Tx }
-import server/http { SignedIn }
 import server/row
-import ./access { Bearer }
+import ./access { Traveler }
 import ./routing/minutes
 import ./routing/network { Limits }
 import ./routing/route { Leg, Route }
@@ -59,13 +58,7 @@ pub fn TripRow.with_legs(self, edit tx: Tx, legs: sql.Rows<LegOfTrip>) -> Trip {
 }
 
 // Returns the new trip's id.
-pub fn add(
-  edit tx: Tx,
-  traveler: SignedIn<Bearer>,
-  name: Str,
-  limits: Limits,
-  planned: Route,
-) -> Int {
+pub fn add(edit tx: Tx, traveler: Traveler, name: Str, limits: Limits, planned: Route) -> Int {
   id = row.required(tx.execute_one<Int>("""
     insert into {access.own_trips(traveler)}
       (name, from_place, departs_at, max_slope_percent, max_curb_mm, min_width_mm)
@@ -77,7 +70,7 @@ pub fn add(
   id
 }
 
-pub fn replace_route(edit tx: Tx, traveler: SignedIn<Bearer>, id: Int, planned: Route) {
+pub fn replace_route(edit tx: Tx, traveler: Traveler, id: Int, planned: Route) {
   tx.must_change("""
     update {access.own_trips(traveler)}
     set from_place = {planned.origin}, departs_at = {minutes.moment(planned.departure)}
@@ -87,7 +80,7 @@ pub fn replace_route(edit tx: Tx, traveler: SignedIn<Bearer>, id: Int, planned: 
   add_legs(edit tx, traveler, id, planned)
 }
 
-fn add_legs(edit tx: Tx, traveler: SignedIn<Bearer>, id: Int, planned: Route) {
+fn add_legs(edit tx: Tx, traveler: Traveler, id: Int, planned: Route) {
   rows = planned.legs.map(leg => LegRow.of(leg))
   _ = tx.insert_all(access.own_legs(traveler).under_parent(id), rows)
 }

@@ -4,11 +4,11 @@ import format { Flat }
 import json { Json }
 import sql { Row }
 import server/db { Page, Tx }
-import server/http { Created, SignedIn }
+import server/http { Created }
 import server/owned
 import server/row
 import server/verbs { Verbs }
-import ./access { Bearer }
+import ./access { Bearer, Traveler }
 import ./conditions
 import ./journeys { JourneyRequest }
 import ./places
@@ -48,7 +48,7 @@ data TripView is Json {
   outlook: Flat<Outlook>,
 }
 
-fn NamedRow.with_legs(self, edit tx: Tx, traveler: SignedIn<Bearer>) -> NamedTrip {
+fn NamedRow.with_legs(self, edit tx: Tx, traveler: Traveler) -> NamedTrip {
   legs = access.own_trip_rows(traveler).legs
   NamedTrip { id: @row.id, name: @name, trip: @row.with_legs(edit tx, legs) }
 }
@@ -67,12 +67,12 @@ fn NamedTrip.view(self, passages: [Passage], now: Moment) -> TripView {
   }
 }
 
-fn find(edit tx: Tx, traveler: SignedIn<Bearer>, id: Int) -> NamedTrip? {
+fn find(edit tx: Tx, traveler: Traveler, id: Int) -> NamedTrip? {
   found = try tx.find<NamedRow>(access.own_trips(traveler), id)
   found.with_legs(edit tx, traveler)
 }
 
-fn find_view(traveler: SignedIn<Bearer>, edit tx: Tx, id: Int) -> TripView? {
+fn find_view(traveler: Traveler, edit tx: Tx, id: Int) -> TripView? {
   found = try find(edit tx, traveler, id)
   now = conditions.now(edit tx)
   found.view(conditions.passages(edit tx), now)
@@ -82,7 +82,7 @@ fn find_view(traveler: SignedIn<Bearer>, edit tx: Tx, id: Int) -> TripView? {
 // read may then go on past the limit on CPU time, whereas one with the option `slow` gets 500 if it
 // passes that outside `compute`.
 fn list_trips(
-  traveler: SignedIn<Bearer>,
+  traveler: Traveler,
   request: http.Request,
   paging: owned.Wanted<20>,
 ) -> Page<TripView> {
@@ -96,13 +96,13 @@ fn list_trips(
 }
 
 // Someone else's trip gets 404, as if it didn't exist.
-fn show_trip(traveler: SignedIn<Bearer>, edit tx: Tx, id: Int) -> TripView {
+fn show_trip(traveler: Traveler, edit tx: Tx, id: Int) -> TripView {
   error.found(find_view(traveler, edit tx, id))
 }
 
 data NewTrip is Json { name: Name, journey: Flat<JourneyRequest> }
 
-fn add_trip(traveler: SignedIn<Bearer>, edit tx: Tx, new: NewTrip) -> Saved {
+fn add_trip(traveler: Traveler, edit tx: Tx, new: NewTrip) -> Saved {
   // What's saved is the limits that were asked for, and a route that's safe for them.
   claim before trip_rows.add(_, _, _, limits, planned) {
     any JourneyRequest.checked(_, _, _) returned journey {
@@ -121,7 +121,7 @@ fn add_trip(traveler: SignedIn<Bearer>, edit tx: Tx, new: NewTrip) -> Saved {
   replies.saved(trip_rows.add(edit tx, traveler, new.name, journey.limits, planned))
 }
 
-fn show_saved(traveler: SignedIn<Bearer>, edit tx: Tx, id: Int) -> Created<TripView>? {
+fn show_saved(traveler: Traveler, edit tx: Tx, id: Int) -> Created<TripView>? {
   Created(try find_view(traveler, edit tx, id))
 }
 
@@ -129,7 +129,7 @@ data Whereabouts is Json { from_place: Int? = none }
 
 // The body may be left out, which the library's reader doesn't allow for.
 fn replan_trip(
-  traveler: SignedIn<Bearer>,
+  traveler: Traveler,
   edit tx: Tx,
   id: Int,
   body: http.Body,
@@ -142,7 +142,7 @@ fn replan_trip(
 
 // Takes the alternative, goes back to a quicker way that has reopened, or starts again from where
 // the traveler says that they are.
-fn replan(edit tx: Tx, traveler: SignedIn<Bearer>, id: Int, from_place: Int?) {
+fn replan(edit tx: Tx, traveler: Traveler, id: Int, from_place: Int?) {
   // A trip's route is only replaced by a safe one from the place that was given, or else by its own
   // alternative and the leg that leads up to that.
   claim before trip_rows.replace_route(_, _, changed, planned) {
@@ -187,6 +187,6 @@ fn replan(edit tx: Tx, traveler: SignedIn<Bearer>, id: Int, from_place: Int?) {
   trip_rows.replace_route(edit tx, traveler, id, best else fail journeys.no_route())
 }
 
-fn delete_trip(traveler: SignedIn<Bearer>, edit tx: Tx, id: Int) {
+fn delete_trip(traveler: Traveler, edit tx: Tx, id: Int) {
   tx.must_change("delete from {access.own_trips(traveler)} where id = {id}")
 }
