@@ -68,3 +68,17 @@ test "a route follows a moderator's changes" {
     expect links_of(route_to_carmo("12:00")) == [id]
   })
 }
+
+test "a departure that's misspelled or empty is refused, and isn't taken for now" {
+  with_server(() => {
+    path = "/route?from_place=1&to_place=3&{usual_limits}"
+    for (field, value) in [("depart_at", "2030-01-07T06:50:00Z"), ("departs_at", "")] {
+      reply = anonymous().get("{path}&{field}={value}")
+      expect reply.status() == 400 and reply.text_at("field") == field
+    }
+
+    expect anonymous().get(path).text_at("departs_at") == today("09:01")
+    early = anonymous().get("{path}&departs_at=2030-01-07T06:50:00Z")
+    expect early.int_at("total_minutes") == 13 and early.int_at("wait_minutes") == 6
+  })
+}
