@@ -1,3 +1,4 @@
+import json
 import keys
 import server/scenarios { anonymous }
 import ./scenes {
@@ -80,5 +81,35 @@ test "a departure that's misspelled or empty is refused, and isn't taken for now
     expect anonymous().get(path).text_at("departs_at") == today("09:01")
     early = anonymous().get("{path}&departs_at=2030-01-07T06:50:00Z")
     expect early.int_at("total_minutes") == 13 and early.int_at("wait_minutes") == 6
+  })
+}
+
+test "a slip in any field's name, or an empty value, is refused just as it is for a trip" {
+  with_server(() => {
+    fields: List<(Text, Text)> = [
+      ("from_place", "1"),
+      ("to_place", "3"),
+      ("departs_at", `"2030-01-07T06:50:00Z"`),
+      ("max_slope_percent", "6"),
+      ("max_curb_mm", "20"),
+      ("min_width_mm", "800"),
+    ]
+
+    for at, (name, value) in fields {
+      slips = List.filled_by(name.size, i => (name[..i] + name[i + 1..], copy value))
+        + [(name.upper_ascii(), value), (name + "s", value), (name, `""`)]
+      for slip in slips {
+        var sent = copy fields
+        sent[at] = slip
+        query = sent.map(((key, text)) => "{key}={text.trim_chars(`"`)}").join("&")
+        members = sent.map(((key, text)) => "{json.quote(key)}: {text}").join(", ")
+        for reply in [
+          anonymous().get("/route?{query}"),
+          moderator().post("/trips", "\{\"name\": \"Out\", {members}}"),
+        ] {
+          expect reply.status() == 400 and reply.text_at("field") == slip.0
+        }
+      }
+    }
   })
 }
