@@ -6,7 +6,6 @@
 - **How long does a report last?** Two hours from when it was made or last confirmed. A route may wait for that time to pass, though the obstacle may still be there.
 - **Who may report?** One report blocks a link for everyone, so reporting takes an account, and moderators hand those out. Anyone may read the network and plan a route.
 - **Should an account's requests be limited?** They aren't, and an account can't be listed or removed, only given a new token. One traveler can report every link, and nobody can delete a report's note. Each write with a new `Idempotency-Key` stores about 600 bytes for a day, which can come to tens of gigabytes. Each search reads every live report: with 40 on each of 3,000 links, trips that are saved at the same time get 503. The alternative is a rate limit, and a quota of live reports.
-- **Should `GET /route` refuse a field that it doesn't know?** It ignores one, so a misspelled or empty `departs_at` plans for now. `POST /trips` refuses both.
 - **Does an operator run particular links?** No. Any operator may close or clear any link, but can't change another operator's closure.
 
 ## Rules that must always hold

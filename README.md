@@ -39,7 +39,7 @@ A moderator may do all that an operator may, and an operator all that a traveler
 
 | Who | Route | Takes, or gives |
 |-|-|-|
-| Anyone | `GET /route` | `from_place`, `to_place`, `max_slope_percent`, `max_curb_mm`, `min_width_mm`, and `departs_at` unless it's now. Gives the route that arrives first, or 422 `no_route` |
+| Anyone | `GET /route` | `from_place`, `to_place`, `max_slope_percent`, `max_curb_mm`, `min_width_mm`, and `departs_at` unless it's now. Gives the route that arrives first, or 422 `no_route`. An unknown or empty field gets a 400 that names it |
 | Anyone | `GET /places`, `/links`, `/links/:id` | The network |
 | Anyone | `GET /closures`, `/closures/:id`, `/reports`, `/reports/:id` | The lists have those that haven't ended or expired, and take a `link_id` |
 | Traveler | `POST /accounts/:id/token`, for their own id | Gives a new token, ends the last and keeps their trips |

@@ -1,6 +1,7 @@
 // Plans a route for anyone who asks.
 import error
 import json { Json }
+import url
 import server/db { Tx }
 import server/http { Anyone }
 import server/verbs { Verbs }
@@ -13,15 +14,35 @@ import ./routing/network { Limits, Millimeters, SlopePercent }
 import ./routing/planner { Journey }
 import ./routing/route { Itinerary }
 
-pub fn add_routes(edit router: http.Router<Bearer>) { router.read("GET /route", plan_route) }
+pub fn add_routes(edit router: http.Router<Bearer>) { router.read("GET /route", show_route) }
 
-pub data JourneyRequest is Json, http.Query {
+pub data JourneyRequest is Json {
   from_place: Int,
   to_place: Int,
   departs_at: Instant? = none,
   max_slope_percent: SlopePercent,
   max_curb_mm: Millimeters,
   min_width_mm: Millimeters,
+}
+
+// Otherwise an empty `departs_at` would be read as none, which means now.
+pub JourneyRequest is http.Query { null_is_none = false }
+
+const field_names: List<Text> = [
+  "from_place", "to_place", "departs_at", "max_slope_percent", "max_curb_mm", "min_width_mm",
+]
+
+// The library refuses an unknown field in a body, but ignores one in a query.
+fn check_field_names(request: http.Request) {
+  (_, query) = request.target().cut('?')
+  for field in url.parse_query(query else "") {
+    if not field_names.has(field.name) {
+      fail error.with_field(
+        error.bad_request("isn't a known field", code: "unknown_name"),
+        field.name,
+      )
+    }
+  }
 }
 
 pub spec fn JourneyRequest.asks_for(self, journey: Journey) -> Bool {
@@ -68,7 +89,13 @@ pub fn no_route() -> error.Error {
   error.new(422, "no route within these limits arrives within 24 hours", code: "no_route")
 }
 
-fn plan_route(_: Anyone, request: http.Request, wanted: JourneyRequest) -> Itinerary {
+// The names come first, so that a misspelled field is named as it was sent, and not as missing.
+fn show_route(_: Anyone, request: http.Request, wanted: http.Later<JourneyRequest>) -> Itinerary {
+  check_field_names(request)
+  plan_route(request, wanted.read())
+}
+
+fn plan_route(request: http.Request, wanted: JourneyRequest) -> Itinerary {
   // The planner is given what was asked for, and the whole of the network that was read.
   claim before planner.find_route(given, asked) {
     wanted.asks_for(asked)
