@@ -1,12 +1,7 @@
 # Notes
 
 ## Open questions about the spec
-- **Who sees the trips that a closure breaks?** A saved trip tells where a disabled person will be, and when. So a traveler sees only their own. The operator who posted the closure, and moderators, see each broken route and its alternative, but not whose it is, its name or the traveler's limits. But any operator can post a closure on any link, read its list and delete it. The two routes also hint at the limits: an operator can narrow them down by trying closures, and a moderator can find one exactly in about ten edits of a link. The alternative is to show them only how many trips break, and how many have another way.
-- **May a trip's id be a counter?** It is one, so a traveler who saves two trips can tell how many others were saved in between, though not by whom, or for where or when. Random ids would hide that, but lists would lose their order.
-- **How long does a report last?** Two hours from when it was made or last confirmed. A route may wait for that time to pass, though the obstacle may still be there.
-- **Who may report?** One report blocks a link for everyone, so reporting takes an account, and moderators hand those out. Anyone may read the network and plan a route.
-- **Should an account's requests be limited?** They aren't, and an account can't be listed or removed, only given a new token. One traveler can report every link, and nobody can delete a report's note. Each write with a new `Idempotency-Key` stores about 600 bytes for a day, which can come to tens of gigabytes. Each search reads every live report: with 40 on each of 3,000 links, trips that are saved at the same time get 503. The alternative is a rate limit, and a quota of live reports.
-- **Does an operator run particular links?** No. Any operator may close or clear any link, but can't change another operator's closure.
+None.
 
 ## Rules that must always hold
 1. My route is never steeper, narrower or higher at a curb than I said I can manage.
@@ -20,6 +15,12 @@
 9. A token that someone else issues for my account never shows a trip that I'd already saved.
 
 ## Other rules
+- A traveler sees only their own trips on a closure's list. The operator who posted it, and moderators, see each broken route and its alternative, but not whose it is, its name or the traveler's limits. That gives away where and when someone will be, and where they may be held. Any operator can post a closure on any link, read its list and delete it, and by backdating it can see routes until a day after their arrival. The two routes also hint at the limits: an operator can narrow them down by trying closures, and a moderator can find one exactly in about ten edits of a link.
+- Trip ids count up. So a traveler who saves two trips can tell how many others were saved in between, though not by whom, or for where or when.
+- A report lasts two hours from when it was made or last confirmed. A route may wait for that time to pass, though the obstacle may still be there.
+- Anyone with an account may report, and moderators hand those out. So one person's word blocks a link for everyone, and someone with no account can't report at all. Anyone may read the network and plan a route.
+- An account's requests aren't limited, and an account can't be listed or removed, only given a new token. So one traveler can report every link, and nobody can delete a report's note. Each write with a new `Idempotency-Key` stores about 600 bytes for a day, which can come to tens of gigabytes. Each search reads every live report: with 40 on each of 3,000 links, trips that are saved at the same time get 503.
+- Operators aren't tied to links. So any operator may close or clear any link, but can't change another operator's closure.
 - A link works in both directions, and its slope counts the same uphill and down. A link that's exactly at a traveler's limit is allowed.
 - A traveler may wait at any place, for any time, but a route that would take over 24 hours in all isn't offered.
 - Routes are in whole minutes. A departure is rounded up, and one in the past is refused. A minute that's partly closed or reported counts as blocked.
@@ -34,6 +35,7 @@
 - An alternative keeps the trip's limits, and never leaves earlier than planned.
 - Once a trip has begun, a traveler whom no closure holds (see README.md) is taken to have kept to its times. Legs behind them no longer count, and an alternative starts from their next stop, or from the start of their present link if that's the broken one.
 - A held trip's `problems` have each closure on its passed legs, and all that's wrong with the legs ahead.
+- Only `GET /route` refuses an unknown field in its query. Other routes ignore one.
 - A replan with no body, `{}` or a null `from_place` is a plain one, which gets 409 on a `finished` trip.
 - A plain replan keeps the link that the traveler is on, unless that's the broken one or they're held, so it can still break the trip. The saved route then starts with that link, which isn't counted in the 24 hours.
 - A closure that has ended, or a report that has expired, no longer breaks a trip, even on the link that the traveler is on.
