@@ -9,7 +9,7 @@ from concurrent.futures import ThreadPoolExecutor
 from datetime import datetime, timedelta, timezone
 
 ADMIN = "an admin token for this script"
-PLACES, LINKS, CLOSURES, TRIPS_ON_A_PAGE = 1000, 3000, 1000, 20
+PLACES, LINKS, CLOSURES, TRIPS, TRIPS_ON_A_PAGE = 1000, 3000, 1000, 200, 20
 LIMITS = {"max_slope_percent": 6, "max_curb_mm": 20, "min_width_mm": 800}
 
 # Fourteen openings, which together leave no minute out.
@@ -125,6 +125,49 @@ def check_itinerary(route, legs, minutes):
     assert sum(leg["wait_minutes"] + leg["travel_minutes"] for leg in route["legs"]) == minutes
 
 
+def run_sql(statements):
+    command = ["psql", os.environ["DATABASE_URL"], "-XAtq", "-v", "ON_ERROR_STOP=1", "-c", statements]
+    return subprocess.run(command, check=True, stdout=subprocess.PIPE, text=True).stdout.strip()
+
+
+def check_held_trips(places, closure_id, trips):
+    """Moves the trips a day back, so that each is held at the last of its legs."""
+    run_sql("""
+        update trip set departs_at = departs_at - interval '24 hours';
+        update trip_leg
+        set starts_at = starts_at - interval '24 hours', ends_at = ends_at - interval '24 hours'""")
+    call("PUT", f"/closures/{closure_id}", {"starts_at": after(-1440), "reason": "Repairs"}, 204)
+
+    for listing in [f"/closures/{closure_id}/broken-trips", "/trips"]:
+        items = timed(f"GET {listing}, held", lambda: call("GET", listing))["items"]
+        alternatives = [item["alternative"] for item in items if item["alternative"]]
+        assert [each["from_place"] for each in alternatives] == [places[-2]] * len(trips)
+
+    replanned = timed("replan a held trip", lambda: call("POST", f"/trips/{trips[0]}/replan"))
+    check_itinerary(replanned["route"], 1, 2)
+
+    path, said = f"/trips/{trips[1]}/replan", {"from_place": places[0]}
+    restarted = timed("replan from the start", lambda: call("POST", path, said))
+    check_itinerary(restarted["route"], len(places) - 1, len(places))
+
+
+def check_new_token(trip_id):
+    """Fills a traveler's quota with copies of a trip, and issues them a token."""
+    ann = add("/accounts", {"name": "Ann", "role": "traveler"})
+    trip = "name, from_place, departs_at, max_slope_percent, max_curb_mm, min_width_mm"
+    leg = "link_id, link_name, from_place, to_place, starts_at, ends_at"
+    run_sql(f"""
+        with copy as (
+          insert into trip (traveler_id, {trip})
+          select {ann}, {trip} from trip, generate_series(1, {TRIPS}) where id = {trip_id}
+          returning id)
+        insert into trip_leg (trip_id, {leg})
+        select copy.id, {leg} from copy, trip_leg where trip_id = {trip_id}""")
+
+    timed("issue a token", lambda: call("POST", f"/accounts/{ann}/token", status=201))
+    assert run_sql("select count(*) from trip") == str(TRIPS_ON_A_PAGE)
+
+
 def main():
     wait_until_up()
     places, chain, slower = timed("build the network", build_network)
@@ -158,6 +201,9 @@ def main():
 
     replanned = timed("replan a trip", lambda: call("POST", f"/trips/{trips[0]}/replan"))
     assert replanned["status"] == "on_track"
+
+    check_held_trips(places, closure_id, trips[1:])
+    check_new_token(trips[-1])
 
 
 with open("server.log", "w") as log:
