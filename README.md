@@ -32,7 +32,7 @@ Close the elevator. Her trip is listed as broken, with a way round by the Chiado
     curl 127.0.0.1:8080/closures/1/broken-trips -H "$admin"
     curl -X POST 127.0.0.1:8080/trips/1/replan -H "$ann"
 
-**If you're a traveler, replace your token first,** by calling `POST /accounts/:id/token` with your own id. The moderator has seen the one that they gave you, and can read your trips with it until you do. Keep the new one safe: if you lose it, a moderator can issue another, but that deletes your saved trips.
+**If you're a traveler, replace your token first,** by calling `POST /accounts/:id/token` with your own id, which the moderator can tell you. They have seen the one that they gave you, and can read your trips with it until you do. Keep the new one safe: if you lose it, a moderator can issue another, but that deletes your saved trips.
 
 ## Routes
 A moderator may do all that an operator may, and an operator all that a traveler may.
@@ -91,5 +91,5 @@ The rules are in src/routing, which does no input or output. A leg is *safe* if 
 - Which cause a problem gives, if it isn't a closure.
 - Who may see and change what. src/access.tests also runs the server in two worlds, and compares the replies. Other travelers can't tell whether someone has a trip, and those who run a closure aren't shown a trip's owner, name or limits. NOTES.md says what ids and routes do give away.
 - That a token which someone else issues shows none of the account's earlier trips. src/accounts.tests draws who asks for whose, and replaces a token while a request is using it.
-- That valid requests are accepted, retries, and requests that race.
-- The largest network, and the sizes on the way up to it, which test/largest.py runs through the built server. On the largest, a route takes 0.1 to 0.2 s, and a page of 20 alternatives 1 to 2 s.
+- That valid requests are accepted, that unknown and empty fields are refused, retries, and requests that race.
+- The largest network, and the sizes on the way up to it, which test/largest.py runs through the built server, with psql to move trips into the past. On the largest, a route takes 0.1 to 0.2 s, and a page of 20 alternatives 1 to 2 s.

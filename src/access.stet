@@ -25,7 +25,7 @@ pub type Bearer { account_id: Int, token_hash: [u8; 32]? }
 // The library knows an account's rows and idempotency keys by this.
 fn Bearer.account_name(self) -> Text { "{@account_id}" }
 
-// Anyone with an account, whose token has passed `check_token`. Only they can reach trips.
+// Anyone with an account, whose token has passed `check_token`. Only they can read or save trips.
 pub check Traveler { caller: SignedIn<Bearer> }
 
 pub Traveler is verbs.Caller<Bearer> {
@@ -68,8 +68,7 @@ pub fn sign_in(request: http.SignInRequest, admin_token: keys.Key) -> auth.SignI
 }
 
 // A request signs in before its body has arrived, so its token may have been replaced since. A
-// change that has read this row also conflicts with one that's replacing the token at the same
-// time.
+// change that has read this row also conflicts with one that's replacing the token meanwhile.
 pub fn check_token(edit tx: Tx, caller: SignedIn<Bearer>) {
   holder = tx.one<Int>("""
     select id from {own_account(caller)} where token_hash is not distinct from {caller.id.token_hash}

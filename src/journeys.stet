@@ -91,6 +91,12 @@ pub fn no_route() -> error.Error {
 
 // The names come first, so that a misspelled field is named as it was sent, and not as missing.
 fn show_route(_: Anyone, request: http.Request, wanted: http.Later<JourneyRequest>) -> Itinerary {
+  claim if succeeds {
+    any http.Later<JourneyRequest>.read(_) returned sent {
+      any plan_route(_, asked) returned planned { asked == sent and result == planned }
+    }
+  }
+
   check_field_names(request)
   plan_route(request, wanted.read())
 }

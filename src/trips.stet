@@ -135,6 +135,8 @@ fn replan_trip(
   body: http.Body,
   said: http.Later<Whereabouts>,
 ) -> Saved {
+  claim before replan(_, _, asked, _) { asked == id }
+
   from_place = if body.bytes.is_empty() { none } else { said.read().from_place }
   replan(edit tx, traveler, id, from_place)
   replies.saved(id)
