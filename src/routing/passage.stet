@@ -128,6 +128,19 @@ pub fn Passage.first_leg(self, limits: Limits, place: Int, window: Span) -> Leg?
   Leg { link_id: @link_id, link_name: @link.name, from_place: place, to_place, start, end }
 }
 
+// For each minute at which a crossing could start and still end inside `window`, says whether the
+// link is usable for all of that crossing.
+pub fn Passage.usable_starts(self, window: Span) -> List<Bool> {
+  var usable = List.filled(max(window.end - window.start - @link.minutes + 1, 0), true)
+  for block in @blocks(window) {
+    first = max(block.span.start - @link.minutes + 1 - window.start, 0)
+    end = min(block.span.end - window.start, usable.size)
+    if first < end { usable[first..end].fill(false) }
+  }
+
+  usable
+}
+
 // Returns all that's wrong with a leg that was planned earlier on this link.
 pub fn Passage.objections_to(self, leg: Leg, limits: Limits) -> List<Cause> {
   require leg.link_id == @link_id
