@@ -13,6 +13,7 @@ import ./routing/minutes { Instant }
 import ./routing/network { Limits, Millimeters, SlopePercent }
 import ./routing/planner { Journey }
 import ./routing/route { Itinerary }
+import ./routing/timing { MaxMinutes, Timing }
 
 pub fn add_routes(edit router: http.Router<Bearer>) { router.read("GET /route", show_route) }
 
@@ -20,16 +21,19 @@ pub data JourneyRequest is Json {
   from_place: Int,
   to_place: Int,
   departs_at: Instant? = none,
+  arrives_by: Instant? = none,
+  max_minutes: MaxMinutes? = none,
   max_slope_percent: SlopePercent,
   max_curb_mm: Millimeters,
   min_width_mm: Millimeters,
 }
 
-// Otherwise an empty `departs_at` would be read as none, which means now.
+// Otherwise an empty field would be read as none, so that an empty `departs_at` would mean now.
 pub JourneyRequest is http.Query { null_is_none = false }
 
 const field_names: List<Text> = [
-  "from_place", "to_place", "departs_at", "max_slope_percent", "max_curb_mm", "min_width_mm",
+  "from_place", "to_place", "departs_at", "arrives_by", "max_minutes", "max_slope_percent",
+  "max_curb_mm", "min_width_mm",
 ]
 
 // The library refuses an unknown field in a body, but ignores one in a query.
@@ -58,7 +62,19 @@ pub spec fn JourneyRequest.asks_for(self, journey: Journey) -> Bool {
     }
 }
 
-// Fails with 400 if a place doesn't exist, or if the departure has passed.
+const max_minutes_with_deadline = 180
+
+// Returns none if the traveler just wants to leave at the time that they gave.
+pub fn JourneyRequest.timing(self) -> Timing? {
+  if @arrives_by is none and @max_minutes is none { return none }
+  Timing {
+    deadline: @arrives_by.map(moment => minutes.round_down(moment)),
+    max_minutes: @max_minutes else max_minutes_with_deadline,
+  }
+}
+
+// Fails with 400 if a place doesn't exist, if the departure has passed, or if the deadline is
+// before it.
 pub fn JourneyRequest.checked(self, edit tx: Tx, now: Moment) -> Journey {
   claim if succeeds {
     @asks_for(result) and minutes.micros(result.departure) >= now.micros()
@@ -73,6 +89,10 @@ pub fn JourneyRequest.checked(self, edit tx: Tx, now: Moment) -> Journey {
     fail replies.invalid("departs_at", "has passed; leave it out to go now")
   }
 
+  if @timing()?.deadline is some(deadline) and minutes.moment(deadline) < departs_at {
+    fail replies.invalid("arrives_by", "has passed, or is before departs_at")
+  }
+
   Journey {
     origin: @from_place,
     destination: @to_place,
@@ -85,7 +105,11 @@ pub fn JourneyRequest.checked(self, edit tx: Tx, now: Moment) -> Journey {
   }
 }
 
-pub fn no_route() -> error.Error {
+pub fn no_route(is_timed: Bool) -> error.Error {
+  if is_timed {
+    return error.new(422, "no route within these limits fits these times", code: "no_route")
+  }
+
   error.new(422, "no route within these limits arrives within 24 hours", code: "no_route")
 }
 
@@ -103,13 +127,14 @@ fn show_route(_: Anyone, request: http.Request, wanted: http.Later<JourneyReques
 
 fn plan_route(request: http.Request, wanted: JourneyRequest) -> Itinerary {
   // The planner is given what was asked for, and the whole of the network that was read.
-  claim before planner.find_route(given, asked) {
+  claim before timing.new_route(given, asked, times) {
     wanted.asks_for(asked)
+      and times == wanted.timing()
       and any conditions.passages(_) returned loaded { identical(given, loaded[..]) }
   }
 
   claim if succeeds {
-    any planner.find_route(_, _) returned some(best) { result == best.itinerary() }
+    any timing.new_route(_, _, _) returned some(best) { result == best.itinerary() }
   }
 
   (journey, passages) = db.snapshot(tx => {
@@ -117,6 +142,8 @@ fn plan_route(request: http.Request, wanted: JourneyRequest) -> Itinerary {
     (wanted.checked(edit tx, now), conditions.passages(edit tx))
   })
 
-  found = request.compute(() => planner.find_route(passages, journey)) else fail no_route()
+  wanted_timing = wanted.timing()
+  found = request.compute(() => timing.new_route(passages, journey, wanted_timing))
+    else fail no_route(is_timed: wanted_timing is not none)
   found.itinerary()
 }

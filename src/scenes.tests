@@ -70,6 +70,11 @@ pub fn route_to_carmo(clock: Str, limits: Str = usual_limits) -> Reply {
   anonymous().get("/route?from_place={rossio}&to_place={carmo}&departs_at={today(clock)}&{limits}")
 }
 
+// The times at which the itinerary at `path` leaves and arrives.
+pub fn times_of(reply: Reply, path: Str = "") -> (Text, Text) {
+  (reply.text_at("{path}departs_at"), reply.text_at("{path}arrives_at"))
+}
+
 // The links of the itinerary at `path` in the reply, which is empty or ends in a dot.
 pub fn links_of(reply: Reply, path: Str = "") -> List<Int> {
   List.filled_by(reply.int_at("{path}legs.size"), i => reply.int_at("{path}legs.{i}.link_id"))
@@ -106,6 +111,17 @@ pub fn save_trip(
     """
       \{"name": {json.quote(name)}, "from_place": {rossio}, "to_place": {to_place},
        "departs_at": "{today(clock)}", {limits}}
+      """,
+  )
+}
+
+// Saves the same journey, with `times` as its only members that say when.
+pub fn save_timed_trip(traveler: TestClient, times: Str) -> Reply {
+  traveler.post(
+    "/trips",
+    """
+      \{"name": "To the dentist", "from_place": {rossio}, "to_place": {carmo}, {times},
+       "max_slope_percent": 6, "max_curb_mm": 20, "min_width_mm": 800}
       """,
   )
 }

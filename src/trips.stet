@@ -15,8 +15,8 @@ import ./places
 import ./replies { Saved }
 import ./routing/network { Limits, Name }
 import ./routing/passage { Passage }
-import ./routing/planner
 import ./routing/route { Itinerary }
+import ./routing/timing
 import ./routing/trip { Outlook, Trip }
 import ./trip_rows { TripRow }
 
@@ -117,7 +117,9 @@ fn add_trip(traveler: Traveler, edit tx: Tx, new: NewTrip) -> Saved {
   count = row.required(tx.one<Int>("select count(*) from {access.own_trips(traveler)}"))
   if count >= max_trips_per_traveler { fail replies.over_quota("delete a trip to make room") }
 
-  planned = planner.find_route(conditions.passages(edit tx), journey) else fail journeys.no_route()
+  wanted_timing = new.journey.value.timing()
+  planned = timing.new_route(conditions.passages(edit tx), journey, wanted_timing)
+    else fail journeys.no_route(is_timed: wanted_timing is not none)
   replies.saved(trip_rows.add(edit tx, traveler, new.name, journey.limits, planned))
 }
 
@@ -186,7 +188,7 @@ fn replan(edit tx: Tx, traveler: Traveler, id: Int, from_place: Int?) {
     trip.switched(passages, now)
   }
 
-  trip_rows.replace_route(edit tx, traveler, id, best else fail journeys.no_route())
+  trip_rows.replace_route(edit tx, traveler, id, best else fail journeys.no_route(is_timed: false))
 }
 
 fn delete_trip(traveler: Traveler, edit tx: Tx, id: Int) {

@@ -13,9 +13,15 @@ pub data Timing { deadline: Minute?, max_minutes: MaxMinutes }
 // How long after its deadline a route may arrive, if none is on time.
 const max_late_minutes = 24 * 60
 
+// Returns the route for a new request, which is never late.
+pub fn new_route(passages: [Passage], journey: Journey, timing: Timing?) -> Route? {
+  wanted = timing else return planner.find_route(passages, journey)
+  wanted.best_route(passages, journey)
+}
+
 // Returns the route that leaves last and meets the deadline, or with no deadline, the one that
 // arrives first.
-pub fn Timing.best_route(self, passages: [Passage], journey: Journey) -> Route? {
+fn Timing.best_route(self, passages: [Passage], journey: Journey) -> Route? {
   deadline = @deadline else {
     day = Span { start: journey.departure, end: journey.departure + max_journey_minutes }
     return @first_to_arrive(passages, journey, day)
