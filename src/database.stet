@@ -127,5 +127,15 @@ pub Migrations is db.Schema {
           check (id <> 1 or token_hash is null)
         """,
     ),
+    db.step(
+      "add_trip_timing",
+      """
+        alter table trip
+          add column arrives_by timestamptz,
+          add column max_minutes integer check (max_minutes between 1 and 1440),
+          add constraint deadline_has_max_minutes
+            check (arrives_by is null or max_minutes is not null)
+        """,
+    ),
   ]
 }

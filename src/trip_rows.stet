@@ -6,10 +6,18 @@ import ./access { Traveler }
 import ./routing/minutes
 import ./routing/network { Limits }
 import ./routing/route { Leg, Route }
+import ./routing/timing { MaxMinutes, Timing }
 import ./routing/trip { Trip }
 
 // This leaves out the trip's owner and its name.
-pub data TripRow is Row { id: Int, from_place: Int, departs_at: Moment, limits: Limits }
+pub data TripRow is Row {
+  id: Int,
+  from_place: Int,
+  departs_at: Moment,
+  limits: Limits,
+  arrives_by: Moment?,
+  max_minutes: MaxMinutes?,
+}
 
 pub data LegRow is Row {
   link_id: Int,
@@ -54,16 +62,24 @@ pub fn TripRow.with_legs(self, edit tx: Tx, legs: sql.Rows<LegOfTrip>) -> Trip {
     legs: rows.map(each => each.leg()),
   }
 
-  Trip { route: planned, limits: @limits }
+  deadline = @arrives_by.map(moment => minutes.round_down(moment))
+  Trip {
+    route: planned,
+    limits: @limits,
+    timing: @max_minutes.map(max_minutes => Timing { deadline, max_minutes }),
+  }
 }
 
 // Returns the new trip's id.
-pub fn add(edit tx: Tx, traveler: Traveler, name: Str, limits: Limits, planned: Route) -> Int {
+pub fn add(edit tx: Tx, traveler: Traveler, name: Str, trip: Trip) -> Int {
+  Trip { route: planned, limits, .. } = trip
   id = row.required(tx.execute_one<Int>("""
     insert into {access.own_trips(traveler)}
-      (name, from_place, departs_at, max_slope_percent, max_curb_mm, min_width_mm)
+      (name, from_place, departs_at, max_slope_percent, max_curb_mm, min_width_mm, arrives_by,
+       max_minutes)
     values ({name}, {planned.origin}, {minutes.moment(planned.departure)},
-      {limits.max_slope_percent}, {limits.max_curb_mm}, {limits.min_width_mm})
+      {limits.max_slope_percent}, {limits.max_curb_mm}, {limits.min_width_mm}, {trip.arrives_by()},
+      {trip.timing?.max_minutes})
     returning id
     """))
   add_legs(edit tx, traveler, id, planned)

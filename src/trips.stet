@@ -16,7 +16,7 @@ import ./replies { Saved }
 import ./routing/network { Limits, Name }
 import ./routing/passage { Passage }
 import ./routing/route { Itinerary }
-import ./routing/timing
+import ./routing/timing { MaxMinutes }
 import ./routing/trip { Outlook, Trip }
 import ./trip_rows { TripRow }
 
@@ -40,13 +40,19 @@ const max_trips_per_traveler = 200
 data NamedRow is Row { name: Text, row: TripRow }
 data NamedTrip { id: Int, name: Text, trip: Trip }
 
-data TripView is Json {
+data TripView {
   id: Int,
   name: Text,
   limits: Limits,
+  arrives_by: Moment?,
+  max_minutes: MaxMinutes?,
   route: Itinerary,
+  late_minutes: Int?,
   outlook: Flat<Outlook>,
+  alternative_late_minutes: Int?,
 }
+
+TripView is Json { writes_null = true }
 
 fn NamedRow.with_legs(self, edit tx: Tx, traveler: Traveler) -> NamedTrip {
   legs = access.own_trip_rows(traveler).legs
@@ -58,12 +64,25 @@ fn NamedTrip.view(self, passages: [Passage], now: Moment) -> TripView {
   claim result.limits == @trip.limits and result.route == @trip.route.itinerary()
   claim result.outlook.value == @trip.outlook(passages, now)
 
+  planned = @trip.route.itinerary()
+  outlook = @trip.outlook(passages, now)
+  late_minutes = @trip.late_minutes(planned)
+  alternative_late_minutes = if outlook.alternative is some(way) {
+    @trip.late_minutes(way)
+  } else {
+    none
+  }
+
   TripView {
     id: @id,
     name: @name,
     limits: @trip.limits,
-    route: @trip.route.itinerary(),
-    outlook: Flat(@trip.outlook(passages, now)),
+    arrives_by: @trip.arrives_by(),
+    max_minutes: @trip.timing?.max_minutes,
+    route: planned,
+    late_minutes,
+    outlook: Flat(outlook),
+    alternative_late_minutes,
   }
 }
 
@@ -103,12 +122,16 @@ fn show_trip(traveler: Traveler, edit tx: Tx, id: Int) -> TripView {
 data NewTrip is Json { name: Name, journey: Flat<JourneyRequest> }
 
 fn add_trip(traveler: Traveler, edit tx: Tx, new: NewTrip) -> Saved {
-  // What's saved is the limits that were asked for, and a route that's safe for them.
-  claim before trip_rows.add(_, _, _, limits, planned) {
+  // What's saved is the limits and times that were asked for, and a route that's safe and keeps
+  // them.
+  claim before trip_rows.add(_, _, _, saved) {
     any JourneyRequest.checked(_, _, _) returned journey {
       new.journey.value.asks_for(journey)
-        and limits == journey.limits
-        and any conditions.passages(_) returned passages { journey.is_made_by(planned, passages) }
+        and saved.limits == journey.limits
+        and saved.timing == new.journey.value.timing()
+        and any conditions.passages(_) returned passages {
+          timing.answers(saved.route, journey, saved.timing, passages)
+        }
     }
   }
 
@@ -120,7 +143,8 @@ fn add_trip(traveler: Traveler, edit tx: Tx, new: NewTrip) -> Saved {
   wanted_timing = new.journey.value.timing()
   planned = timing.new_route(conditions.passages(edit tx), journey, wanted_timing)
     else fail journeys.no_route(is_timed: wanted_timing is not none)
-  replies.saved(trip_rows.add(edit tx, traveler, new.name, journey.limits, planned))
+  trip = Trip { route: planned, limits: journey.limits, timing: wanted_timing }
+  replies.saved(trip_rows.add(edit tx, traveler, new.name, trip))
 }
 
 fn show_saved(traveler: Traveler, edit tx: Tx, id: Int) -> Created<TripView>? {

@@ -1,10 +1,10 @@
 import json
 import keys
 import tasks
-import server/scenarios { anonymous, kill, start, wait }
+import server/scenarios { Reply, anonymous, kill, start, wait }
 import ./scenes {
   add_account, baixa, broken_by, castle, close, links_of, moderator, report, route_to_carmo,
-  santa_justa, save_trip, today, tomorrow, wait_until, with_server,
+  santa_justa, save_timed_trip, save_trip, times_of, today, tomorrow, wait_until, with_server,
 }
 
 with scenarios
@@ -334,5 +334,43 @@ test "from a given place a route leaves no sooner than planned, and from its end
       expect replanned.int_at("route.to_place") == scenes.carmo
       expect replanned.text_at("route.departs_at") == today("12:00")
     }
+  })
+}
+
+// ## A deadline, or a limit on the time out
+
+const by_two: Str = `"arrives_by": "2027-03-01T14:00:30Z"`
+
+const timing_fields: List<Text> = [
+  "arrives_by", "max_minutes", "late_minutes", "alternative_late_minutes",
+]
+
+fn timing_of(reply: Reply) -> Text { timing_fields.map(field => reply.json_at(field)).join(" ") }
+
+test "a trip shows its deadline and max_minutes as they're applied, or null" {
+  with_server(() => {
+    ann = add_account("ann", :traveler)
+    due = save_timed_trip(ann, by_two)
+    expect times_of(due, "route.") == (today("13:53"), today("14:00"))
+    expect timing_of(due) == `"2027-03-01T14:00:00.000Z" 180 0 null`
+    expect timing_of(save_timed_trip(ann, `"max_minutes": 7`)) == "null 7 null null"
+    expect timing_of(save_trip(ann, "12:00")) == "null null null null"
+    expect timing_of(save_timed_trip(ann, `"arrives_by": null, "max_minutes": null`))
+      == "null null null null"
+
+    kill()
+    start([])
+    expect ann.get("/trips").json_at("items.0") == due.body
+  })
+}
+
+test "a new trip is never late, or too long" {
+  with_server(() => {
+    ann = add_account("ann", :traveler)
+    for times in [`"departs_at": "2027-03-01T13:54:00Z"`, `"max_minutes": 6`] {
+      expect save_timed_trip(ann, "{by_two}, {times}").text_at("code") == "no_route"
+    }
+
+    expect ann.get("/trips").int_at("items.size") == 0
   })
 }

@@ -13,6 +13,35 @@ pub data Timing { deadline: Minute?, max_minutes: MaxMinutes }
 // How long after its deadline a route may arrive, if none is on time.
 const max_late_minutes = 24 * 60
 
+// Whether a route makes the journey by safe legs, leaves no sooner than it may, and isn't too long.
+pub spec fn Timing.allows(self, way: Route, journey: Journey, passages: [Passage]) -> Bool {
+  way.origin == journey.origin
+    and way.destination() == journey.destination
+    and way.departure >= journey.departure
+    and way.arrival() - way.departure <= @max_minutes
+    and every leg in way.legs { planner.is_safe(leg, journey.limits, passages) }
+}
+
+// Whether it's also in the day before the deadline, or with none, the day after the soonest
+// departure.
+pub spec fn Timing.is_met_by(self, way: Route, journey: Journey, passages: [Passage]) -> Bool {
+  @allows(way, journey, passages)
+    and if @deadline is some(due) {
+      due - 1440 <= way.departure and way.arrival() <= due
+    } else {
+      way.arrival() <= journey.departure + 1440
+    }
+}
+
+// Whether a route is one that a new request could be given.
+pub spec fn answers(way: Route, journey: Journey, timing: Timing?, passages: [Passage]) -> Bool {
+  if timing is some(wanted) {
+    wanted.is_met_by(way, journey, passages)
+  } else {
+    journey.is_made_by(way, passages)
+  }
+}
+
 // Returns the route for a new request, which is never late.
 pub fn new_route(passages: [Passage], journey: Journey, timing: Timing?) -> Route? {
   wanted = timing else return planner.find_route(passages, journey)

@@ -5,8 +5,9 @@ import ./network { Limits }
 import ./passage { Cause, Notice, Passage }
 import ./planner { Journey }
 import ./route { Itinerary, Leg, Route }
+import ./timing { Timing }
 
-pub data Trip { route: Route, limits: Limits }
+pub data Trip { route: Route, limits: Limits, timing: Timing? }
 
 // How long after a trip's planned arrival a closure can still hold its traveler.
 pub const max_hold_minutes = 24 * 60
@@ -61,6 +62,13 @@ pub fn Trip.is_finished(self, passages: [Passage], now: Moment) -> Bool {
   claim if has_each_link_once(passages) { result == (has_passed and not @is_held(passages, now)) }
 
   @route.arrival() <= minutes.round_down(now) and @held_leg(passages, now) is none
+}
+
+pub fn Trip.arrives_by(self) -> Moment? { minutes.moment(try @timing?.deadline) }
+
+// Returns none if the trip has no deadline.
+pub fn Trip.late_minutes(self, way: Itinerary) -> Int? {
+  max(minutes.round_up(way.arrives_at) - (try @timing?.deadline), 0)
 }
 
 pub fn Trip.outlook(self, passages: [Passage], now: Moment) -> Outlook {
