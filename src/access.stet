@@ -166,7 +166,9 @@ pub type Trips {}
 Trips is tables.OfMember {
   name = "trip"
   member_column = "traveler_id"
-  fixed = ["max_slope_percent", "max_curb_mm", "min_width_mm", "arrives_by", "max_minutes"]
+  fixed = [
+    "max_slope_percent", "max_curb_mm", "min_width_mm", "arrives_by", "max_minutes", "not_before",
+  ]
 }
 
 pub type Legs {}

@@ -83,14 +83,15 @@ test "someone who doesn't run a closure can't tell whether another traveler has 
   })
 }
 
-test "those who run a closure can't tell a trip's owner, name or limits" {
+test "those who run a closure can't tell a trip's owner, name, limits or deadline" {
   set_time_limit(5m)
   two_worlds.run(with_server, worlds => {
     (ann, bo) = (add_account("ann", :traveler), add_account("bo", :traveler))
     carris = add_account("carris", :operator)
 
-    // These limits lead to the same route and the same alternative as the usual ones.
-    limits = `"max_slope_percent": 7, "max_curb_mm": 25, "min_width_mm": 750`
+    // These limits and times lead to the same route and the same alternative as the usual ones.
+    limits = `"max_slope_percent": 7, "max_curb_mm": 25, "min_width_mm": 750, `
+      + `"arrives_by": "2027-03-01T12:07:00Z", "max_minutes": 45`
     _ = worlds.secretly_either(
       owner: ann,
       outsiders: [carris, moderator()],

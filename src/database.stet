@@ -137,5 +137,14 @@ pub Migrations is db.Schema {
             check (arrives_by is null or max_minutes is not null)
         """,
     ),
+    // `departs_at` is the saved route's departure, and `not_before` is the one that was asked for.
+    db.step(
+      "add_trip_start",
+      """
+        alter table trip
+          add column not_before timestamptz,
+          add column had_begun boolean not null default false
+        """,
+    ),
   ]
 }

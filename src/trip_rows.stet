@@ -17,6 +17,8 @@ pub data TripRow is Row {
   limits: Limits,
   arrives_by: Moment?,
   max_minutes: MaxMinutes?,
+  not_before: Moment?,
+  had_begun: Bool,
 }
 
 pub data LegRow is Row {
@@ -67,29 +69,33 @@ pub fn TripRow.with_legs(self, edit tx: Tx, legs: sql.Rows<LegOfTrip>) -> Trip {
     route: planned,
     limits: @limits,
     timing: @max_minutes.map(max_minutes => Timing { deadline, max_minutes }),
+    not_before: @not_before.map(moment => minutes.round_down(moment)),
+    had_begun: @had_begun,
   }
 }
 
 // Returns the new trip's id.
 pub fn add(edit tx: Tx, traveler: Traveler, name: Str, trip: Trip) -> Int {
   Trip { route: planned, limits, .. } = trip
+  not_before = trip.not_before.map(minute => minutes.moment(minute))
   id = row.required(tx.execute_one<Int>("""
     insert into {access.own_trips(traveler)}
       (name, from_place, departs_at, max_slope_percent, max_curb_mm, min_width_mm, arrives_by,
-       max_minutes)
+       max_minutes, not_before, had_begun)
     values ({name}, {planned.origin}, {minutes.moment(planned.departure)},
       {limits.max_slope_percent}, {limits.max_curb_mm}, {limits.min_width_mm}, {trip.arrives_by()},
-      {trip.timing?.max_minutes})
+      {trip.timing?.max_minutes}, {not_before}, {trip.had_begun})
     returning id
     """))
   add_legs(edit tx, traveler, id, planned)
   id
 }
 
-pub fn replace_route(edit tx: Tx, traveler: Traveler, id: Int, planned: Route) {
+pub fn replace_route(edit tx: Tx, traveler: Traveler, id: Int, planned: Route, has_begun: Bool) {
   tx.must_change("""
     update {access.own_trips(traveler)}
-    set from_place = {planned.origin}, departs_at = {minutes.moment(planned.departure)}
+    set from_place = {planned.origin}, departs_at = {minutes.moment(planned.departure)},
+      had_begun = {has_begun}
     where id = {id}
     """)
   tx.execute("delete from {access.own_legs(traveler)} where trip_id = {id}")

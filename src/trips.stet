@@ -13,6 +13,7 @@ import ./conditions
 import ./journeys { JourneyRequest }
 import ./places
 import ./replies { Saved }
+import ./routing/minutes
 import ./routing/network { Limits, Name }
 import ./routing/passage { Passage }
 import ./routing/route { Itinerary }
@@ -143,7 +144,14 @@ fn add_trip(traveler: Traveler, edit tx: Tx, new: NewTrip) -> Saved {
   wanted_timing = new.journey.value.timing()
   planned = timing.new_route(conditions.passages(edit tx), journey, wanted_timing)
     else fail journeys.no_route(is_timed: wanted_timing is not none)
-  trip = Trip { route: planned, limits: journey.limits, timing: wanted_timing }
+  trip = Trip {
+    route: planned,
+    limits: journey.limits,
+    timing: wanted_timing,
+    not_before: new.journey.value.departs_at.map(moment => minutes.round_up(moment)),
+    had_begun: false,
+  }
+
   replies.saved(trip_rows.add(edit tx, traveler, new.name, trip))
 }
 
@@ -173,7 +181,7 @@ fn replan_trip(
 fn replan(edit tx: Tx, traveler: Traveler, id: Int, from_place: Int?) {
   // A trip's route is only replaced by a safe one from the place that was given, or else by its own
   // alternative and the leg that leads up to that.
-  claim before trip_rows.replace_route(_, _, changed, planned) {
+  claim before trip_rows.replace_route(_, _, changed, planned, _) {
     changed == id and any find(_, _, asked) returned some(found) {
       asked == id and any conditions.passages(_) returned passages {
         any conditions.now(_) returned now {
@@ -190,7 +198,7 @@ fn replan(edit tx: Tx, traveler: Traveler, id: Int, from_place: Int?) {
   }
 
   // Nobody is lost track of while they're on a link, unless they say that they're elsewhere.
-  claim before trip_rows.replace_route(_, _, _, planned) {
+  claim before trip_rows.replace_route(_, _, _, planned, _) {
     from_place is not none or any find(_, _, _) returned some(found) {
       any conditions.passages(_) returned passages {
         any conditions.now(_) returned now { found.trip.is_continued_by(planned, passages, now) }
@@ -212,7 +220,8 @@ fn replan(edit tx: Tx, traveler: Traveler, id: Int, from_place: Int?) {
     trip.switched(passages, now)
   }
 
-  trip_rows.replace_route(edit tx, traveler, id, best else fail journeys.no_route(is_timed: false))
+  planned = best else fail journeys.no_route(is_timed: trip.timing_in_force(now) is not none)
+  trip_rows.replace_route(edit tx, traveler, id, planned, trip.has_begun(now))
 }
 
 fn delete_trip(traveler: Traveler, edit tx: Tx, id: Int) {

@@ -374,3 +374,129 @@ test "a new trip is never late, or too long" {
     expect ann.get("/trips").int_at("items.size") == 0
   })
 }
+
+const from_quarter_to: Str = `"departs_at": "2027-03-01T13:45:00Z"`
+
+test "before it has begun, a trip may be replanned to leave earlier" {
+  with_server(() => {
+    ann = add_account("ann", :traveler)
+    path = "/trips/{save_timed_trip(ann, by_two).int_at("id")}"
+    closure_id = close(moderator(), santa_justa, "13:00", none)
+
+    broken = ann.get(path)
+    expect broken.text_at("status") == "broken" and links_of(broken, "alternative.") == [1, 4, 5, 6]
+    expect broken.text_at("alternative.departs_at") == today("13:39")
+    expect broken.int_at("alternative_late_minutes") == 0
+
+    listed = moderator().get("/closures/{closure_id}/broken-trips")
+    expect listed.json_at("items.0.alternative") == broken.json_at("alternative")
+    for field in timing_fields { expect not listed.contains(field) }
+
+    expect ann.post("{path}/replan", "").json_at("route") == broken.json_at("alternative")
+    nearer = ann.post("{path}/replan", `{"from_place": 5}`)
+    expect nearer.text_at("route.departs_at") == today("13:47")
+    expect links_of(nearer, "route.") == [5, 6]
+    expect ann.post("{path}/replan", "").body == nearer.body
+  })
+}
+
+test "if nothing is on time, the least late route is offered, and says how late it is" {
+  with_server(() => {
+    ann = add_account("ann", :traveler)
+    saved = save_timed_trip(ann, "{by_two}, {from_quarter_to}")
+    expect saved.text_at("route.departs_at") == today("13:53")
+
+    path = "/trips/{saved.int_at("id")}"
+    closure_id = close(moderator(), santa_justa, "13:00", none)
+    broken = ann.get(path)
+    expect times_of(broken, "alternative.") == (today("13:45"), today("14:06"))
+    expect broken.int_at("late_minutes") == 0 and broken.int_at("alternative_late_minutes") == 6
+
+    late = ann.post("{path}/replan", "")
+    expect late.text_at("status") == "on_track" and late.int_at("late_minutes") == 6
+
+    _ = moderator().delete("/closures/{closure_id}")
+    expect ann.post("{path}/replan", "").body == saved.body
+  })
+}
+
+test "a late route still keeps max_minutes" {
+  with_server(() => {
+    ann = add_account("ann", :traveler)
+    saved = save_timed_trip(ann, "{by_two}, {from_quarter_to}, \"max_minutes\": 20")
+    path = "/trips/{saved.int_at("id")}"
+    closure_id = close(moderator(), santa_justa, "13:00", none)
+    stuck = ann.get(path)
+    expect stuck.text_at("status") == "broken" and stuck.json_at("alternative") == "null"
+    expect stuck.json_at("alternative_late_minutes") == "null"
+    expect ann.post("{path}/replan", "").status() == 422
+
+    _ = moderator().put("/closures/{closure_id}", scenes.closure_json("13:00", "14:30"))
+    later = ann.get(path)
+    expect times_of(later, "alternative.") == (today("14:26"), today("14:33"))
+    expect links_of(later, "alternative.") == [1, 2]
+    expect later.int_at("alternative_late_minutes") == 33
+  })
+}
+
+test "once a trip has begun it goes on as soon as it can, however it's replanned" {
+  with_server(() => {
+    ann = add_account("ann", :traveler)
+    path = "/trips/{save_timed_trip(ann, "{by_two}, \"max_minutes\": 10").int_at("id")}"
+    wait_until(today("13:55"))
+    _ = close(moderator(), santa_justa, "13:00", none)
+    broken = ann.get(path)
+    expect broken.int_at("alternative.from_place") == 2
+    expect links_of(broken, "alternative.") == [4, 5, 6]
+    expect times_of(broken, "alternative.") == (today("13:57"), today("14:14"))
+    expect broken.int_at("alternative_late_minutes") == 14
+
+    wait_until(today("14:04"), offset: 30s)
+    moved = ann.post("{path}/replan", `{"from_place": 5}`)
+    expect links_of(moved, "route.") == [5, 6] and moved.int_at("late_minutes") == 18
+    expect times_of(moved, "route.") == (today("14:05"), today("14:18"))
+    for _ in 0..2 { expect ann.post("{path}/replan", "").body == moved.body }
+  })
+}
+
+test "an alternative never leaves in the past, and a trip begins as its departure passes" {
+  with_server(() => {
+    ann = add_account("ann", :traveler)
+    path = "/trips/{save_timed_trip(ann, by_two).int_at("id")}"
+    _ = close(moderator(), santa_justa, "13:00", none)
+    for (clock, offset, place, leaves) in [
+      ("13:39", -5s, 1, "13:39"),
+      ("13:39", 10ms, 1, "13:40"),
+      ("13:53", -5s, 1, "13:53"),
+      ("13:53", 10ms, 2, "13:57"),
+    ] {
+      wait_until(today(clock), offset)
+      expect ann.get(path).int_at("alternative.from_place") == place
+      expect ann.get(path).text_at("alternative.departs_at") == today(leaves)
+    }
+  })
+}
+
+test "with neither field, an alternative leaves no earlier than planned" {
+  with_server(() => {
+    ann = add_account("ann", :traveler)
+    path = "/trips/{save_trip(ann, "13:53").int_at("id")}"
+    _ = close(moderator(), santa_justa, "13:00", none)
+    expect times_of(ann.get(path), "alternative.") == (today("13:53"), today("14:14"))
+    expect timing_of(ann.get(path)) == "null null null null"
+  })
+}
+
+test "with max_minutes alone, a trip goes back to an earlier time when that reopens" {
+  with_server(() => {
+    ann = add_account("ann", :traveler)
+    closure_id = close(moderator(), santa_justa, "13:00", "15:00")
+    saved = save_timed_trip(ann, "{from_quarter_to}, \"max_minutes\": 10")
+    expect times_of(saved, "route.") == (today("14:56"), today("15:03"))
+
+    _ = moderator().delete("/closures/{closure_id}")
+    replanned = ann.post("/trips/{saved.int_at("id")}/replan", "")
+    expect times_of(replanned, "route.") == (today("13:45"), today("13:52"))
+    expect timing_of(replanned) == "null 10 null null"
+  })
+}

@@ -7,7 +7,13 @@ import ./planner { Journey }
 import ./route { Itinerary, Leg, Route }
 import ./timing { Timing }
 
-pub data Trip { route: Route, limits: Limits, timing: Timing? }
+pub data Trip {
+  route: Route,
+  limits: Limits,
+  timing: Timing?,
+  not_before: Minute?,  // The departure that was asked for.
+  had_begun: Bool,      // Whether the traveler was already out when this route was saved.
+}
 
 // How long after a trip's planned arrival a closure can still hold its traveler.
 pub const max_hold_minutes = 24 * 60
@@ -62,6 +68,18 @@ pub fn Trip.is_finished(self, passages: [Passage], now: Moment) -> Bool {
   claim if has_each_link_once(passages) { result == (has_passed and not @is_held(passages, now)) }
 
   @route.arrival() <= minutes.round_down(now) and @held_leg(passages, now) is none
+}
+
+// A replan may save a route that leaves in a moment, so its departure alone doesn't tell.
+pub fn Trip.has_begun(self, now: Moment) -> Bool {
+  claim result == (@had_begun or minutes.micros(@route.departure) < now.micros())
+
+  @had_begun or @route.departure < minutes.round_up(now)
+}
+
+// Someone who's already out just wants to arrive, so their deadline and limit no longer steer them.
+pub fn Trip.timing_in_force(self, now: Moment) -> Timing? {
+  if @has_begun(now) { none } else { @timing }
 }
 
 pub fn Trip.arrives_by(self) -> Moment? { minutes.moment(try @timing?.deadline) }
@@ -225,6 +243,10 @@ pub fn Trip.replanned(self, passages: [Passage], now: Moment) -> Route? {
     found.origin == @route.origin and found.departure == @route.departure
   }
 
+  if @timing_in_force(now) is some(wanted) {
+    return wanted.best_or_least_late(passages, @journey_afresh(@route.origin, now))
+  }
+
   (origin, departure) = @next_stop(passages, now)
   @best_route_from(origin, departure, passages)
 }
@@ -251,7 +273,18 @@ pub fn Trip.restarted(self, place: Int, passages: [Passage], now: Moment) -> Rou
     }
   }
 
+  if @timing_in_force(now) is some(wanted) {
+    return wanted.best_or_least_late(passages, @journey_afresh(place, now))
+  }
+
   @best_route_from(place, @soonest_departure(now), passages)
+}
+
+// This goes by the departure that was asked for, and not by the saved route's.
+fn Trip.journey_afresh(self, origin: Int, now: Moment) -> Journey {
+  next_minute = minutes.round_up(now)
+  departure = if @not_before is some(asked) { max(asked, next_minute) } else { next_minute }
+  Journey { origin, destination: @route.destination(), departure, limits: @limits }
 }
 
 fn Trip.best_route_from(self, origin: Int, departure: Minute, passages: [Passage]) -> Route? {
