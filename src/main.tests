@@ -3,7 +3,7 @@ import json
 import time
 import server/scenarios { Reply, TestClient, anonymous, wait }
 import server/test_db
-import ./model { City, Closure, Journey, Link, Measures, Place, Report }
+import ./model { City, Closure, Journey, Link, Measures, Place, Report, Times }
 import ./routing/route { Itinerary }
 import ./scenes { add_account, add_place, moderator, with_server }
 
@@ -31,7 +31,10 @@ fn Build.measures(self) -> Measures { Measures { slope: @slope, curb: @curb, wid
 
 // Each time is in minutes from the start of the present one. A closure may have begun already.
 data Dates { start: Soon, early: Nudge, length: Length?, late: Nudge }
-data Plan { origin: Place, destination: Place, start: Soon, chair: Build }
+data Plan { origin: Place, destination: Place, start: Soon, chair: Build, wish: Wish? = none }
+
+// A deadline is in minutes after the plan's start.
+type Wish = by(Soon) | within(Length) | by_and_within(Soon, Length)
 
 type Step =
   | close(operator: Two, link: Index, dates: Dates)
@@ -54,7 +57,15 @@ type Steps = List<Step> where it.size <= 24
 
 // ## Taking a step
 
-data SavedTrip { id: Int, traveler: Two, limits: Measures, route: Itinerary }
+data SavedTrip {
+  id: Int,
+  traveler: Two,
+  limits: Measures,
+  route: Itinerary,
+  times: Times?,
+  not_before: Moment,
+  has_been_out: Bool = false,
+}
 
 data Run {
   city: City,
@@ -143,12 +154,19 @@ fn itinerary_at(reply: Reply, path: Str) -> Itinerary? {
   if reply.status() == 422 { none } else { json.decode<Itinerary?>(reply.json_at(path)) }
 }
 
+// The server is left to fill in its default.
+fn max_minutes_to_send(journey: Journey) -> Int? {
+  if journey.times?.max_minutes == 180 { none } else { journey.times?.max_minutes }
+}
+
 fn Run.save_trip(edit self, traveler: Two, journey: Journey) {
   body = json.object()
     .put("name", "Out")
     .put("from_place", journey.origin)
     .put("to_place", journey.destination)
     .put("departs_at", journey.departs_at)
+    .put("arrives_by", journey.times?.deadline)
+    .put("max_minutes", max_minutes_to_send(journey))
     .put("max_slope_percent", journey.limits.slope)
     .put("max_curb_mm", journey.limits.curb)
     .put("min_width_mm", journey.limits.width)
@@ -156,7 +174,14 @@ fn Run.save_trip(edit self, traveler: Two, journey: Journey) {
   planned = itinerary_at(reply, "route")
   @expect_best(planned, journey)
   if planned is some(way) {
-    @trips.push(SavedTrip { id: reply.int_at("id"), traveler, limits: journey.limits, route: way })
+    @trips.push(SavedTrip {
+      id: reply.int_at("id"),
+      traveler,
+      limits: journey.limits,
+      route: way,
+      times: journey.times,
+      not_before: journey.departs_at,
+    })
   }
 }
 
@@ -179,7 +204,7 @@ fn Run.replan(edit self, index: Int) {
   }
 
   @expect_best(onward, @rest_of(trip))
-  @trips[index].route = planned
+  @trips[index].switch_to(planned)
 }
 
 fn Run.replan_from(edit self, index: Int, place: Int) {
@@ -187,8 +212,12 @@ fn Run.replan_from(edit self, index: Int, place: Int) {
   body = json.object().put("from_place", place).finish()
   planned = itinerary_at(@travelers[trip.traveler].post("/trips/{trip.id}/replan", body), "route")
   @expect_best(planned, trip.journey_from(place))
-  @trips[index].route = planned else return
+  @trips[index].switch_to(planned else return)
 }
+
+fn SavedTrip.has_begun(self) -> Bool { @has_been_out or @route.departs_at < Clock.now() }
+
+fn SavedTrip.switch_to(edit self, way: Itinerary) { (@has_been_out, @route) = (@has_begun(), way) }
 
 // Expects `way` to begin with `leg`, and returns the rest of it.
 fn after_first_leg(way: Itinerary, leg: route.ItineraryLeg) -> Itinerary {
@@ -268,11 +297,17 @@ fn Run.take_step(edit self, step: Step) {
 // ## Comparing
 
 fn Run.journey(self, plan: Plan) -> Journey {
+  departs_at = this_minute() + 1m * (1 + plan.start)
   Journey {
     origin: @city.places[plan.origin],
     destination: @city.places[plan.destination],
-    departs_at: this_minute() + 1m * (1 + plan.start),
+    departs_at,
     limits: plan.chair.measures(),
+    times: plan.wish.map(wish => match wish {
+      :by(due) => Times { deadline: departs_at + 1m * due, max_minutes: 180 }
+      :within(most) => Times { deadline: none, max_minutes: most }
+      :by_and_within(due, most) => Times { deadline: departs_at + 1m * due, max_minutes: most }
+    }),
   }
 }
 
@@ -286,13 +321,14 @@ fn Run.allows(self, leg: route.ItineraryLeg, limits: Measures) -> Bool {
   })
 }
 
-// Expects a safe route that arrives first, or none just when there's no way.
+// Expects a safe route at the best times, or none just when there's no way.
 fn Run.expect_best(self, offered: Itinerary?, journey: Journey) {
-  expect offered?.arrives_at == @city.first_arrival(journey, Clock.now())
+  expect offered.map(way => (way.departs_at, way.arrives_at))
+    == @city.best_times(journey, Clock.now())
   way = offered else return
-  expect (way.from_place, way.departs_at) == (journey.origin, journey.departs_at)
+  expect way.from_place == journey.origin
 
-  var place = journey.origin, clock = journey.departs_at
+  var place = journey.origin, clock = way.departs_at
   for leg in way.legs {
     expect leg.from_place == place and @allows(leg, journey.limits)
     expect leg.wait_minutes >= 0 and leg.starts_at == clock + 1m * leg.wait_minutes
@@ -308,7 +344,11 @@ fn Run.compare_route(self, journey: Journey) {
   Measures { slope, curb, width } = journey.limits
   places = "from_place={journey.origin}&to_place={journey.destination}"
   limits = "max_slope_percent={slope}&max_curb_mm={curb}&min_width_mm={width}"
-  reply = anonymous().get("/route?{places}&{limits}&departs_at={journey.departs_at}")
+  var times = "departs_at={journey.departs_at}"
+  if journey.times?.deadline is some(due) { times.add("&arrives_by={due}") }
+  if max_minutes_to_send(journey) is some(most) { times.add("&max_minutes={most}") }
+
+  reply = anonymous().get("/route?{places}&{limits}&{times}")
   if reply.status() == 422 { return @expect_best(none, journey) }
   @expect_best(json.decode<Itinerary>(reply.body), journey)
 }
@@ -349,8 +389,15 @@ fn Run.is_over(self, trip: SavedTrip) -> Bool {
 }
 
 fn SavedTrip.journey_from(self, origin: Int) -> Journey {
-  departs_at = max(@route.departs_at, this_minute() + 1m)
-  Journey { origin, destination: @route.to_place, departs_at, limits: @limits }
+  times = if @has_begun() {
+    none
+  } else {
+    @times.map(asked => Times { ..asked, may_be_late: true })
+  }
+
+  soonest = if times is none { @route.departs_at } else { @not_before }
+  departs_at = max(soonest, this_minute() + 1m)
+  Journey { origin, destination: @route.to_place, departs_at, limits: @limits, times }
 }
 
 // The journey that's left for a traveler who has kept to the plan, as far as closures let them.
@@ -365,6 +412,11 @@ fn Run.rest_of(self, trip: SavedTrip) -> Journey {
   }
 
   rest
+}
+
+fn SavedTrip.lateness(self, way: Itinerary?) -> Int? {
+  (arrives_at, due) = ((try way).arrives_at, try @times?.deadline)
+  if arrives_at > due { (arrives_at - due).seconds() / 60 } else { 0 }
 }
 
 // Returns the alternative that the trip's owner is offered.
@@ -395,6 +447,8 @@ fn Run.compare_trip(self, trip: SavedTrip) -> Itinerary? {
     @expect_best(alternative, @rest_of(trip))
   }
 
+  expect json.decode<Int?>(reply.json_at("late_minutes")) == trip.lateness(trip.route)
+  expect json.decode<Int?>(reply.json_at("alternative_late_minutes")) == trip.lateness(alternative)
   alternative
 }
 
@@ -425,12 +479,14 @@ fn Run.compare_trips(self) {
 fn play(steps: [Step], plan: Plan) {
   with_server(() => {
     var run = Run.new()
-    run.save_trip(0, run.journey(plan))
+    var plans: List<Plan> = [Plan { ..plan, wish: none }]
+    plans.push_unique(plan)
+    for each in plans { run.save_trip(0, run.journey(each)) }
     for at, step in steps {
       slot = 4s + 2s * at
       wait(this_minute() + slot - Clock.now())
       run.take_step(step)
-      run.compare_route(run.journey(plan))
+      for each in plans { run.compare_route(run.journey(each)) }
       run.compare_reports()
       run.compare_trips()
       expect Clock.now() - this_minute() < slot + 2s
@@ -467,4 +523,11 @@ test "a closure holds a traveler until its last minute, and a report doesn't" {
   closing = [Step.report(0, 0), :close(0, 1, until_further_notice), :pause(7)]
   a_day_on = [Step.pause_for_nearly_a_day(3), :pause(1), :pause(1), :pause(1), :replan(0)]
   play(closing[..] + a_day_on, Plan { origin: 0, destination: 2, start: 0, chair: :least })
+}
+
+test "a trip to an appointment is replanned before it begins, and after" {
+  closing = [Step.report(0, 1), :replan(1), :replan_from(1, 1), :all_clear(0, 1, 0, 1), :replan(1)]
+  under_way = [Step.pause(8), :replan_from(1, 0), :replan(1), :report(0, 0), :replan(1)]
+  wish = each(Wish.by(7), Wish.within(5), Wish.by_and_within(7, 5))
+  play(closing[..] + under_way, Plan { origin: 0, destination: 2, start: 0, chair: :least, wish })
 }

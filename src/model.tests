@@ -61,10 +61,41 @@ pub fn City.allows(self, link: Link, limits: Measures, start: Moment, now: Momen
   })
 }
 
-pub data Journey { origin: Int, destination: Int, departs_at: Moment, limits: Measures }
+pub data Times { deadline: Moment?, max_minutes: Int, may_be_late: Bool = false }
+
+pub data Journey {
+  origin: Int,
+  destination: Int,
+  departs_at: Moment,
+  limits: Measures,
+  times: Times? = none,
+}
+
+// When the best route leaves and arrives. A deadline has to be within a day of `departs_at`.
+pub fn City.best_times(self, journey: Journey, now: Moment) -> (Moment, Moment)? {
+  times = journey.times else return (journey.departs_at, try @first_arrival(journey, now))
+  last_arrival = if times.deadline is some(due) {
+    if times.may_be_late { due + 24h } else { due }
+  } else {
+    journey.departs_at + 24h
+  }
+
+  // Leaving later never gets anyone there sooner, so each way that fits is better than the last, if
+  // it's on time or arrives with it.
+  var best: (Moment, Moment)? = none, leaves = journey.departs_at
+  loop {
+    arrives =
+      @first_arrival(Journey { ..journey, departs_at: leaves }, now) else (leaves + 24h + 1m)
+    is_on_time = times.deadline is some(due) and arrives <= due
+    if arrives > last_arrival { return best }
+    if best is some((_, sooner)) and sooner < arrives and not is_on_time { return best }
+    if arrives <= leaves + 1m * times.max_minutes { best = (leaves, arrives) }
+    leaves = max(leaves + 1m, arrives - 1m * times.max_minutes)
+  }
+}
 
 // Moves the clock a minute at a time, for a day, and tries every link that someone could be at.
-pub fn City.first_arrival(self, journey: Journey, now: Moment) -> Moment? {
+fn City.first_arrival(self, journey: Journey, now: Moment) -> Moment? {
   var arrivals = Map.of_pairs([(journey.origin, 0)])
   for minute in 0..=1440 {
     start = journey.departs_at + 1m * minute
