@@ -1,78 +1,12 @@
 #!/usr/bin/env python3
 """Fills the built server to its quotas, and times the requests that have the most work to do."""
-import http.client
-import json
-import os
-import subprocess
 import time
 from concurrent.futures import ThreadPoolExecutor
-from datetime import datetime, timedelta, timezone
 
-ADMIN = "an admin token for this script"
-PLACES, LINKS, CLOSURES, TRIPS, TRIPS_ON_A_PAGE = 1000, 3000, 1000, 200, 20
-LIMITS = {"max_slope_percent": 6, "max_curb_mm": 20, "min_width_mm": 800}
-
-# Fourteen openings, which together leave no minute out.
-DAYS = ["mon", "tue", "wed", "thu", "fri", "sat", "sun"]
-CHANGES = [f"{hour:02}:00" for hour in [0, *range(4, 17), 0]]
-HOURS = [{"days": DAYS, "opens": a, "closes": b} for a, b in zip(CHANGES, CHANGES[1:])]
-
-DEPARTURE = datetime.now(timezone.utc).replace(second=0, microsecond=0) + timedelta(hours=3)
-
-
-def send(method, path, body=None, status=200):
-    connection = http.client.HTTPConnection("127.0.0.1", int(os.environ["PORT"]), timeout=60)
-    headers = {"authorization": f"Bearer {ADMIN}", "content-type": "application/json"}
-    connection.request(method, path, body and json.dumps(body), headers)
-    reply = connection.getresponse()
-    text = reply.read()
-    connection.close()
-    assert reply.status == status, (method, path, reply.status, text[:300])
-    return text
-
-
-def call(method, path, body=None, status=200):
-    text = send(method, path, body, status)
-    return json.loads(text) if text.startswith(b"{") else None
-
-
-def timed(label, work):
-    began = time.monotonic()
-    result = work()
-    print(f"{label}: {time.monotonic() - began:.2f} s", flush=True)
-    return result
-
-
-def add(path, body):
-    return call("POST", path, body, 201)["id"]
-
-
-def after(minutes):
-    return (DEPARTURE + timedelta(minutes=minutes)).strftime("%Y-%m-%dT%H:%M:%SZ")
-
-
-def wait_until_up():
-    for _ in range(600):
-        try:
-            return call("GET", "/places")
-        except ConnectionError:
-            time.sleep(0.1)
-    raise TimeoutError("the server didn't start")
-
-
-def link(one, other, minutes, hours=HOURS):
-    return {
-        "name": "ç" * 100, "kind": "ramp", "from_place": one, "to_place": other, "minutes": minutes,
-        "slope_percent": 6, "curb_mm": 20, "width_mm": 800, "hours": hours,
-    }
-
-
-def journey_along(places):
-    return {"from_place": places[0], "to_place": places[-1], "departs_at": after(0), **LIMITS}
-
-
-def route_path(journey):
-    return "/route?" + "&".join(f"{name}={value}" for name, value in journey.items())
+from harness import (
+    CLOSURES, LINKS, PLACES, TRIPS, TRIPS_ON_A_PAGE, add, after, call, check_itinerary,
+    journey_along, link, route_path, run, run_sql, send, timed,
+)
 
 
 def add_slower_links(places, chain):
@@ -120,16 +54,6 @@ def build_network():
     return places, chain, slower
 
 
-def check_itinerary(route, legs, minutes):
-    assert len(route["legs"]) == legs and route["total_minutes"] == minutes
-    assert sum(leg["wait_minutes"] + leg["travel_minutes"] for leg in route["legs"]) == minutes
-
-
-def run_sql(statements):
-    command = ["psql", os.environ["DATABASE_URL"], "-XAtq", "-v", "ON_ERROR_STOP=1", "-c", statements]
-    return subprocess.run(command, check=True, stdout=subprocess.PIPE, text=True).stdout.strip()
-
-
 def check_held_trips(places, closure_id, trips):
     """Moves the trips a day back, so that each is held at the last of its legs."""
     run_sql("""
@@ -169,7 +93,6 @@ def check_new_token(trip_id):
 
 
 def main():
-    wait_until_up()
     places, chain, slower = timed("build the network", build_network)
     assert len(timed("list the links", lambda: call("GET", "/links"))["items"]) == LINKS
 
@@ -206,11 +129,4 @@ def main():
     check_new_token(trips[-1])
 
 
-with open("server.log", "w") as log:
-    environment = {**os.environ, "ADMIN_TOKEN": ADMIN}
-    server = subprocess.Popen([os.environ["PROGRAM"]], env=environment, stdout=log, stderr=log)
-    try:
-        main()
-    finally:
-        server.terminate()
-        server.wait()
+run(main)
