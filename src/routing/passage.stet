@@ -25,7 +25,7 @@ pub spec fn Passage.is_safe_for(self, limits: Limits, leg: Leg) -> Bool {
     and @is_usable(leg.start, leg.end)
 }
 
-spec fn Passage.is_usable(self, start: Int, end: Int) -> Bool {
+pub spec fn Passage.is_usable(self, start: Int, end: Int) -> Bool {
   (every minute in start..end { hours.is_open_in(@link.hours.value, minute) })
     and (every closure in @closures { not closure.is_in_force_during(start, end) })
     and (every report in @reports { not report.is_in_force_during(start, end) })
@@ -131,8 +131,18 @@ pub fn Passage.first_leg(self, limits: Limits, place: Int, window: Span) -> Leg?
 // For each minute at which a crossing could start and still end inside `window`, says whether the
 // link is usable for all of that crossing.
 pub fn Passage.usable_starts(self, window: Span) -> List<Bool> {
+  claim result.size == max(window.end - window.start - @link.minutes + 1, 0)
+  claim every i, can_start in result {
+    can_start == @is_usable(window.start + i, window.start + i + @link.minutes)
+  }
+
   var usable = List.filled(max(window.end - window.start - @link.minutes + 1, 0), true)
-  for block in @blocks(window) {
+  blocks = @blocks(window)
+  for at, block in blocks {
+    invariant every i, can_start in usable {
+      can_start == is_free(blocks[..at], window.start + i, window.start + i + @link.minutes)
+    }
+
     first = max(block.span.start - @link.minutes + 1 - window.start, 0)
     end = min(block.span.end - window.start, usable.size)
     if first < end { usable[first..end].fill(false) }

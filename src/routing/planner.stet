@@ -30,6 +30,7 @@ spec fn Journey.allows(self, leg: Leg, passages: [Passage]) -> Bool {
 
 pub fn find_route(passages: [Passage], journey: Journey) -> Route? {
   claim if result is some(found) { journey.is_made_by(found, passages) }
+  claim if result is some(found) { found.visits_no_place_twice() }
 
   // A route is found whenever there's one, and none arrives sooner.
   claim every other: Route {
@@ -54,6 +55,7 @@ pub fn find_route(passages: [Passage], journey: Journey) -> Route? {
 fn trace_back(last_legs: Map<Int, Leg>, passages: [Passage], journey: Journey) -> Route? {
   proved require is_tree(last_legs, passages, journey)
   claim if result is some(found) { journey.is_made_by(found, passages) }
+  claim if result is some(found) { found.visits_no_place_twice() }
   claim every minute: Int {
     if reaches(last_legs, journey, journey.destination, minute) {
       result is some(found) and found.arrival() <= minute
@@ -70,12 +72,18 @@ fn trace_back(last_legs: Map<Int, Leg>, passages: [Passage], journey: Journey) -
         and (place == journey.origin or last_legs.has(place))
     }
 
+    invariant every leg in legs {
+      leg.to_place != journey.origin and last_legs.get(leg.to_place) == leg
+    }
+
     leg = try last_legs.get(place)
     legs.insert(0, leg)
     place = leg.from_place
   }
 
-  Route { origin: journey.origin, departure: journey.departure, legs }
+  found = Route { origin: journey.origin, departure: journey.departure, legs }
+  proof route.legs_are_in_order(found)
+  found
 }
 
 data Search {

@@ -35,6 +35,12 @@ pub proof fn legs_are_in_order(route: Route) {
   }
 }
 
+pub spec fn Route.visits_no_place_twice(self) -> Bool {
+  every j, leg in @legs {
+    leg.to_place != @origin and every i in 0..j { @legs[i].to_place != leg.to_place }
+  }
+}
+
 pub fn Route.destination(self) -> Int {
   claim result == if @legs.is_empty() { @origin } else { @legs[@legs.size - 1].to_place }
 
