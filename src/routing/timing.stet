@@ -15,11 +15,8 @@ const max_late_minutes = 24 * 60
 
 // Whether a route makes the journey by safe legs, leaves no sooner than it may, and isn't too long.
 pub spec fn Timing.allows(self, way: Route, journey: Journey, passages: [Passage]) -> Bool {
-  way.origin == journey.origin
-    and way.destination() == journey.destination
-    and way.departure >= journey.departure
+  timetable.leads_to(way, journey.destination, journey, passages)
     and way.arrival() - way.departure <= @max_minutes
-    and every leg in way.legs { planner.is_safe(leg, journey.limits, passages) }
 }
 
 // Whether it's also in the day before the deadline, or with none, the day after the soonest
@@ -33,6 +30,52 @@ pub spec fn Timing.is_met_by(self, way: Route, journey: Journey, passages: [Pass
     }
 }
 
+// Whether a route keeps every rule but the deadline, and misses that by a day at most.
+pub spec fn Timing.is_missed_by(self, way: Route, journey: Journey, passages: [Passage]) -> Bool {
+  @allows(way, journey, passages) and @deadline is some(due) and due < way.arrival() <= due + 1440
+}
+
+spec fn leaves_last(way: Route, other: Route) -> Bool {
+  way.departure > other.departure
+    or (way.departure == other.departure and way.arrival() <= other.arrival())
+}
+
+spec fn arrives_first(way: Route, other: Route) -> Bool {
+  way.arrival() < other.arrival()
+    or (way.arrival() == other.arrival() and way.departure >= other.departure)
+}
+
+spec fn Timing.prefers(self, way: Route, other: Route) -> Bool {
+  if @deadline is none { arrives_first(way, other) } else { leaves_last(way, other) }
+}
+
+// Whether `offer` is the best route that meets the timing, or is none because no route does.
+pub spec fn Timing.chooses(self, offer: Route?, journey: Journey, passages: [Passage]) -> Bool {
+  if offer is some(way) {
+    @is_met_by(way, journey, passages) and way.visits_no_place_twice() and every other: Route {
+      if @is_met_by(other, journey, passages) { @prefers(way, other) }
+    }
+  } else {
+    every other: Route { not @is_met_by(other, journey, passages) }
+  }
+}
+
+// The same, but if no route meets it, `offer` is the least late one if there's any.
+pub spec fn Timing.settles_for(self, offer: Route?, journey: Journey, passages: [Passage]) -> Bool {
+  if offer is some(way) {
+    @chooses(way, journey, passages)
+      or (@chooses(none, journey, passages)
+        and @is_missed_by(way, journey, passages)
+        and way.visits_no_place_twice()
+        and every other: Route {
+          if @is_missed_by(other, journey, passages) { arrives_first(way, other) }
+        })
+  } else {
+    @chooses(none, journey, passages)
+      and every other: Route { not @is_missed_by(other, journey, passages) }
+  }
+}
+
 // Whether a route is one that a new request could be given.
 pub spec fn answers(way: Route, journey: Journey, timing: Timing?, passages: [Passage]) -> Bool {
   if timing is some(wanted) {
@@ -44,6 +87,13 @@ pub spec fn answers(way: Route, journey: Journey, timing: Timing?, passages: [Pa
 
 // Returns the route for a new request, which is never late.
 pub fn new_route(passages: [Passage], journey: Journey, timing: Timing?) -> Route? {
+  claim if result is some(found) { answers(found, journey, timing, passages) }
+  claim if timing is some(wanted) {
+    wanted.chooses(result, journey, passages)
+  } else {
+    result == planner.find_route(passages, journey)
+  }
+
   wanted = timing else return planner.find_route(passages, journey)
   wanted.best_route(passages, journey)
 }
@@ -51,6 +101,8 @@ pub fn new_route(passages: [Passage], journey: Journey, timing: Timing?) -> Rout
 // Returns the route that leaves last and meets the deadline, or with no deadline, the one that
 // arrives first.
 fn Timing.best_route(self, passages: [Passage], journey: Journey) -> Route? {
+  claim @chooses(result, journey, passages)
+
   deadline = @deadline else {
     day = Span { start: journey.departure, end: journey.departure + max_journey_minutes }
     return @first_to_arrive(passages, journey, day)
@@ -63,6 +115,8 @@ fn Timing.best_route(self, passages: [Passage], journey: Journey) -> Route? {
 
 // Returns `best_route`, or if nothing is on time, the route that's least late.
 pub fn Timing.best_or_least_late(self, passages: [Passage], journey: Journey) -> Route? {
+  claim @settles_for(result, journey, passages)
+
   if @best_route(passages, journey) is some(best) { return best }
   deadline = try @deadline
 
@@ -71,13 +125,48 @@ pub fn Timing.best_or_least_late(self, passages: [Passage], journey: Journey) ->
   @first_to_arrive(passages, journey, Span { start, end: deadline + max_late_minutes })
 }
 
+spec fn Timing.fits_in(
+  self,
+  window: Span,
+  way: Route,
+  journey: Journey,
+  passages: [Passage],
+) -> Bool {
+  @allows(way, journey, passages) and window.start <= way.departure and way.arrival() <= window.end
+}
+
 fn Timing.first_to_arrive(self, passages: [Passage], journey: Journey, window: Span) -> Route? {
+  proved require journey.departure <= window.start
+  claim if result is some(found) {
+    @fits_in(window, found, journey, passages) and found.visits_no_place_twice()
+  }
+
+  claim every other: Route {
+    if @fits_in(window, other, journey, passages) {
+      result is some(found) and arrives_first(found, other)
+    }
+  }
+
   best = try @choices(passages, journey, window).min_by(span => (span.end, -span.start))
   route_for(best, passages, journey)
 }
 
 // The times at which the traveler could leave and arrive, without being out for too long.
 fn Timing.choices(self, passages: [Passage], journey: Journey, window: Span) -> List<Span> {
+  proved require journey.departure <= window.start
+  claim every span in result {
+    window.start <= span.start
+      and span.end <= window.end
+      and span.end - span.start <= @max_minutes
+      and timetable.can_reach(journey.destination, span.start, span.end, journey, passages)
+  }
+
+  claim every way: Route {
+    if @fits_in(window, way, journey, passages) {
+      any span in result { span.start >= way.departure and span.end == way.arrival() }
+    }
+  }
+
   from_start = Journey { ..journey, departure: window.start }
   spans = timetable.latest_departures(passages, from_start, window.end)
   spans.filter(span => span.end - span.start <= @max_minutes)
@@ -85,7 +174,26 @@ fn Timing.choices(self, passages: [Passage], journey: Journey, window: Span) -> 
 
 // The timetable only has times, so the legs come from the search that plans every other route.
 fn route_for(span: Span, passages: [Passage], journey: Journey) -> Route {
-  found = planner.find_route(passages, Journey { ..journey, departure: span.start })
-  if found is some(way) and way.arrival() <= span.end { return way }
-  panic("a route keeps the timetable's times")
+  proved require timetable.can_reach(journey.destination, span.start, span.end, journey, passages)
+  proved require span.end - span.start <= 1440
+  claim timetable.leads_to(result, journey.destination, journey, passages)
+    and result.visits_no_place_twice()
+  claim result.departure == span.start and result.arrival() <= span.end
+
+  leaving = Journey { ..journey, departure: span.start }
+  prove every way: Route {
+    if timetable.leads_to(way, journey.destination, journey, passages)
+        and way.departure == span.start
+        and way.arrival() <= span.end {
+      leaving.is_made_by(way, passages)
+    }
+  } by {
+    route.legs_are_in_order(way)
+  }
+
+  found = planner.find_route(passages, leaving)
+
+  // So this never panics.
+  prove found is not none
+  found else panic("the timetable only has journeys that can be made")
 }
