@@ -62,10 +62,23 @@ pub spec fn JourneyRequest.asks_for(self, journey: Journey) -> Bool {
     }
 }
 
+pub spec fn JourneyRequest.asks_for_timing(self, times: Timing?) -> Bool {
+  wanted = times else return @arrives_by is none and @max_minutes is none
+  if @arrives_by is some(asked) {
+    wanted.max_minutes == (@max_minutes else 180)
+      and wanted.deadline is some(due)
+      and minutes.micros(due) <= asked.micros() < minutes.micros(due + 1)
+  } else {
+    wanted.deadline is none and @max_minutes == wanted.max_minutes
+  }
+}
+
 const max_minutes_with_deadline = 180
 
 // Returns none if the traveler just wants to leave at the time that they gave.
 pub fn JourneyRequest.timing(self) -> Timing? {
+  claim @asks_for_timing(result)
+
   if @arrives_by is none and @max_minutes is none { return none }
   Timing {
     deadline: @arrives_by.map(moment => minutes.round_down(moment)),
@@ -129,7 +142,7 @@ fn plan_route(request: http.Request, wanted: JourneyRequest) -> Itinerary {
   // The planner is given what was asked for, and the whole of the network that was read.
   claim before timing.new_route(given, asked, times) {
     wanted.asks_for(asked)
-      and times == wanted.timing()
+      and wanted.asks_for_timing(times)
       and any conditions.passages(_) returned loaded { identical(given, loaded[..]) }
   }
 

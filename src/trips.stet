@@ -65,6 +65,21 @@ fn NamedTrip.view(self, passages: [Passage], now: Moment) -> TripView {
   claim result.limits == @trip.limits and result.route == @trip.route.itinerary()
   claim result.outlook.value == @trip.outlook(passages, now)
 
+  // Neither route is shown without how late it is, by the deadline that's shown.
+  claim @trip.tells_lateness(result.late_minutes, result.route)
+  claim if result.outlook.value.alternative is some(way) {
+    @trip.tells_lateness(result.alternative_late_minutes, way)
+  } else {
+    result.alternative_late_minutes is none
+  }
+
+  claim result.max_minutes == @trip.timing?.max_minutes
+  claim if @trip.timing?.deadline is some(due) {
+    result.arrives_by is some(shown) and shown.micros() == minutes.micros(due)
+  } else {
+    result.arrives_by is none
+  }
+
   planned = @trip.route.itinerary()
   outlook = @trip.outlook(passages, now)
   late_minutes = @trip.late_minutes(planned)
@@ -129,7 +144,10 @@ fn add_trip(traveler: Traveler, edit tx: Tx, new: NewTrip) -> Saved {
     any JourneyRequest.checked(_, _, _) returned journey {
       new.journey.value.asks_for(journey)
         and saved.limits == journey.limits
-        and saved.timing == new.journey.value.timing()
+        and new.journey.value.asks_for_timing(saved.timing)
+        and saved.not_before
+          == (if new.journey.value.departs_at is none { none } else { some(journey.departure) })
+        and not saved.had_begun
         and any conditions.passages(_) returned passages {
           timing.answers(saved.route, journey, saved.timing, passages)
         }
@@ -202,6 +220,18 @@ fn replan(edit tx: Tx, traveler: Traveler, id: Int, from_place: Int?) {
     from_place is not none or any find(_, _, _) returned some(found) {
       any conditions.passages(_) returned passages {
         any conditions.now(_) returned now { found.trip.is_continued_by(planned, passages, now) }
+      }
+    }
+  }
+
+  // A trip that has begun stays so, and one that hasn't keeps its timing.
+  claim before trip_rows.replace_route(_, _, _, planned, has_begun) {
+    any find(_, _, _) returned some(found) {
+      any conditions.passages(_) returned passages {
+        any conditions.now(_) returned now {
+          has_begun == found.trip.has_begun(now)
+            and found.trip.is_not_let_down_by(planned, passages, now)
+        }
       }
     }
   }

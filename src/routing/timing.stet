@@ -116,6 +116,9 @@ fn Timing.best_route(self, passages: [Passage], journey: Journey) -> Route? {
 // Returns `best_route`, or if nothing is on time, the route that's least late.
 pub fn Timing.best_or_least_late(self, passages: [Passage], journey: Journey) -> Route? {
   claim @settles_for(result, journey, passages)
+  claim if result is some(found) {
+    every leg in found.legs { leg.end <= found.departure + 1440 }
+  }
 
   if @best_route(passages, journey) is some(best) { return best }
   deadline = try @deadline

@@ -70,6 +70,11 @@ pub fn Trip.is_finished(self, passages: [Passage], now: Moment) -> Bool {
   @route.arrival() <= minutes.round_down(now) and @held_leg(passages, now) is none
 }
 
+// Whether the trip has a deadline or a limit on its minutes, and the traveler hasn't set off.
+pub spec fn Trip.is_planned_afresh(self, now: Moment) -> Bool {
+  @timing is not none and not @had_begun and now.micros() <= minutes.micros(@route.departure)
+}
+
 // A replan may save a route that leaves in a moment, so its departure alone doesn't tell.
 pub fn Trip.has_begun(self, now: Moment) -> Bool {
   claim result == (@had_begun or minutes.micros(@route.departure) < now.micros())
@@ -79,13 +84,26 @@ pub fn Trip.has_begun(self, now: Moment) -> Bool {
 
 // Someone who's already out just wants to arrive, so their deadline and limit no longer steer them.
 pub fn Trip.timing_in_force(self, now: Moment) -> Timing? {
+  claim result == if @is_planned_afresh(now) { @timing } else { none }
+
   if @has_begun(now) { none } else { @timing }
 }
 
 pub fn Trip.arrives_by(self) -> Moment? { minutes.moment(try @timing?.deadline) }
 
+// Whether `shown` is 0 for a route that's on time, and otherwise its minutes past the deadline.
+pub spec fn Trip.tells_lateness(self, shown: Int?, way: Itinerary) -> Bool {
+  due = @timing?.deadline else return shown is none
+  late = shown else return false
+  late >= 0
+    and way.arrives_at.micros() <= minutes.micros(due + late)
+    and (late == 0 or way.arrives_at.micros() > minutes.micros(due + late - 1))
+}
+
 // Returns none if the trip has no deadline.
 pub fn Trip.late_minutes(self, way: Itinerary) -> Int? {
+  claim @tells_lateness(result, way)
+
   max(minutes.round_up(way.arrives_at) - (try @timing?.deadline), 0)
 }
 
@@ -217,30 +235,80 @@ pub spec fn Trip.is_continued_by(self, way: Route, passages: [Passage], now: Mom
   }
 }
 
+// Whether `offer` is what the trip's timing settles for, from `place`. It may leave from the next
+// whole minute, or from the departure that was asked for if that's later.
+pub spec fn Trip.is_offered_afresh(
+  self,
+  offer: Route?,
+  place: Int,
+  passages: [Passage],
+  now: Moment,
+) -> Bool {
+  next_minute = (now.micros() + 59_999_999).floor_div(60_000_000)
+  journey = Journey {
+    origin: place,
+    destination: @route.destination(),
+    departure: max(@not_before else next_minute, next_minute),
+    limits: @limits,
+  }
+
+  @timing is some(wanted) and wanted.settles_for(offer, journey, passages)
+}
+
+// Whether the traveler could take this route: it's safe, it's still to come, and it isn't too long.
+spec fn Trip.could_take(self, way: Route, passages: [Passage], now: Moment) -> Bool {
+  way.destination() == @route.destination()
+    and (every leg in way.legs { planner.is_safe(leg, @limits, passages) })
+    and now.micros() <= minutes.micros(way.departure)
+    and (if @not_before is some(asked) { asked <= way.departure } else { true })
+    and @timing is some(wanted)
+    and way.arrival() - way.departure <= wanted.max_minutes
+}
+
+// Someone who hasn't set off is never kept out too long, or made late when they needn't be.
+pub spec fn Trip.is_not_let_down_by(self, way: Route, passages: [Passage], now: Moment) -> Bool {
+  if not @is_planned_afresh(now) { return true }
+  @could_take(way, passages, now) and every other: Route {
+    if @timing?.deadline is some(due)
+        and other.origin == way.origin
+        and @could_take(other, passages, now)
+        and due - 1440 <= other.departure
+        and other.arrival() <= due {
+      way.arrival() <= due
+    }
+  }
+}
+
 // Returns the best route for the rest of the trip, within the same limits.
 pub fn Trip.replanned(self, passages: [Passage], now: Moment) -> Route? {
   claim if result is some(found) { @is_finished_by(found, passages) }
-  claim if result is some(found) and has_each_link_once(passages) {
+  claim if result is some(found) { @is_not_let_down_by(found, passages, now) }
+
+  spec is_afresh = @is_planned_afresh(now)
+  claim if is_afresh { @is_offered_afresh(result, @route.origin, passages, now) }
+  claim if not is_afresh and result is some(found) and has_each_link_once(passages) {
     @resumes_at(passages, now, found.origin, found.departure)
   }
 
   // It's found whenever there's one, and none arrives sooner.
   claim every other: Route {
-    if has_each_link_once(passages)
+    if not is_afresh
+        and has_each_link_once(passages)
         and @resumes_at(passages, now, other.origin, other.departure)
         and @is_finished_by(other, passages) {
       result is some(found) and found.arrival() <= other.arrival()
     }
   }
 
-  // Nobody is told to leave in the past, or sooner than they meant to.
+  // Nobody is told to leave in the past, or sooner than planned unless they gave a timing.
   claim if result is some(found) {
-    minutes.micros(found.departure) >= now.micros() and found.departure >= @route.departure
+    minutes.micros(found.departure) >= now.micros()
+      and (is_afresh or found.departure >= @route.departure)
   }
 
-  // Someone who hasn't left yet starts where and when they meant to.
+  // Someone who hasn't left yet starts where they meant to, and unless they gave a timing, when.
   claim if result is some(found) and now.micros() <= minutes.micros(@route.departure) {
-    found.origin == @route.origin and found.departure == @route.departure
+    found.origin == @route.origin and (is_afresh or found.departure == @route.departure)
   }
 
   if @timing_in_force(now) is some(wanted) {
@@ -251,7 +319,8 @@ pub fn Trip.replanned(self, passages: [Passage], now: Moment) -> Route? {
   @best_route_from(origin, departure, passages)
 }
 
-// Whether a route finishes the trip from `place`, and leaves as soon as the traveler may.
+// Whether a route finishes the trip from `place`, and leaves as soon as the traveler may, unless
+// their timing says when.
 pub spec fn Trip.is_restarted_by(
   self,
   way: Route,
@@ -259,16 +328,20 @@ pub spec fn Trip.is_restarted_by(
   passages: [Passage],
   now: Moment,
 ) -> Bool {
-  way.origin == place and @can_first_leave_at(way.departure, now) and @is_finished_by(way, passages)
+  way.origin == place
+    and (@is_planned_afresh(now) or @can_first_leave_at(way.departure, now))
+    and @is_finished_by(way, passages)
 }
 
 // Returns the best route for a traveler who says that they're at `place`.
 pub fn Trip.restarted(self, place: Int, passages: [Passage], now: Moment) -> Route? {
   claim if result is some(found) { @is_restarted_by(found, place, passages, now) }
+  claim if result is some(found) { @is_not_let_down_by(found, passages, now) }
+  claim if @is_planned_afresh(now) { @is_offered_afresh(result, place, passages, now) }
 
   // It's found whenever there's one, and none arrives sooner.
   claim every other: Route {
-    if @is_restarted_by(other, place, passages, now) {
+    if not @is_planned_afresh(now) and @is_restarted_by(other, place, passages, now) {
       result is some(found) and found.arrival() <= other.arrival()
     }
   }
@@ -315,6 +388,7 @@ pub spec fn Trip.joins(
 // Returns the route to save for a traveler who takes the alternative.
 pub fn Trip.switched(self, passages: [Passage], now: Moment) -> Route? {
   claim if result is some(way) { @is_continued_by(way, passages, now) }
+  claim if result is some(way) { @is_not_let_down_by(way, passages, now) }
   claim if @replanned(passages, now) is some(found) {
     result is some(way) and @joins(way, found, passages, now)
   } else {
