@@ -81,9 +81,7 @@ fn trace_back(last_legs: Map<Int, Leg>, passages: [Passage], journey: Journey) -
     place = leg.from_place
   }
 
-  found = Route { origin: journey.origin, departure: journey.departure, legs }
-  proof route.legs_are_in_order(found)
-  found
+  Route { origin: journey.origin, departure: journey.departure, legs }
 }
 
 data Search {

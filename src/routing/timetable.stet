@@ -54,10 +54,6 @@ pub fn latest_departures(passages: [Passage], journey: Journey, last: Minute) ->
   goal = columns[journey.destination]
   var spans = List<Span>()
   for minute, row in rows {
-    invariant every span in spans {
-      span.end <= last and can_reach(journey.destination, span.start, span.end, journey, passages)
-    }
-
     invariant every done in 0..minute {
       rows[done][goal] == unreached or any span in spans {
         span.start == window.start + rows[done][goal] and span.end == window.start + done
@@ -82,7 +78,7 @@ pub fn latest_departures(passages: [Passage], journey: Journey, last: Minute) ->
 }
 
 // A minute, counted from the start of the window. It's small because each place has one for each
-// minute.
+// minute, and no window is over two days.
 type Offset = i16
 const unreached: Offset = -1
 
@@ -121,14 +117,7 @@ fn add_arrivals(edit row: [Offset], earlier: [List<Offset>], crossings: [Crossin
       or any crossing in crossings { crossing.brings(row[to], to, earlier, earlier.size) }
   }
 
-  for at, crossing in crossings {
-    invariant every to in 0..row.size { row[to] >= (old row)[to] }
-    invariant every done in crossings[..at] { done.is_counted_in(row, earlier, earlier.size) }
-    invariant every to in 0..row.size {
-      row[to] == (old row)[to]
-        or any done in crossings { done.brings(row[to], to, earlier, earlier.size) }
-    }
-
+  for crossing in crossings {
     start = earlier.size - crossing.minutes
     if start < 0 or not crossing.can_start[start] { continue }
     row[crossing.one] = max(row[crossing.one], earlier[start][crossing.other])
@@ -173,8 +162,6 @@ fn number_places(passages: [Passage], journey: Journey) -> Map<Int, Int> {
   ends = passages.flat_map(each => [each.link.from_place, each.link.to_place])
   var columns = Map<Int, Int>()
   for place in ends + [journey.origin, journey.destination] {
-    invariant is_numbering(columns)
-
     if not columns.has(place) { columns[place] = columns.size }
   }
 

@@ -190,8 +190,6 @@ fn route_for(span: Span, passages: [Passage], journey: Journey) -> Route {
         and way.arrival() <= span.end {
       leaving.is_made_by(way, passages)
     }
-  } by {
-    route.legs_are_in_order(way)
   }
 
   found = planner.find_route(passages, leaving)

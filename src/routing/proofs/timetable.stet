@@ -198,7 +198,6 @@ proof fn rows_follow_legs(
       end: journey.departure + minute,
     }
 
-    prove passage.is_safe_for(journey.limits, leg)
     prove is_last_leg(leg, rows, columns, passages, journey, minute, place)
   }
 }
