@@ -44,7 +44,7 @@ None.
 - A held trip's `problems` have each closure on its passed legs, and all that's wrong with the legs ahead.
 - Only `GET /route` refuses an unknown field in its query. Other routes ignore one.
 - A replan with no body, `{}` or a null `from_place` is a plain one, which gets 409 on a `finished` trip.
-- A plain replan keeps the link that the traveler is on, unless that's the broken one or they're held, so it can still break the trip. The saved route then starts with that link, which isn't counted in the 24 hours.
+- A plain replan keeps the link that the traveler is on, unless that's the broken one or they're held, so it can still break the trip. The saved route then starts with that link, which isn't counted in the 24 hours, and may lead back through the place where that link began.
 - A closure that has ended, or a report that has expired, no longer breaks a trip, even on the link that the traveler is on.
 - A token that a moderator issues leaves the account's reports and closures, and lets the moderator act as that account, and read the trips that it saves later, until it's replaced.
 - A request for trips or for a token gets 401 if its token is replaced while it's on its way. Any other, such as a report, may still land for a second or two.

@@ -32,6 +32,15 @@ Close the elevator. Her trip is listed as broken, with a way round by the Chiado
     curl 127.0.0.1:8080/closures/1/broken-trips -H "$admin"
     curl -X POST 127.0.0.1:8080/trips/1/replan -H "$ann"
 
+Ann also has to be at the dentist's by 14:00 the next day. She gives that as `arrives_by`, and the trip's route says to leave at 13:53:
+
+    curl 127.0.0.1:8080/trips -H "$ann" --json '{"name": "Dentist", "from_place": 1, "to_place": 3,
+      "arrives_by": "2030-01-08T14:00:00Z", "max_slope_percent": 6, "max_curb_mm": 20, "min_width_mm": 800}'
+
+**In the evening, give `max_minutes`.** Without it, leaving for the castle (10) at 20:45 takes you up one elevator just as it shuts, and leaves you 656 minutes below the next. With it, you're told to stay at home until 07:47:
+
+    curl '127.0.0.1:8080/route?from_place=1&to_place=10&departs_at=2030-01-07T20:45:00Z&max_minutes=60&max_slope_percent=6&max_curb_mm=20&min_width_mm=800'
+
 **If you're a traveler, replace your token first,** by calling `POST /accounts/:id/token` with your own id, which the moderator can tell you. They have seen the one that they gave you, and can read your trips with it until you do. Keep the new one safe: if you lose it, a moderator can issue another, but that deletes your saved trips.
 
 ## Routes
@@ -39,16 +48,16 @@ A moderator may do all that an operator may, and an operator all that a traveler
 
 | Who | Route | Takes, or gives |
 |-|-|-|
-| Anyone | `GET /route` | `from_place`, `to_place`, `max_slope_percent`, `max_curb_mm`, `min_width_mm`, and `departs_at` unless it's now. Gives the route that arrives first, or 422 `no_route`. An unknown or empty field gets a 400 that names it |
+| Anyone | `GET /route` | `from_place`, `to_place`, `max_slope_percent`, `max_curb_mm`, `min_width_mm`, and `departs_at` unless it's now. Gives the route that arrives first, or the best for an optional `arrives_by` and `max_minutes`, or else 422 `no_route`. An unknown or empty field gets a 400 that names it |
 | Anyone | `GET /places`, `/links`, `/links/:id` | The network |
 | Anyone | `GET /closures`, `/closures/:id`, `/reports`, `/reports/:id` | The lists have those that haven't ended or expired, and take a `link_id` |
 | Traveler | `POST /accounts/:id/token`, for their own id | Gives a new token, ends the last and keeps their trips |
 | Traveler | `POST /links/:id/reports` | `note` |
 | Traveler | `POST /reports/:id/confirmations` | Says that the obstacle is still there |
 | Traveler | `POST /trips` | `name`, and the fields of `GET /route` |
-| Traveler | `GET /trips`, `GET` or `DELETE /trips/:id` | Each has its `route`, a `status` (`on_track`, `broken` or `finished`), its `problems` and an `alternative` |
+| Traveler | `GET /trips`, `GET` or `DELETE /trips/:id` | Each has its `route`, a `status` (`on_track`, `broken` or `finished`), its `problems` and an `alternative`, and its `arrives_by`, `max_minutes`, `late_minutes` and `alternative_late_minutes` |
 | Traveler | `POST /trips/:id/replan` | Replaces the route with the best one now, after any link that the traveler is partway along. A body with `from_place` says where they really are |
-| Traveler | `GET /closures/:id/broken-trips` | Their own broken trips, with alternatives. The closure's operator and moderators get everyone's, without names |
+| Traveler | `GET /closures/:id/broken-trips` | Their own broken trips, with alternatives. The closure's operator and moderators get everyone's, without names, deadlines or lateness |
 | Operator | `POST /links/:id/closures`, `PUT` or `DELETE /closures/:id` | `starts_at`, `reason`, and `ends_at` unless it's until further notice |
 | Operator | `POST /links/:id/all-clears` | `checked_at`. Gives the reports that still stand |
 | Moderator | `POST /places`, `PUT` or `DELETE /places/:id` | `name` |
@@ -57,39 +66,59 @@ A moderator may do all that an operator may, and an operator all that a traveler
 
 `hours` is in Lisbon's local time, as in `[{"days": ["sat", "sun"], "opens": "07:00", "closes": "23:00"}]`, and `[]` means always open. Other times are RFC 3339, and replies give them in UTC. Lists of closures, reports and trips come in pages, so pass a reply's `next` as `after`. A write that's repeated with the same `Idempotency-Key` header within a day is only made once, apart from a new token.
 
+## Deadlines, and time out of doors
+`arrives_by` is a deadline, rounded down to the minute. `max_minutes`, from 1 to 1440, is the most that `total_minutes` may be, and with a deadline it's 180 by default. With either, `departs_at`, or else now, is only the soonest that the traveler can leave. **The route's own `departs_at` says when to go,** and may be on another day.
+
+| With | The route | Of those that tie |
+|-|-|-|
+| A deadline | Leaves last and is on time, but leaves at most 24 hours before the deadline | Arrives first |
+| `max_minutes` alone | Arrives first, within 24 hours of the soonest departure | Leaves last |
+
+A new route is never late, so if none fits, that's 422 `no_route`. A deadline that has passed, or is before `departs_at`, gets 400.
+
+A saved trip keeps both fields, and the `departs_at` that was asked for.
+- **Until it has begun,** its alternative and any replan are planned afresh by those rules, from its first place or a given `from_place`. So it may leave earlier than planned, but never in the past or before that `departs_at`. If nothing is on time, it gets the least late route that keeps `max_minutes`, up to 24 hours late, and of those that tie, the one that leaves last.
+- **It has begun** once its route's departure has passed, and stays so however it's replanned. It then gets the route that arrives first, as any other trip does, even if that's late or over `max_minutes`.
+- `late_minutes` and `alternative_late_minutes` are the minutes past the deadline, 0 if the route is on time, and null if there's no deadline or no alternative. Lateness alone doesn't make a trip `broken`.
+
 ## Where a traveler is taken to be
 The service can't know, so it takes them to have kept to the saved route's times, unless a closure *holds* them. A closure that hasn't ended breaks a trip if it overlaps any leg, even one whose minutes have passed. The traveler is then taken to be at the start of the first such leg, and the alternative and a replan leave from there now. That stops once the closure has ended, been deleted or been amended to miss the leg, and at the latest 24 hours after the route's arrival.
 
 **Only closures hold a traveler.** If a report, opening hours or an edit of a link stopped them, the trip is `on_track` or `finished` again once that leg's minutes have passed.
 
-A traveler can always correct this, even on a `finished` trip, by replanning with a body such as `{"from_place": 2}`. The route becomes the best one from there, with the trip's destination and limits. It leaves now, or at the saved route's departure if that's later, with no leg kept in front. From the destination itself it's empty. An unknown place or field gets 400, no route gets 422, and neither changes the trip.
+A traveler can always correct this, even on a `finished` trip, by replanning with a body such as `{"from_place": 2}`. The route becomes the best one from there, with the trip's destination and limits. It leaves now, or at the saved route's departure if that's later, with no leg kept in front, unless the trip is planned afresh as above. From the destination itself it's empty. An unknown place or field gets 400, no route gets 422, and neither changes the trip.
 
 ## What's proved, and what's tested
 The rules are in src/routing, which does no input or output. A leg is *safe* if it's no steeper, narrower or higher at a curb than the traveler's limits, is within its link's opening hours, and overlaps no closure, nor the two hours after a report was made or last confirmed. The one exception is a report with a strictly newer all-clear.
 
 **Proved,** for any links, closures, reports and all-clears that the planner is given, as long as no two links share an id:
 - Every leg of a route or of an alternative is safe.
-- If safe legs can make a journey within 24 hours, a route is found, and none arrives sooner.
+- With neither `arrives_by` nor `max_minutes`, if safe legs can make a journey within 24 hours, a route is found, and none arrives sooner.
+- With either, a route is found whenever one fits. It's on time, keeps `max_minutes`, and is the one that the table above chooses, ties included.
+- A new route, or one that's planned afresh, never visits a place twice.
+- Until a trip with either field has begun, its alternative and a replan are chosen in the same way, and keep its `max_minutes`. They leave neither in the past nor before the `departs_at` that was asked for. They're only late if no route that the rules allow is on time, and are then the least late, if there's one within 24 hours.
+- A trip's two numbers of late minutes are those of the route and the alternative that it shows, by the deadline that it shows.
+- A replan hands on to be saved whether the trip has begun, which it has if its departure has passed or it had before.
 - An older all-clear, or a tie, leaves a report in force and `active` until its two hours are up.
 - An opening runs from the last time that Lisbon's clocks show its `opens` to the first that they show its `closes`.
 - An itinerary has its route's legs, departure and arrival, and each wait is on the leg that it comes before. Its travel and waiting minutes are the sums of its legs', none is negative, and they add up exactly to its total, which is the time from its departure to its arrival.
 - A saved trip is `finished` just when its departure and all its legs have passed and no closure holds the traveler. It's `broken` just when one does, or a leg that's still ahead isn't safe. Until a day after its arrival, its `problems` name exactly the closures that overlap its legs. Leaving out closures that have ended is done in SQL, so that's only tested.
-- A broken trip has an alternative whenever there's one, and none arrives sooner. It has the trip's limits and destination, starts where the traveler is held or else from the next stop as NOTES.md describes, and never leaves in the past or earlier than planned.
-- The entry that a closure's list makes for a broken trip has the alternative that its owner is offered. It tells nothing of their limits, beyond what its two routes do.
-- `GET /route` and `POST /trips` plan for the places, time and limits that were asked for, on the network that they read.
+- Unless it's planned afresh, a broken trip has an alternative whenever there's one, and none arrives sooner. It has the trip's limits and destination, starts where the traveler is held or else from the next stop as NOTES.md describes, and never leaves in the past or earlier than planned.
+- The entry that a closure's list makes for a broken trip has the alternative that its owner is offered. It tells nothing of their limits, deadline or `max_minutes`, beyond what its two routes do.
+- `GET /route` and `POST /trips` plan for the places, times and limits that were asked for, on the network that they read.
 - The route that a plain replan hands on to be saved is that trip's own alternative. If the traveler is partway along a safe leg, and isn't held, that leg stays in front of it.
-- Given a place, the route that's handed on goes from there to the trip's destination, leaves as described above, and is safe for the trip's limits. One is found whenever there's one, and none arrives sooner. Reading that place from the body is only tested.
+- Given a place, the route that's handed on goes from there to the trip's destination, leaves as described above, and is safe for the trip's limits. Unless it's planned afresh, one is found whenever there's one, and none arrives sooner. Reading that place from the body is only tested.
 
 **Where the proofs stop.** They cover calls that return, and so don't rule out a panic or a timeout. They trust Stet's libraries and its time zone data. They can't see what a SQL statement reads or writes, or the JSON that's sent. They take the present time as given, so that a handler passes the right one is only tested. So is the name that a leg gives its link.
 
 **Checked on every call:** each leg starts where the last one ended, and no earlier. Lisbon's clocks are on UTC or up to two hours ahead, which the search for openings relies on.
 
 **Only tested:**
-- The SQL: reading each link's closures, reports and latest all-clear for the planner, and saving and loading trips. src/main.tests takes drawn steps on the real server and on a plain model, and compares a route, the reports and the trips after each one.
+- The SQL: reading each link's closures, reports and latest all-clear for the planner, and saving and loading trips, with their deadlines and whether they've begun. src/main.tests takes drawn steps on the real server and on a plain model, and compares a route, the reports and the trips after each one.
 - Which trips are on a closure's list, since SQL picks those out. It's compared with the model and with each trip's own `problems`, and to the microsecond at both ends of a leg.
 - An opening at a time that the clocks skip. Hours are compared with a clock in Lisbon, across both of the year's changes.
 - Which cause a problem gives, if it isn't a closure.
-- Who may see and change what. src/access.tests also runs the server in two worlds, and compares the replies. Other travelers can't tell whether someone has a trip, and those who run a closure aren't shown a trip's owner, name or limits. NOTES.md says what ids and routes do give away.
+- Who may see and change what. src/access.tests also runs the server in two worlds, and compares the replies. Other travelers can't tell whether someone has a trip, and those who run a closure aren't shown a trip's owner, name, limits or deadline. NOTES.md says what ids and routes do give away.
 - That a token which someone else issues shows none of the account's earlier trips. src/accounts.tests draws who asks for whose, and replaces a token while a request is using it.
-- That valid requests are accepted, that unknown and empty fields are refused, retries, and requests that race.
-- The largest network, and the sizes on the way up to it, which test/largest.py runs through the built server, with psql to move trips into the past. On the largest, a route takes 0.1 to 0.2 s, and a page of 20 alternatives 1 to 2 s.
+- That valid requests are accepted, that unknown and empty fields and impossible deadlines are refused, retries, and requests that race.
+- The largest network, and the sizes on the way up to it, which test/largest.py runs through the built server, with psql to move trips into the past. On the largest, a route takes 0.1 to 0.2 s, and a page of 20 alternatives 1 to 2 s. test/largest_timed.py does the same for deadlines and `max_minutes`. There a route takes about 0.2 s, even if none fits, and a page 2 s, or 4 s if all are a day late.

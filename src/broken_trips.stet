@@ -18,7 +18,7 @@ pub fn add_routes(edit router: http.Router<Bearer>) {
   router.read("GET /closures/:id/broken-trips", list_broken_trips)
 }
 
-// An operator may see this, so it has no owner, name or limits.
+// An operator may see this, so it has no owner, name, limits, deadline or lateness.
 data BrokenTrip { trip_id: Int, route: Itinerary, alternative: Itinerary? }
 BrokenTrip is Json { writes_null = true }
 
@@ -34,7 +34,7 @@ fn BrokenTrip.of(trip_id: Int, trip: Trip, passages: [Passage], now: Moment) -> 
   BrokenTrip { trip_id, route: trip.route.itinerary(), alternative }
 }
 
-// An entry tells nothing of a traveler's limits, beyond what its two routes do.
+// An entry tells nothing of a traveler's limits or timing, beyond what its two routes do.
 pub proof fn limits_are_hidden(id: Int, one: Trip, other: Trip, passages: [Passage], now: Moment) {
   claim if BrokenTrip.of(id, one, passages, now) returns entry {
     if BrokenTrip.of(id, other, passages, now) returns other_entry {
