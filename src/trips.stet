@@ -150,6 +150,7 @@ fn add_trip(traveler: Traveler, edit tx: Tx, new: NewTrip) -> Saved {
         and not saved.had_begun
         and any conditions.passages(_) returned passages {
           timing.answers(saved.route, journey, saved.timing, passages)
+            and timing.new_route(passages, journey, saved.timing) == saved.route
         }
     }
   }
