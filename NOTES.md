@@ -16,6 +16,8 @@ None.
 10. I'm never offered a late route when one that the rules allow is on time, nor without being told how late it is.
 11. Until I've set off, no route that I'm offered keeps me out longer than my `max_minutes`.
 12. A route that's planned for a deadline or a `max_minutes` is as safe as any other, and its minutes add up.
+13. A way back is saved with only the links that I came by.
+14. Saving a way back never changes the trip that it's made from.
 
 ## Other rules
 - A traveler sees only their own trips on a closure's list. The operator who posted it, and moderators, see each broken route and its alternative, but not whose it is, its name or the traveler's limits. That gives away where and when someone will be, and where they may be held. Any operator can post a closure on any link, read its list and delete it, and by backdating it can see routes until a day after their arrival. The two routes also hint at the limits: an operator can narrow them down by trying closures, and a moderator can find one exactly in about ten edits of a link. They hint at a deadline and a `max_minutes` in the same way, though the list shows neither, nor how late a route is. So a traveler has to read that from the trip itself.
@@ -25,7 +27,7 @@ None.
 - An account's requests aren't limited, and an account can't be listed or removed, only given a new token. So one traveler can report every link, and nobody can delete a report's note. Each write with a new `Idempotency-Key` stores about 600 bytes for a day, which can come to tens of gigabytes. Each search reads every live report: with 40 on each of 3,000 links, trips that are saved at the same time get 503.
 - Operators aren't tied to links. So any operator may close or clear any link, but can't change another operator's closure.
 - A link works in both directions, and its slope counts the same uphill and down. A link that's exactly at a traveler's limit is allowed.
-- A traveler may wait at any place, for any time, but a route that would take over 24 hours in all isn't offered. No route that's planned visits a place twice.
+- A traveler may wait at any place, for any time, but a route that would take over 24 hours in all isn't offered. No route that's planned visits a place twice, unless it's the way back from one that did.
 - Routes are in whole minutes. A departure is rounded up, and one in the past is refused. A minute that's partly closed or reported counts as blocked.
 - A deadline is rounded down before it's checked. So at 14:00:10, or with that as `departs_at`, an `arrives_by` of 14:00:30 gets 400. In a body, a null `arrives_by` or `max_minutes` is the same as leaving it out.
 - A link has to be usable for the whole time that the traveler is on it, and not only as they reach it.
@@ -45,6 +47,9 @@ None.
 - Only `GET /route` refuses an unknown field in its query. Other routes ignore one.
 - A replan with no body, `{}` or a null `from_place` is a plain one, which gets 409 on a `finished` trip.
 - A plain replan keeps the link that the traveler is on, unless that's the broken one or they're held, so it can still break the trip. The saved route then starts with that link, which isn't counted in the 24 hours, and may lead back through the place where that link began.
+- A way back keeps rules 1, 2 and 11 like any other route. So it goes by the links as they are now, and waits for one that's closed, shut or reported. With a `max_minutes`, it may leave later than its `departs_at`. If that doesn't get the traveler back, or a link has been removed, moved to other places or made too hard for them, that's 422 `no_route`, even if there's another way.
+- A way back goes by the first trip's saved route alone, even if that's `broken` and the traveler went another way. After a replan on the way out, it only leads back to where the replanned route starts, which may not be home. If that route doubles back, so does the way back.
+- A way back may leave before the first trip arrives, or has left. It hasn't begun, even if the first trip has.
 - A closure that has ended, or a report that has expired, no longer breaks a trip, even on the link that the traveler is on.
 - A token that a moderator issues leaves the account's reports and closures, and lets the moderator act as that account, and read the trips that it saves later, until it's replaced.
 - A request for trips or for a token gets 401 if its token is replaced while it's on its way. Any other, such as a report, may still land for a second or two.
