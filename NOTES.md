@@ -1,7 +1,7 @@
 # Notes
 
 ## Open questions about the spec
-None.
+- Is case 6 of "Take me home the way I came" missing a closure? It says that replanning 1 to 3 at 12:00 with `{"from_place": 5}` saves links 5 and 6. But those take 13 minutes and links 4 and 2 take 7, so a replan saves 4 and 2, as it did before, and the way back is by 2 and 4 and arrives at 15:07. With link 2 closed from 11:00 to 13:00, as in case 3, case 6 goes as written. The ticket asks for no change to replans, so they still take the route that arrives first.
 
 ## Rules that must always hold
 1. My route is never steeper, narrower or higher at a curb than I said I can manage.

@@ -9,7 +9,7 @@ import ./access { Bearer }
 import ./conditions
 import ./places
 import ./replies
-import ./routing/minutes { Instant }
+import ./routing/minutes { Instant, Minute }
 import ./routing/network { Limits, Millimeters, SlopePercent }
 import ./routing/planner { Journey }
 import ./routing/route { Itinerary }
@@ -86,6 +86,16 @@ pub fn JourneyRequest.timing(self) -> Timing? {
   }
 }
 
+// Fails with 400 if the departure has passed.
+pub fn checked_departure(asked: Instant?, now: Moment) -> Minute {
+  departs_at: Moment = asked else now
+  if departs_at < now {
+    fail replies.invalid("departs_at", "has passed; leave it out to go now")
+  }
+
+  minutes.round_up(departs_at)
+}
+
 // Fails with 400 if a place doesn't exist, if the departure has passed, or if the deadline is
 // before it.
 pub fn JourneyRequest.checked(self, edit tx: Tx, now: Moment) -> Journey {
@@ -97,19 +107,15 @@ pub fn JourneyRequest.checked(self, edit tx: Tx, now: Moment) -> Journey {
 
   places.check_exists(edit tx, "from_place", @from_place)
   places.check_exists(edit tx, "to_place", @to_place)
-  departs_at: Moment = @departs_at else now
-  if departs_at < now {
-    fail replies.invalid("departs_at", "has passed; leave it out to go now")
-  }
-
-  if @timing()?.deadline is some(deadline) and minutes.moment(deadline) < departs_at {
+  departure = checked_departure(@departs_at, now)
+  if @timing()?.deadline is some(deadline) and deadline < departure {
     fail replies.invalid("arrives_by", "has passed, or is before departs_at")
   }
 
   Journey {
     origin: @from_place,
     destination: @to_place,
-    departure: minutes.round_up(departs_at),
+    departure,
     limits: Limits {
       max_slope_percent: @max_slope_percent,
       max_curb_mm: @max_curb_mm,
@@ -124,6 +130,10 @@ pub fn no_route(is_timed: Bool) -> error.Error {
   }
 
   error.new(422, "no route within these limits arrives within 24 hours", code: "no_route")
+}
+
+pub fn no_way_back() -> error.Error {
+  error.new(422, "no way back by the same links fits these limits and times", code: "no_route")
 }
 
 // The names come first, so that a misspelled field is named as it was sent, and not as missing.

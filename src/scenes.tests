@@ -116,14 +116,20 @@ pub fn save_trip(
 }
 
 // Saves the same journey, with `times` as its only members that say when.
-pub fn save_timed_trip(traveler: TestClient, times: Str) -> Reply {
+pub fn save_timed_trip(traveler: TestClient, times: Str, to_place: Int = carmo) -> Reply {
   traveler.post(
     "/trips",
     """
-      \{"name": "To the dentist", "from_place": {rossio}, "to_place": {carmo}, {times},
+      \{"name": "To the dentist", "from_place": {rossio}, "to_place": {to_place}, {times},
        "max_slope_percent": 6, "max_curb_mm": 20, "min_width_mm": 800}
       """,
   )
+}
+
+// Saves the way back from the trip that `first` shows. With no `clock`, it leaves now.
+pub fn save_return(traveler: TestClient, first: Reply, clock: Str?) -> Reply {
+  body = json.object().put("name", "Home").put("departs_at", clock.map(at => today(at)))
+  traveler.post("/trips/{first.int_at("id")}/return", body.finish())
 }
 
 // The ids of the trips on the closure's list.

@@ -13,12 +13,13 @@ import ./conditions
 import ./journeys { JourneyRequest }
 import ./places
 import ./replies { Saved }
-import ./routing/minutes
+import ./routing/minutes { Instant }
 import ./routing/network { Limits, Name }
 import ./routing/passage { Passage }
 import ./routing/route { Itinerary }
-import ./routing/timing { MaxMinutes }
+import ./routing/timing { MaxMinutes, Timing }
 import ./routing/trip { Outlook, Trip }
+import ./routing/way_back
 import ./trip_rows { TripRow }
 
 pub fn add_routes(edit router: http.Router<Bearer>) {
@@ -26,6 +27,7 @@ pub fn add_routes(edit router: http.Router<Bearer>) {
   router.with(search_in_transaction, group => {
     group.query("GET /trips/:id", show_trip)
     group.change_then("POST /trips", add_trip, show_saved)
+    group.change_then("POST /trips/:id/return", add_return, show_saved)
     group.change_then("POST /trips/:id/replan", replan_trip, find_view)
   })
 
@@ -135,6 +137,11 @@ fn show_trip(traveler: Traveler, edit tx: Tx, id: Int) -> TripView {
   error.found(find_view(traveler, edit tx, id))
 }
 
+fn check_quota(edit tx: Tx, traveler: Traveler) {
+  count = row.required(tx.one<Int>("select count(*) from {access.own_trips(traveler)}"))
+  if count >= max_trips_per_traveler { fail replies.over_quota("delete a trip to make room") }
+}
+
 data NewTrip is Json { name: Name, journey: Flat<JourneyRequest> }
 
 fn add_trip(traveler: Traveler, edit tx: Tx, new: NewTrip) -> Saved {
@@ -157,8 +164,7 @@ fn add_trip(traveler: Traveler, edit tx: Tx, new: NewTrip) -> Saved {
 
   now = conditions.now(edit tx)
   journey = new.journey.value.checked(edit tx, now)
-  count = row.required(tx.one<Int>("select count(*) from {access.own_trips(traveler)}"))
-  if count >= max_trips_per_traveler { fail replies.over_quota("delete a trip to make room") }
+  check_quota(edit tx, traveler)
 
   wanted_timing = new.journey.value.timing()
   planned = timing.new_route(conditions.passages(edit tx), journey, wanted_timing)
@@ -168,6 +174,29 @@ fn add_trip(traveler: Traveler, edit tx: Tx, new: NewTrip) -> Saved {
     limits: journey.limits,
     timing: wanted_timing,
     not_before: new.journey.value.departs_at.map(moment => minutes.round_up(moment)),
+    had_begun: false,
+  }
+
+  replies.saved(trip_rows.add(edit tx, traveler, new.name, trip))
+}
+
+data NewReturn is Json { name: Name, departs_at: Instant? = none }
+
+// Saves the way back from trip `id`, as a trip of its own.
+fn add_return(traveler: Traveler, edit tx: Tx, id: Int, new: NewReturn) -> Saved {
+  first = error.found(find(edit tx, traveler, id)).trip
+  departure = journeys.checked_departure(new.departs_at, conditions.now(edit tx))
+  check_quota(edit tx, traveler)
+
+  passages = conditions.passages(edit tx)
+  kept_timing = first.timing.map(wanted => Timing { ..wanted, deadline: none })
+  planned = way_back.find_route(first.route, passages, departure, first.limits, kept_timing)
+    else fail journeys.no_way_back()
+  trip = Trip {
+    route: planned,
+    limits: first.limits,
+    timing: kept_timing,
+    not_before: if new.departs_at is none { none } else { some(departure) },
     had_begun: false,
   }
 

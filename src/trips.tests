@@ -4,7 +4,8 @@ import tasks
 import server/scenarios { Reply, anonymous, kill, start, wait }
 import ./scenes {
   add_account, baixa, broken_by, castle, close, links_of, moderator, report, route_to_carmo,
-  santa_justa, save_timed_trip, save_trip, times_of, today, tomorrow, wait_until, with_server,
+  santa_justa, save_return, save_timed_trip, save_trip, times_of, today, tomorrow, wait_until,
+  with_server,
 }
 
 with scenarios
@@ -498,5 +499,160 @@ test "with max_minutes alone, a trip goes back to an earlier time when that reop
     replanned = ann.post("/trips/{saved.int_at("id")}/replan", "")
     expect times_of(replanned, "route.") == (today("13:45"), today("13:52"))
     expect timing_of(replanned) == "null 10 null null"
+  })
+}
+
+// ## The way back
+
+fn path_of(trip: Reply) -> Text { "/trips/{trip.int_at("id")}" }
+
+test "a way back is a new trip by the same links, and the first is as it was" {
+  with_server(() => {
+    ann = add_account("ann", :traveler)
+    first = save_trip(ann, "12:00")
+    home = save_return(ann, first, "15:00")
+    expect home.status() == 201 and home.int_at("id") != first.int_at("id")
+    expect home.text_at("name") == "Home" and home.text_at("status") == "on_track"
+    expect links_of(home, "route.") == [2, 1] and home.int_at("route.to_place") == 1
+    expect times_of(home, "route.") == (today("15:00"), today("15:07"))
+    expect home.text_at("route.legs.0.ends_at") == today("15:03")
+    expect home.int_at("route.total_minutes") == 7 and home.int_at("route.wait_minutes") == 0
+    expect home.json_at("limits") == first.json_at("limits")
+    expect timing_of(home) == "null null null null"
+    expect ann.get("/trips").json_at("items") == "[{first.body},{home.body}]"
+  })
+}
+
+test "a way back leaves on a whole minute, and doesn't repeat the waits" {
+  with_server(() => {
+    ann = add_account("ann", :traveler)
+    first = save_timed_trip(ann, `"departs_at": "2027-03-02T06:50:00Z"`)
+    expect first.int_at("route.legs.1.wait_minutes") == 6
+
+    body = `{"name": "Home", "departs_at": "2027-03-02T09:00:30Z"}`
+    home = ann.post("{path_of(first)}/return", body)
+    expect times_of(home, "route.") == (tomorrow("09:01"), tomorrow("09:08"))
+    expect home.int_at("route.wait_minutes") == 0
+  })
+}
+
+test "a way back keeps to a detour, until it's replanned" {
+  with_server(() => {
+    ann = add_account("ann", :traveler)
+    _ = close(moderator(), santa_justa, "11:00", "13:00")
+    first = save_trip(ann, "12:00")
+    expect links_of(first, "route.") == [1, 4, 5, 6]
+
+    home = save_return(ann, first, "15:00")
+    expect links_of(home, "route.") == [6, 5, 4, 1]
+    expect home.text_at("route.arrives_at") == today("15:21")
+
+    replanned = ann.post("{path_of(home)}/replan", "")
+    expect links_of(replanned, "route.") == [2, 1]
+    expect replanned.text_at("route.arrives_at") == today("15:07")
+    expect ann.get(path_of(first)).body == first.body
+  })
+}
+
+test "a way back has the first trip's max_minutes, but not its deadline" {
+  with_server(() => {
+    ann = add_account("ann", :traveler)
+    home = save_return(ann, save_timed_trip(ann, by_two, to_place: castle), "17:00")
+    expect links_of(home, "route.") == [12, 11, 10, 8, 4, 1]
+    expect times_of(home, "route.") == (today("17:00"), today("17:22"))
+    expect timing_of(home) == "null 180 null null"
+  })
+}
+
+test "a way back outlasts the first trip, and a closure breaks it like any other" {
+  with_server(() => {
+    ann = add_account("ann", :traveler)
+    first = save_trip(ann, "12:00")
+    home = save_return(ann, first, "15:00")
+    expect ann.delete(path_of(first)).status() == 204 and ann.get(path_of(home)).body == home.body
+
+    closure_id = close(moderator(), santa_justa, "14:00", none)
+    broken = ann.get(path_of(home))
+    expect broken.text_at("status") == "broken" and links_of(broken, "alternative.") == [6, 5, 4, 1]
+    expect broken.text_at("alternative.arrives_at") == today("15:21")
+    expect broken_by(closure_id, moderator()) == [home.int_at("id")]
+  })
+}
+
+test "a way back leads to where the saved route starts" {
+  with_server(() => {
+    ann = add_account("ann", :traveler)
+    path = path_of(save_trip(ann, "12:00"))
+    by_santa_justa = ann.post("{path}/replan", `{"from_place": 5}`)
+    expect links_of(by_santa_justa, "route.") == [4, 2]
+
+    quick = save_return(ann, by_santa_justa, "15:00")
+    expect (quick.int_at("route.from_place"), quick.int_at("route.to_place")) == (3, 5)
+    expect links_of(quick, "route.") == [2, 4]
+    expect quick.text_at("route.arrives_at") == today("15:07")
+
+    _ = close(moderator(), santa_justa, "11:00", "13:00")
+    by_chiado = ann.post("{path}/replan", `{"from_place": 5}`)
+    expect links_of(by_chiado, "route.") == [5, 6]
+
+    slow = save_return(ann, by_chiado, "15:00")
+    expect (slow.int_at("route.from_place"), slow.int_at("route.to_place")) == (3, 5)
+    expect links_of(slow, "route.") == [6, 5] and slow.text_at("route.arrives_at") == today("15:13")
+  })
+}
+
+test "the way back from a trip that goes nowhere is empty" {
+  with_server(() => {
+    ann = add_account("ann", :traveler)
+    first = ann.post(
+      "/trips",
+      """
+        \{"name": "Staying", "from_place": 3, "to_place": 3, "max_slope_percent": 6,
+         "max_curb_mm": 20, "min_width_mm": 800, "max_minutes": {each("null", "60")}}
+        """,
+    )
+    home = save_return(ann, first, "15:00")
+    expect links_of(home, "route.").is_empty() and home.int_at("route.to_place") == 3
+    expect times_of(home, "route.") == (today("15:00"), today("15:00"))
+  })
+}
+
+test "the way back from a finished trip leaves now, unless it's given a time" {
+  with_server(() => {
+    ann = add_account("ann", :traveler)
+    path = path_of(save_trip(ann, "12:00"))
+    wait_until(today("14:59"), offset: 30s)
+    expect ann.get(path).text_at("status") == "finished"
+
+    home =
+      ann.post("{path}/return", each(`{"name": "Home"}`, `{"name": "Home", "departs_at": null}`))
+    expect times_of(home, "route.") == (today("15:00"), today("15:07"))
+  })
+}
+
+test "a way back that's refused saves nothing" {
+  with_server(() => {
+    ann = add_account("ann", :traveler)
+    first = save_trip(ann, "12:00")
+    expect ann.post("/trips/999/return", `{"name": "Home"}`).status() == 404
+    expect save_return(anonymous(), first, "15:00").status() == 401
+    for other in [add_account("bo", :traveler), moderator()] {
+      expect save_return(other, first, "15:00").status() == 404
+      expect other.get("/trips").int_at("items.size") == 0
+    }
+
+    for (body, field) in [
+      (`{}`, "name"),
+      (`{"name": ""}`, "name"),
+      (`{"name": "Home", "departs_at": "2027-03-01T08:59:00Z"}`, "departs_at"),
+      (`{"name": "Home", "departs_at": "3000-01-01T00:00:00Z"}`, "departs_at"),
+      (`{"name": "Home", "to_place": 1}`, "to_place"),
+      (`{"name": "Home", "max_minutes": 60}`, "max_minutes"),
+    ] {
+      refused = ann.post("{path_of(first)}/return", body)
+      expect refused.status() == 400 and refused.text_at("field") == field
+    }
+
+    expect ann.get("/trips").json_at("items") == "[{first.body}]"
   })
 }
