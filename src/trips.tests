@@ -52,6 +52,12 @@ test "of two trips that are saved at once, only one takes the last room in the q
     ann = add_account("ann", :traveler)
     for _ in 1..max_trips_per_traveler { expect save_trip(ann, "12:00").status() == 201 }
     expect tasks.map_index(2, _ => save_trip(ann, "12:00").status()).sorted() == [201, 409]
+
+    // A way back counts as one.
+    expect ann.delete("/trips/2").status() == 204
+    first = ann.get("/trips/1")
+    expect tasks.map_index(2, _ => save_return(ann, first, "15:00").status()).sorted() == [201, 409]
+    expect save_trip(ann, "12:00").text_at("code") == "over_quota"
   })
 }
 
@@ -654,5 +660,132 @@ test "a way back that's refused saves nothing" {
     }
 
     expect ann.get("/trips").json_at("items") == "[{first.body}]"
+  })
+}
+
+test "a way back waits for a closure or a report, and is refused if it can't get through" {
+  with_server(() => {
+    ann = add_account("ann", :traveler)
+    first = save_trip(ann, "12:00")
+    closure_id = close(moderator(), santa_justa, "14:00", "16:00")
+    waiting = save_return(ann, first, "15:00")
+    expect links_of(waiting, "route.") == [2, 1] and waiting.text_at("status") == "on_track"
+    expect times_of(waiting, "route.") == (today("15:00"), today("16:07"))
+
+    _ = report(ann, 1)
+    expect save_return(ann, first, "10:00").text_at("route.legs.1.starts_at") == today("11:01")
+
+    // The Chiado's elevator is open, but she didn't come by it.
+    _ = moderator().put("/closures/{closure_id}", scenes.closure_json("14:00", none))
+    refused = save_return(ann, first, "15:00")
+    expect refused.status() == 422 and refused.text_at("code") == "no_route"
+    expect ann.get("/trips").int_at("items.size") == 3
+  })
+}
+
+test "a way back goes by each link as it is now" {
+  with_server(() => {
+    ann = add_account("ann", :traveler)
+    first = save_trip(ann, "12:00")
+    path = "/links/{santa_justa}"
+    elevator = anonymous().get(path).body.replace(`"id":2,`, "")
+    _ = moderator().put(path, elevator.replace(`"minutes":3`, `"minutes":5`))
+    expect times_of(save_return(ann, first, "15:00"), "route.") == (today("15:00"), today("15:09"))
+
+    for (before, after) in [
+      (`"curb_mm":10`, `"curb_mm":21`),
+      (`"slope_percent":0.0`, `"slope_percent":6.1`),
+      (`"width_mm":1100`, `"width_mm":799`),
+      (`"from_place":2`, `"from_place":1`),
+    ] {
+      expect moderator().put(path, elevator.replace(before, after)).status() == 204
+      expect save_return(ann, first, "15:00").status() == 422
+    }
+
+    _ = moderator().delete(path)
+    expect save_return(ann, first, "15:00").status() == 422
+  })
+}
+
+test "with max_minutes, a way back leaves in the morning, and spends no night in the street" {
+  with_server(() => {
+    ann = add_account("ann", :traveler)
+    patient = save_return(ann, save_trip(ann, "12:00", to_place: castle), "20:55")
+    expect times_of(patient, "route.") == (today("20:55"), tomorrow("08:15"))
+
+    first = save_timed_trip(ann, by_two, to_place: castle)
+    wait_until(today("13:50"))
+    expect ann.post("{path_of(first)}/replan", `{"from_place": 1}`).int_at("late_minutes") == 13
+
+    home = save_return(ann, first, "20:55")
+    expect times_of(home, "route.") == (tomorrow("08:00"), tomorrow("08:22"))
+
+    // It hasn't begun, though the first trip has, and it keeps the departure that was asked for.
+    expect ann.post("{path_of(home)}/replan", "").body == home.body
+    nearer = ann.post("{path_of(home)}/replan", `{"from_place": 7}`)
+    expect nearer.text_at("route.departs_at") == today("20:55")
+  })
+}
+
+test "a way back that can't keep max_minutes is refused, though a quicker way would" {
+  with_server(() => {
+    ann = add_account("ann", :traveler)
+    first = save_timed_trip(ann, "{by_two}, \"max_minutes\": 20")
+    wait_until(today("13:55"))
+    _ = close(moderator(), santa_justa, "13:00", "14:30")
+    expect ann.post("{path_of(first)}/replan", "").int_at("route.total_minutes") == 21
+    expect save_return(ann, first, "15:00").text_at("code") == "no_route"
+  })
+}
+
+test "the way back from a route that doubles back does so too" {
+  with_server(() => {
+    ann = add_account("ann", :traveler)
+    limits = `"max_slope_percent": 15, "max_curb_mm": 40, "min_width_mm": 800`
+    path = path_of(save_trip(ann, "12:00", limits: limits))
+    wait_until(today("12:01"))
+    _ = close(moderator(), santa_justa, "12:00", none)
+    first = ann.post("{path}/replan", "")
+    expect links_of(first, "route.") == [1, 1, 3]
+
+    home = save_return(ann, first, "15:00")
+    expect links_of(home, "route.") == [3, 1, 1] and home.text_at("status") == "on_track"
+    expect ann.get(path).body == first.body
+  })
+}
+
+test "a way back that's asked for twice with one key is saved once" {
+  with_server(() => {
+    ann = add_account("ann", :traveler)
+    first = save_trip(ann, "12:00")
+    retrying = ann.with_header("idempotency-key", "k")
+    home = save_return(retrying, first, "15:00")
+    expect ann.delete(path_of(first)).status() == 204
+    expect save_return(retrying, first, "15:00").body == home.body
+    expect ann.get("/trips").json_at("items") == "[{home.body}]"
+  })
+}
+
+test "a way back that races with a replan has the whole of one route or the other" {
+  with_server(() => {
+    ann = add_account("ann", :traveler)
+    first = save_trip(ann, "12:00")
+    _ = close(moderator(), santa_justa, "11:00", "13:00")
+    replan_at = each(0..3)
+    replies = tasks.map_index(3, i => {
+      if i == replan_at {
+        ann.post("{path_of(first)}/replan", `{"from_place": 5}`)
+      } else {
+        save_return(ann, first, "15:00")
+      }
+    })
+
+    for i, reply in replies {
+      if i == replan_at { continue }
+      way = (reply.int_at("route.to_place"), links_of(reply, "route."))
+      expect way == (1, [2, 1]) or way == (5, [6, 5])
+    }
+
+    expect ann.get(path_of(first)).body == replies[replan_at].body
   })
 }
