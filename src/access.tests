@@ -14,7 +14,8 @@ fn set_up_traveler(name: Str) -> Customer {
   // Each has their own hour, or the second's trips would be planned around the first's closure.
   hour = if name == access_test.names[0] { 12 } else { 14 }
   for minute in [10, 20] {
-    _ = scenes.save_trip(traveler, "{hour}:{minute}", "{name} goes out")
+    out = scenes.save_trip(traveler, "{hour}:{minute}", "{name} goes out")
+    expect scenes.save_return(traveler, out, "{hour}:{minute + 20}").status() == 201
   }
 
   _ = traveler.get("/trips?after={traveler.get("/trips?limit=1").text_at("next")}")

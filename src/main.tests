@@ -45,6 +45,7 @@ type Step =
   | all_clear(operator: Two, link: Index, after_report: Index, gap: Nudge)
   | rebuild(link: Index, build: Build, is_slower: Bool, hours: (Soon, Length)?)
   | save_trip(traveler: Two, plan: Plan)
+  | save_return(trip: Index, start: Soon?)
   | replan(trip: Index)
   | replan_from(trip: Index, place: Place)
   | pause(Length)
@@ -170,7 +171,27 @@ fn Run.save_trip(edit self, traveler: Two, journey: Journey) {
     .put("max_slope_percent", journey.limits.slope)
     .put("max_curb_mm", journey.limits.curb)
     .put("min_width_mm", journey.limits.width)
-  reply = @travelers[traveler].post("/trips", body.finish())
+  @note_saved(traveler, journey, @travelers[traveler].post("/trips", body.finish()))
+}
+
+fn Run.save_return(edit self, index: Int, start: Soon?) {
+  first = @trips[index]
+  departs_at = start.map(minutes => this_minute() + 1m * (1 + minutes))
+  journey = Journey {
+    origin: first.route.to_place,
+    destination: first.route.from_place,
+    departs_at: departs_at else this_minute() + 1m,
+    limits: first.limits,
+    times: first.times.map(asked => Times { deadline: none, max_minutes: asked.max_minutes }),
+    only_by: first.route.legs.map(leg => leg.link_id).reversed(),
+  }
+
+  body = json.object().put("name", "Home").put("departs_at", departs_at).finish()
+  reply = @travelers[first.traveler].post("/trips/{first.id}/return", body)
+  @note_saved(first.traveler, journey, reply)
+}
+
+fn Run.note_saved(edit self, traveler: Two, journey: Journey, reply: Reply) {
   planned = itinerary_at(reply, "route")
   @expect_best(planned, journey)
   if planned is some(way) {
@@ -286,6 +307,7 @@ fn Run.take_step(edit self, step: Step) {
       expect moderator().put("/links/{link.id}", link.json()).status() == 204
     }
     :save_trip(traveler, plan) => @save_trip(traveler, @journey(plan))
+    :save_return(index, start) => @save_return(pick(@trips, index) else return, start)
     :replan(index) => @replan(pick(@trips, index) else return)
     :replan_from(index, place) => @replan_from(pick(@trips, index) else return, @city.places[place])
     :pause(minutes) => wait(1m * minutes)
@@ -327,6 +349,7 @@ fn Run.expect_best(self, offered: Itinerary?, journey: Journey) {
     == @city.best_times(journey, Clock.now())
   way = offered else return
   expect way.from_place == journey.origin
+  if journey.only_by is some(link_ids) { expect way.legs.map(leg => leg.link_id) == link_ids }
 
   var place = journey.origin, clock = way.departs_at
   for leg in way.legs {
@@ -530,4 +553,17 @@ test "a trip to an appointment is replanned before it begins, and after" {
   under_way = [Step.pause(8), :replan_from(1, 0), :replan(1), :report(0, 0), :replan(1)]
   wish = each(Wish.by(7), Wish.within(5), Wish.by_and_within(7, 5))
   play(closing[..] + under_way, Plan { origin: 0, destination: 2, start: 0, chair: :least, wish })
+}
+
+test "a way back waits out a closure, is replanned, and has a way back of its own" {
+  closing = Step.close(0, 0, Dates { start: 5, early: 0, length: 9, late: 0 })
+  returns = [
+    Step.save_return(0, 4),
+    :save_return(1, 4),
+    :replan(3),
+    :pause(6),
+    :save_return(3, none),
+  ]
+  wish = each(Wish.by(7), Wish.within(5))
+  play([closing][..] + returns, Plan { origin: 0, destination: 2, start: 0, chair: :least, wish })
 }

@@ -69,6 +69,7 @@ pub data Journey {
   departs_at: Moment,
   limits: Measures,
   times: Times? = none,
+  only_by: List<Int>? = none,  // The ids of the links that a way back has to take, in order.
 }
 
 // When the best route leaves and arrives. A deadline has to be within a day of `departs_at`.
@@ -96,6 +97,8 @@ pub fn City.best_times(self, journey: Journey, now: Moment) -> (Moment, Moment)?
 
 // Moves the clock a minute at a time, for a day, and tries every link that someone could be at.
 fn City.first_arrival(self, journey: Journey, now: Moment) -> Moment? {
+  if journey.only_by is some(link_ids) { return @arrival_by(link_ids, journey, now) }
+
   var arrivals = Map.of_pairs([(journey.origin, 0)])
   for minute in 0..=1440 {
     start = journey.departs_at + 1m * minute
@@ -112,4 +115,17 @@ fn City.first_arrival(self, journey: Journey, now: Moment) -> Moment? {
   }
 
   none
+}
+
+// Takes each link in turn as soon as it can be taken, for a day.
+fn City.arrival_by(self, link_ids: [Int], journey: Journey, now: Moment) -> Moment? {
+  var clock = journey.departs_at
+  last = journey.departs_at + 24h
+  for id in link_ids {
+    link = try @links.first_where(each => each.id == id)
+    while clock <= last and not @allows(link, journey.limits, clock, now) { clock += 1m }
+    clock += 1m * link.minutes
+  }
+
+  if clock <= last { clock } else { none }
 }
