@@ -1,5 +1,5 @@
 #!/usr/bin/env python3
-"""Times deadlines and max_minutes on the largest network, which is loaded by SQL to save time."""
+"""Times deadlines, max_minutes and ways back on the largest network, loaded by SQL to save time."""
 import json
 from concurrent.futures import ThreadPoolExecutor
 
@@ -73,6 +73,24 @@ def check_broken_trips(label, trips, closed_links, reopens, late_minutes):
     assert call("POST", f"{path}/replan")["route"] == own[0]["route"]
 
 
+def check_ways_back(timed_trip):
+    """Goes back along the whole chain, with max_minutes and without, as its last link closes."""
+    trips = {"with max_minutes": timed_trip, "without": add("/trips", {"name": "Out", **ACROSS})}
+    body = {"name": "Home", "departs_at": after(0)}
+    closure = {"starts_at": after(0), "ends_at": after(1439), "reason": "Repairs"}
+    closure_id = add("/links/1/closures", closure)
+    for (label, trip_id), minutes in zip(trips.items(), [CHAIN, 1440]):
+        path = f"/trips/{trip_id}/return"
+        route = timed(f"save a way back, {label}", lambda: call("POST", path, body, 201))["route"]
+        check_itinerary(route, CHAIN, minutes)
+        assert [leg["link_id"] for leg in route["legs"]] == list(range(CHAIN, 0, -1))
+        assert route["arrives_at"][:16] == after(1440)[:16]
+
+    call("PUT", f"/closures/{closure_id}", {**closure, "ends_at": after(1440)}, 204)
+    for label, trip_id in trips.items():
+        timed(f"no way back, {label}", lambda: call("POST", f"/trips/{trip_id}/return", body, 422))
+
+
 def main():
     load_network()
     check_routes()
@@ -85,6 +103,7 @@ def main():
     check_broken_trips("on time", trips, [CHAIN], 2879, 0)
     check_broken_trips("a day late", trips, last_links, 2879, 1440)
     check_broken_trips("no route", trips, last_links, 2880, None)
+    check_ways_back(trips[0])
 
 
 run(main)
