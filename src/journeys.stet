@@ -88,6 +88,9 @@ pub fn JourneyRequest.timing(self) -> Timing? {
 
 // Fails with 400 if the departure has passed.
 pub fn checked_departure(asked: Instant?, now: Moment) -> Minute {
+  claim fails == (asked is some(moment) and moment < now)
+  claim if succeeds { result == minutes.round_up(asked else now) }
+
   departs_at: Moment = asked else now
   if departs_at < now {
     fail replies.invalid("departs_at", "has passed; leave it out to go now")

@@ -184,6 +184,35 @@ data NewReturn is Json { name: Name, departs_at: Instant? = none }
 
 // Saves the way back from trip `id`, as a trip of its own.
 fn add_return(traveler: Traveler, edit tx: Tx, id: Int, new: NewReturn) -> Saved {
+  // What's saved has that trip's limits and max_minutes, has no deadline, and hasn't begun.
+  claim before trip_rows.add(_, _, _, saved) {
+    any find(_, _, asked) returned some(found) {
+      asked == id
+        and saved.limits == found.trip.limits
+        and saved.timing?.max_minutes == found.trip.timing?.max_minutes
+        and saved.timing?.deadline is none
+        and not saved.had_begun
+    }
+  }
+
+  // Its route is the best safe one by that trip's links, for the departure that was asked for.
+  claim before trip_rows.add(_, _, _, saved) {
+    any find(_, _, asked) returned some(found) {
+      asked == id and any journeys.checked_departure(given, _) returned departure {
+        given == new.departs_at
+          and saved.not_before == (if given is none { none } else { some(departure) })
+          and any conditions.passages(_) returned passages {
+            way_back.is_way_back(
+              saved.route, found.trip.route, passages, departure, saved.limits, saved.timing,
+            )
+              and way_back.find_route(
+                found.trip.route, passages, departure, saved.limits, saved.timing,
+              ) == saved.route
+          }
+      }
+    }
+  }
+
   first = error.found(find(edit tx, traveler, id)).trip
   departure = journeys.checked_departure(new.departs_at, conditions.now(edit tx))
   check_quota(edit tx, traveler)

@@ -45,7 +45,7 @@ spec fn arrives_first(way: Route, other: Route) -> Bool {
     or (way.arrival() == other.arrival() and way.departure >= other.departure)
 }
 
-spec fn Timing.prefers(self, way: Route, other: Route) -> Bool {
+pub spec fn Timing.prefers(self, way: Route, other: Route) -> Bool {
   if @deadline is none { arrives_first(way, other) } else { leaves_last(way, other) }
 }
 

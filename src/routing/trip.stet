@@ -28,7 +28,7 @@ pub Outlook is Json { writes_null = true }
 spec fn is_ahead(leg: Leg, now: Moment) -> Bool { now.micros() < minutes.micros(leg.end) }
 
 // The database's key makes this true of the passages that the server reads.
-spec fn has_each_link_once(passages: [Passage]) -> Bool {
+pub spec fn has_each_link_once(passages: [Passage]) -> Bool {
   every j in 0..passages.size {
     every i in 0..j { passages[i].link_id != passages[j].link_id }
   }
