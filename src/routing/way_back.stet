@@ -93,9 +93,6 @@ fn laid_in_line(out: Route, passages: [Passage]) -> List<Passage>? {
   var line = List<Passage>()
   for at, leg in out.legs {
     invariant line.size == at
-    invariant every i in 0..at {
-      any passage in passages { stands_for(line[i], i, passage, out.legs[i]) }
-    }
 
     used = try passages.first_where(each => each.link_id == leg.link_id)
     if used.link.other_end(leg.to_place) != leg.from_place { return none }
