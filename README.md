@@ -32,6 +32,10 @@ Close the elevator. Her trip is listed as broken, with a way round by the Chiado
     curl 127.0.0.1:8080/closures/1/broken-trips -H "$admin"
     curl -X POST 127.0.0.1:8080/trips/1/replan -H "$ann"
 
+She saves her way back too. The elevator is open again by 18:00, but this takes her by the Chiado, the way that she came:
+
+    curl 127.0.0.1:8080/trips/1/return -H "$ann" --json '{"name": "Home", "departs_at": "2030-01-07T18:00:00Z"}'
+
 Ann also has to be at the dentist's by 14:00 the next day. She gives that as `arrives_by`, and the trip's route says to leave at 13:53:
 
     curl 127.0.0.1:8080/trips -H "$ann" --json '{"name": "Dentist", "from_place": 1, "to_place": 3,
@@ -55,6 +59,7 @@ A moderator may do all that an operator may, and an operator all that a traveler
 | Traveler | `POST /links/:id/reports` | `note` |
 | Traveler | `POST /reports/:id/confirmations` | Says that the obstacle is still there |
 | Traveler | `POST /trips` | `name`, and the fields of `GET /route` |
+| Traveler | `POST /trips/:id/return` | `name`, and `departs_at` unless it's now. Saves the way back as a new trip, or else 422 `no_route` |
 | Traveler | `GET /trips`, `GET` or `DELETE /trips/:id` | Each has its `route`, a `status` (`on_track`, `broken` or `finished`), its `problems` and an `alternative`, and its `arrives_by`, `max_minutes`, `late_minutes` and `alternative_late_minutes` |
 | Traveler | `POST /trips/:id/replan` | Replaces the route with the best one now, after any link that the traveler is partway along. A body with `from_place` says where they really are |
 | Traveler | `GET /closures/:id/broken-trips` | Their own broken trips, with alternatives. The closure's operator and moderators get everyone's, without names, deadlines or lateness |
@@ -81,6 +86,13 @@ A saved trip keeps both fields, and the `departs_at` that was asked for.
 - **It has begun** once its route's departure has passed, and stays so however it's replanned. It then gets the route that arrives first, as any other trip does, even if that's late or over `max_minutes`.
 - `late_minutes` and `alternative_late_minutes` are the minutes past the deadline, 0 if the route is on time, and null if there's no deadline or no alternative. Lateness alone doesn't make a trip `broken`.
 
+## The way back
+`POST /trips/:id/return` saves a trip from the end of that trip's saved route back to its start, by the same links in reverse order, even if another way is quicker. The first trip may be `finished`, and isn't changed.
+
+The new trip has the first one's limits and `max_minutes`, but no deadline, and its times are chosen as any new trip's are. So it waits for a link that's out of use, or with a `max_minutes` may leave later: **its route's own `departs_at` says when to go.** If those links can't get the traveler back, that's 422 `no_route`, and `POST /trips` may still find another way.
+
+From then on it's an ordinary trip. It counts toward the 200, and its alternative or a replan may take any links.
+
 ## Where a traveler is taken to be
 The service can't know, so it takes them to have kept to the saved route's times, unless a closure *holds* them. A closure that hasn't ended breaks a trip if it overlaps any leg, even one whose minutes have passed. The traveler is then taken to be at the start of the first such leg, and the alternative and a replan leave from there now. That stops once the closure has ended, been deleted or been amended to miss the leg, and at the latest 24 hours after the route's arrival.
 
@@ -95,7 +107,8 @@ The rules are in src/routing, which does no input or output. A leg is *safe* if 
 - Every leg of a route or of an alternative is safe.
 - With neither `arrives_by` nor `max_minutes`, if safe legs can make a journey within 24 hours, a route is found, and none arrives sooner.
 - With either, a route is found whenever one fits. It's on time, keeps `max_minutes`, and is the one that the table above chooses, ties included.
-- A new route, or one that's planned afresh, never visits a place twice.
+- A new route, or one that's planned afresh, never visits a place twice, unless it's the way back from one that did.
+- The way back that's handed on to be saved has just the links of the first trip's route, in reverse order and each in the other direction. It has that trip's limits and `max_minutes` and no deadline, hasn't begun, and is safe. One is found whenever those links allow it, from the departure that was asked for. None by them arrives sooner, and with a `max_minutes`, none that ties leaves later.
 - Until a trip with either field has begun, its alternative and a replan are chosen in the same way, and keep its `max_minutes`. They leave neither in the past nor before the `departs_at` that was asked for. They're only late if no route that the rules allow is on time, and are then the least late, if there's one within 24 hours.
 - A trip's two numbers of late minutes are those of the route and the alternative that it shows, by the deadline that it shows.
 - A replan hands on to be saved whether the trip has begun, which it has if its departure has passed or it had before.
@@ -115,10 +128,11 @@ The rules are in src/routing, which does no input or output. A leg is *safe* if 
 
 **Only tested:**
 - The SQL: reading each link's closures, reports and latest all-clear for the planner, and saving and loading trips, with their deadlines and whether they've begun. src/main.tests takes drawn steps on the real server and on a plain model, and compares a route, the reports and the trips after each one.
+- That saving a way back leaves the first trip as it was, since that's a matter of SQL. The model compares every trip after each one, and a test races it with a replan.
 - Which trips are on a closure's list, since SQL picks those out. It's compared with the model and with each trip's own `problems`, and to the microsecond at both ends of a leg.
 - An opening at a time that the clocks skip. Hours are compared with a clock in Lisbon, across both of the year's changes.
 - Which cause a problem gives, if it isn't a closure.
 - Who may see and change what. src/access.tests also runs the server in two worlds, and compares the replies. Other travelers can't tell whether someone has a trip, and those who run a closure aren't shown a trip's owner, name, limits or deadline. NOTES.md says what ids and routes do give away.
 - That a token which someone else issues shows none of the account's earlier trips. src/accounts.tests draws who asks for whose, and replaces a token while a request is using it.
 - That valid requests are accepted, that unknown and empty fields and impossible deadlines are refused, retries, and requests that race.
-- The largest network, and the sizes on the way up to it, which test/largest.py runs through the built server, with psql to move trips into the past. On the largest, a route takes 0.1 to 0.2 s, and a page of 20 alternatives 1 to 2 s. test/largest_timed.py does the same for deadlines and `max_minutes`. There a route takes about 0.2 s, even if none fits, and a page 2 s, or 4 s if all are a day late.
+- The largest network, and the sizes on the way up to it, which test/largest.py runs through the built server, with psql to move trips into the past. On the largest, a route takes 0.1 to 0.2 s, and a page of 20 alternatives 1 to 2 s. test/largest_timed.py does the same for deadlines, `max_minutes` and ways back. There a route takes about 0.2 s, even if none fits, saving a way back of 999 links 0.3 s, and a page 2 s, or 4 s if all are a day late.
