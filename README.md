@@ -101,37 +101,51 @@ The service can't know, so it takes them to have kept to the saved route's times
 A traveler can always correct this, even on a `finished` trip, by replanning with a body such as `{"from_place": 2}`. The route becomes the best one from there, with the trip's destination and limits. It leaves now, or at the saved route's departure if that's later, with no leg kept in front, unless the trip is planned afresh as above. From the destination itself it's empty. An unknown place or field gets 400, no route gets 422, and neither changes the trip.
 
 ## What's proved, and what's tested
-The rules are in src/routing, which does no input or output. A leg is *safe* if it's no steeper, narrower or higher at a curb than the traveler's limits, is within its link's opening hours, and overlaps no closure, nor the two hours after a report was made or last confirmed. The one exception is a report with a strictly newer all-clear.
+The rules are in src/routing, which does no input or output. They use three terms:
+- A leg is *safe* if all of this is so. Its link still joins the same places, in the same minutes. It's no steeper, narrower or higher at a curb than the traveler's limits. It's within the link's opening hours, and overlaps no closure. Nor does it overlap the two hours after a report was made or last confirmed, unless there's a strictly newer all-clear.
+- A route is *possible* if its legs are safe and it takes at most 24 hours, waits included. Nothing longer is looked for.
+- A trip is *planned afresh* if it has a deadline or a `max_minutes`, and hasn't begun.
 
-**Proved,** for any links, closures, reports and all-clears that the planner is given, as long as no two links share an id:
-- Every leg of a route or of an alternative is safe.
-- With neither `arrives_by` nor `max_minutes`, if safe legs can make a journey within 24 hours, a route is found, and none arrives sooner.
-- With either, a route is found whenever one fits. It's on time, keeps `max_minutes`, and is the one that the table above chooses, ties included.
-- A new route, or one that's planned afresh, never visits a place twice, unless it's the way back from one that did.
-- The way back that's handed on to be saved has just the links of the first trip's route, in reverse order and each in the other direction. It has that trip's limits and `max_minutes` and no deadline, hasn't begun, and is safe. One is found whenever those links allow it, from the departure that was asked for. None by them arrives sooner, and with a `max_minutes`, none that ties leaves later.
-- Until a trip with either field has begun, its alternative and a replan are chosen in the same way, and keep its `max_minutes`. They leave neither in the past nor before the `departs_at` that was asked for. They're only late if no route that the rules allow is on time, and are then the least late, if there's one within 24 hours.
-- A trip's two numbers of late minutes are those of the route and the alternative that it shows, by the deadline that it shows.
-- A replan hands on to be saved whether the trip has begun, which it has if its departure has passed or it had before.
-- An older all-clear, or a tie, leaves a report in force and `active` until its two hours are up.
-- An opening runs from the last time that Lisbon's clocks show its `opens` to the first that they show its `closes`.
-- An itinerary has its route's legs, departure and arrival, and each wait is on the leg that it comes before. Its travel and waiting minutes are the sums of its legs', none is negative, and they add up exactly to its total, which is the time from its departure to its arrival.
-- A saved trip is `finished` just when its departure and all its legs have passed and no closure holds the traveler. It's `broken` just when one does, or a leg that's still ahead isn't safe. Until a day after its arrival, its `problems` name exactly the closures that overlap its legs. Leaving out closures that have ended is done in SQL, so that's only tested.
-- Unless it's planned afresh, a broken trip has an alternative whenever there's one, and none arrives sooner. It has the trip's limits and destination, starts where the traveler is held or else from the next stop as NOTES.md describes, and never leaves in the past or earlier than planned.
-- The entry that a closure's list makes for a broken trip has the alternative that its owner is offered. It tells nothing of their limits, deadline or `max_minutes`, beyond what its two routes do.
+**Proved of routes:**
+- Every leg of a new route or of an alternative is safe.
 - `GET /route` and `POST /trips` plan for the places, times and limits that were asked for, on the network that they read.
-- The route that a plain replan hands on to be saved is that trip's own alternative. If the traveler is partway along a safe leg, and isn't held, that leg stays in front of it.
-- Given a place, the route that's handed on goes from there to the trip's destination, leaves as described above, and is safe for the trip's limits. Unless it's planned afresh, one is found whenever there's one, and none arrives sooner. Reading that place from the body is only tested.
+- With neither `arrives_by` nor `max_minutes`, a route is found whenever one is possible, and none arrives sooner.
+- With either, a route is found whenever one fits the table above. It's on time, keeps `max_minutes`, and is the one that the table chooses, ties included.
+- A new route, or one that's planned afresh, never visits a place twice, unless it's the way back from one that did.
+- Travel and waiting minutes add up exactly to the total, which is the time from departure to arrival. They're the sums of the legs' minutes, and none is negative. The legs that are shown are those that were planned, each with the wait that comes before it.
+- An older all-clear, or a tie, leaves a report in force and `active` until its two hours are up.
+- An opening runs from its `opens` to its `closes`, by Lisbon's clocks. If they show a time twice, the link opens at the later one and closes at the earlier.
 
-**Where the proofs stop.** They cover calls that return, and so don't rule out a panic or a timeout. They trust Stet's libraries and its time zone data. They can't see what a SQL statement reads or writes, or the JSON that's sent. They take the present time as given, so that a handler passes the right one is only tested. So is the name that a leg gives its link.
+**Proved of saved trips:**
+- A trip is `finished` just when its departure and all its legs have passed, and no closure holds the traveler. It's `broken` just when one does, or a leg that's still ahead isn't safe.
+- Until a day after its arrival, its `problems` name exactly the closures that overlap its legs.
+- A broken trip that isn't planned afresh has an alternative whenever one is possible, and none arrives sooner. It has the trip's limits and destination, and never leaves in the past or earlier than planned. It starts where the traveler is held, or else from their next stop, as NOTES.md describes.
+- If a trip is planned afresh, its alternative and any replan are chosen by the table above, and keep its `max_minutes`. They leave neither in the past nor before the `departs_at` that was asked for. They're only late if no route that the table allows is on time, and are then the least late, up to 24 hours.
+- `late_minutes` and `alternative_late_minutes` are right for the routes and the deadline that the trip shows.
+- A plain replan saves the trip's own alternative. If the traveler is partway along a safe leg, and isn't held, that leg stays in front of it.
+- A replan with `from_place` saves a safe route from there to the trip's destination, which leaves as described above. Unless it's planned afresh, one is found whenever one is possible, and none arrives sooner.
+- A replan doesn't change whether a trip has begun.
+- A closure's list shows the same alternative that the trip's owner is offered. It adds nothing about their limits, deadline or `max_minutes`, but its two routes can give those away, as NOTES.md describes.
+
+**Proved of a way back:**
+- It has just the links of the first trip's saved route, in reverse order and each in the other direction, and it's safe. That may not be the way that the traveler really came, or lead all the way home, as NOTES.md describes.
+- It has that trip's limits and `max_minutes`, has no deadline, and hasn't begun.
+- One is found whenever those links can get the traveler back within 24 hours of the departure that they asked for, and within any `max_minutes`. Of those ways, it arrives first, and with a `max_minutes` it leaves last of those that tie.
+
+**Where the proofs stop:**
+- They're about the links, closures, reports and all-clears that the planner is given, and assume that no two links share an id. They can't see what a SQL statement reads or writes, or the JSON that's sent. So "saves" above means what's passed to the SQL.
+- They don't rule out a panic, a timeout, or a good request being refused.
+- They take the present time as given, and trust Stet's libraries and its time zone data.
 
 **Checked on every call:** each leg starts where the last one ended, and no earlier. Lisbon's clocks are on UTC or up to two hours ahead, which the search for openings relies on.
 
 **Only tested:**
-- The SQL: reading each link's closures, reports and latest all-clear for the planner, and saving and loading trips, with their deadlines and whether they've begun. src/main.tests takes drawn steps on the real server and on a plain model, and compares a route, the reports and the trips after each one.
+- The SQL: reading each link's closures, reports and latest all-clear for the planner, leaving out closures that have ended, and saving and loading trips, with their deadlines and whether they've begun. src/main.tests takes drawn steps on the real server and on a plain model, and compares a route, the reports and the trips after each one.
+- That each handler uses the right time, and that a trip's status and a closure's list are worked out from the network that was read.
 - That saving a way back leaves the first trip as it was, since that's a matter of SQL. The model compares every trip after each one, and a test races it with a replan.
 - Which trips are on a closure's list, since SQL picks those out. It's compared with the model and with each trip's own `problems`, and to the microsecond at both ends of a leg.
-- An opening at a time that the clocks skip. Hours are compared with a clock in Lisbon, across both of the year's changes.
-- Which cause a problem gives, if it isn't a closure.
+- That an opening falls on the weekdays that it names, and what it does at a time that the clocks skip. Hours are compared with a clock in Lisbon, across both of the year's changes.
+- Reading `from_place` from a replan's body, the name that a leg gives its link, and which cause a problem gives if it isn't a closure.
 - Who may see and change what. src/access.tests also runs the server in two worlds, and compares the replies. Other travelers can't tell whether someone has a trip, and those who run a closure aren't shown a trip's owner, name, limits or deadline. NOTES.md says what ids and routes do give away.
 - That a token which someone else issues shows none of the account's earlier trips. src/accounts.tests draws who asks for whose, and replaces a token while a request is using it.
 - That valid requests are accepted, that unknown and empty fields and impossible deadlines are refused, retries, and requests that race.
