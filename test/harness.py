@@ -18,9 +18,9 @@ HOURS = [{"days": DAYS, "opens": a, "closes": b} for a, b in zip(CHANGES, CHANGE
 DEPARTURE = datetime.now(timezone.utc).replace(second=0, microsecond=0) + timedelta(hours=3)
 
 
-def send(method, path, body=None, status=200):
+def send(method, path, body=None, status=200, token=ADMIN):
     connection = http.client.HTTPConnection("127.0.0.1", int(os.environ["PORT"]), timeout=60)
-    headers = {"authorization": f"Bearer {ADMIN}", "content-type": "application/json"}
+    headers = {"authorization": f"Bearer {token}", "content-type": "application/json"}
     connection.request(method, path, body and json.dumps(body), headers)
     reply = connection.getresponse()
     text = reply.read()
@@ -29,8 +29,8 @@ def send(method, path, body=None, status=200):
     return text
 
 
-def call(method, path, body=None, status=200):
-    text = send(method, path, body, status)
+def call(method, path, body=None, status=200, token=ADMIN):
+    text = send(method, path, body, status, token)
     return json.loads(text) if text.startswith(b"{") else None
 
 

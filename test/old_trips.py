@@ -1,0 +1,76 @@
+#!/usr/bin/env python3
+"""Runs the built server on the sample network, with a year of saved trips behind it."""
+import time
+from datetime import datetime, timedelta, timezone
+
+from harness import ADMIN, LIMITS, TRIPS_ON_A_PAGE, add, call, run, run_sql, timed
+
+TRAVELERS, TRIPS_A_DAY, DAYS_PAST, DAYS_AHEAD = 5000, 1000, 365, 7
+COPIES = TRIPS_A_DAY * (DAYS_PAST + DAYS_AHEAD)
+MAX_SECONDS = 5
+
+NOW = datetime.now(timezone.utc)
+NOON_TOMORROW = NOW.replace(hour=12, minute=0, second=0, microsecond=0) + timedelta(days=1)
+LUNCH = {
+    "name": "Lunch", "from_place": 1, "to_place": 3, "departs_at": NOON_TOMORROW.isoformat(), **LIMITS,
+}
+
+
+def add_account(role):
+    """Returns its id and its token."""
+    account_id = add("/accounts", {"name": role, "role": role})
+    return account_id, call("POST", f"/accounts/{account_id}/token", status=201)["token"]
+
+
+def load_trips():
+    """Saves trip 1, and copies it for each day in order. Copy i has the id i + 2."""
+    assert add("/trips", LUNCH) == 1
+    limits = "max_slope_percent, max_curb_mm, min_width_mm"
+    run_sql(f"""
+        insert into account (name, role) select 'T', 'traveler' from generate_series(1, {TRAVELERS});
+        insert into trip (traveler_id, name, from_place, departs_at, {limits})
+        select 2 + i % {TRAVELERS}, name, from_place,
+          departs_at + (i / {TRIPS_A_DAY} - {DAYS_PAST}) * interval '24 hours', {limits}
+        from trip, generate_series(0, {COPIES} - 1) i order by i;
+        insert into trip_leg
+        select t.id, link_id, link_name, leg.from_place, to_place,
+          starts_at + (t.departs_at - one.departs_at), ends_at + (t.departs_at - one.departs_at)
+        from trip t, trip one, trip_leg leg where one.id = 1 and t.id > 1 order by t.id;
+        delete from trip where id = 1;
+        analyze trip, trip_leg""")
+
+
+def read_page(closure_id, query, token):
+    path, began = f"/closures/{closure_id}/broken-trips?{query}", time.monotonic()
+    page = timed(f"GET {path}", lambda: call("GET", path, token=token))
+    assert time.monotonic() - began < MAX_SECONDS
+    for item in page["items"]:
+        assert [leg["link_id"] for leg in item["alternative"]["legs"]][-3:] == [4, 5, 6]
+    return [item["trip_id"] for item in page["items"]], page["next"]
+
+
+def check_lists_are_quick(operator):
+    closure = {"starts_at": NOW.isoformat(), "reason": "Repairs"}
+    elevator, unused = [
+        call("POST", f"/links/{link_id}/closures", closure, 201, operator)["id"] for link_id in [2, 7]
+    ]
+
+    # Today's trips are only broken if they hadn't left the elevator as it closed.
+    breaks_today = NOW < NOON_TOMORROW + timedelta(days=-1, minutes=7)
+    first = 2 + TRIPS_A_DAY * (DAYS_PAST - 1 if breaks_today else DAYS_PAST)
+    after = ""
+    for start in range(first, first + 10 * TRIPS_ON_A_PAGE, TRIPS_ON_A_PAGE):
+        ids, after = read_page(elevator, f"after={after}", operator)
+        assert ids == list(range(start, start + TRIPS_ON_A_PAGE)) and after
+
+    assert read_page(elevator, "limit=1", ADMIN)[0] == [first]
+    assert read_page(unused, "", operator) == ([], None)
+    assert run_sql("select count(*) from trip") == str(COPIES)
+
+
+def main():
+    timed("load the trips", load_trips)
+    check_lists_are_quick(add_account("operator")[1])
+
+
+run(main)
