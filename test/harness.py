@@ -1,4 +1,4 @@
-"""Starts and calls the built server, for the scripts that run it on the largest network."""
+"""Starts and calls the built server, for the scripts that run it on the largest inputs."""
 import http.client
 import json
 import os
@@ -89,7 +89,7 @@ def run(script):
         server = subprocess.Popen([os.environ["PROGRAM"]], env=environment, stdout=log, stderr=log)
         try:
             wait_until_up()
-            script()
+            return script()
         finally:
             server.terminate()
             server.wait()

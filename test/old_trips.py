@@ -1,5 +1,6 @@
 #!/usr/bin/env python3
 """Runs the built server on the sample network, with a year of saved trips behind it."""
+import itertools
 import time
 from datetime import datetime, timedelta, timezone
 
@@ -9,6 +10,9 @@ TRAVELERS, TRIPS_A_DAY, DAYS_PAST, DAYS_AHEAD = 5000, 1000, 365, 7
 COPIES = TRIPS_A_DAY * (DAYS_PAST + DAYS_AHEAD)
 MAX_SECONDS = 5
 
+# Enough to read each trip from yesterday on, and its two legs, twice over.
+MAX_ROWS = TRIPS_A_DAY * (2 + DAYS_AHEAD) * 3 * 2
+
 NOW = datetime.now(timezone.utc)
 NOON_TOMORROW = NOW.replace(hour=12, minute=0, second=0, microsecond=0) + timedelta(days=1)
 LUNCH = {
@@ -16,10 +20,8 @@ LUNCH = {
 }
 
 
-def add_account(role):
-    """Returns its id and its token."""
-    account_id = add("/accounts", {"name": role, "role": role})
-    return account_id, call("POST", f"/accounts/{account_id}/token", status=201)["token"]
+def issue_token(account_id):
+    return call("POST", f"/accounts/{account_id}/token", status=201)["token"]
 
 
 def load_trips():
@@ -68,9 +70,66 @@ def check_lists_are_quick(operator):
     assert run_sql("select count(*) from trip") == str(COPIES)
 
 
+def requests_about_trips(operator, traveler_id):
+    """Returns each kind of request that reaches the trips, as arguments for `call`."""
+    token, day = issue_token(traveler_id), timedelta(days=1)
+    requests = []
+    for link_id, (start, end) in itertools.product([2, 7], [
+        (NOW, None),
+        (NOW - 2 * DAYS_PAST * day, None),
+        (NOON_TOMORROW + 3 * day, NOON_TOMORROW + 3.25 * day),
+        (NOON_TOMORROW + 0.25 * day, NOON_TOMORROW + 0.5 * day),
+    ]):
+        closure = {"starts_at": start.isoformat(), "ends_at": end and end.isoformat(), "reason": "Works"}
+        closure_id = call("POST", f"/links/{link_id}/closures", closure, 201, operator)["id"]
+        for caller, limit in [(operator, 20), (ADMIN, 1), (token, 20)]:
+            path = f"/closures/{closure_id}/broken-trips?limit={limit}"
+            requests.append(("GET", path, None, 200, caller))
+
+    path = f"/trips/{call('POST', '/trips', LUNCH, 201, token)['id']}"
+    return requests + [
+        ("GET", "/trips", None, 200, token),
+        ("POST", "/trips", LUNCH, 201, token),
+        ("GET", path, None, 200, token),
+        ("POST", f"{path}/replan", None, 200, token),
+        ("POST", f"{path}/return", {"name": "Home"}, 201, token),
+        ("DELETE", path, None, 204, token),
+        ("POST", f"/accounts/{traveler_id}/token", None, 201, ADMIN),
+    ]
+
+
+def rows_read():
+    """Postgres adds a connection's counts to these as it ends, so stop the server first."""
+    while run_sql("""
+            select 1 from pg_stat_activity
+            where datname = current_database() and usename = user and pid <> pg_backend_pid()"""):
+        time.sleep(0.05)
+    return int(run_sql("""
+        select (select sum(seq_tup_read) from pg_stat_user_tables)
+          + (select sum(idx_tup_read) from pg_stat_user_indexes)"""))
+
+
+def check_old_trips_are_not_read(requests):
+    """This counts rows, since a scan of one year's trips may be quick where ten years' isn't."""
+    before = rows_read()
+    for request in requests:
+        run(lambda: call(*request))
+        count = rows_read() - before
+        print(f"{request[0]} {request[1]}: {count} rows", flush=True)
+        assert 0 < count <= MAX_ROWS
+        before += count
+
+
 def main():
-    timed("load the trips", load_trips)
-    check_lists_are_quick(add_account("operator")[1])
+    run(lambda: timed("load the trips", load_trips))
+    operator = run(lambda: issue_token(add("/accounts", {"name": "Carris", "role": "operator"})))
+    run(lambda: check_lists_are_quick(operator))
+
+    # Once a connection has sent a statement a few times, Postgres may plan it without its values.
+    for traveler_id, mode in [(2, "force_custom_plan"), (3, "force_generic_plan")]:
+        database = run_sql("select quote_ident(current_database())")
+        run_sql(f"alter role current_user in database {database} set plan_cache_mode = {mode}")
+        check_old_trips_are_not_read(run(lambda: requests_about_trips(operator, traveler_id)))
 
 
-run(main)
+main()
