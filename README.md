@@ -150,3 +150,4 @@ The rules are in src/routing, which does no input or output. They use three term
 - That a token which someone else issues shows none of the account's earlier trips. src/accounts.tests draws who asks for whose, and replaces a token while a request is using it.
 - That valid requests are accepted, that unknown and empty fields and impossible deadlines are refused, retries, and requests that race.
 - The largest network, and the sizes on the way up to it, which test/largest.py runs through the built server, with psql to move trips into the past. On the largest, a route takes 0.1 to 0.2 s, and a page of 20 alternatives 1 to 2 s. test/largest_timed.py does the same for deadlines, `max_minutes` and ways back. There a route takes about 0.2 s, even if none fits, saving a way back of 999 links 0.3 s, and a page 2 s, or 4 s if all are a day late.
+- That old trips slow nothing down. test/old_trips.py saves 372,000 over a year, and counts the rows that each request about trips reads. A page of a closure's list takes 0.03 s there.

@@ -50,6 +50,23 @@ const max_hold = 1m * trip.max_hold_minutes
 // No leg ends more than a longest journey before its trip does, so the index can skip older ones.
 const max_leg_age = max_hold + 1m * planner.max_journey_minutes
 
+// This has to start from the link's recent legs, since old trips pile up without limit. Postgres
+// would turn an `in` or an `exists` into a join, and may start that from the first trip ever saved.
+// It can't do that with an `array`, or with a subquery that gives one value.
+fn trips_broken_by(closure_id: Int, visible: access.TripRows) -> sql.Rows<TripRow> {
+  closure = access.closures().where("id = {closure_id}").where(conditions.has_not_ended())
+  """
+    select * from {visible.trips} where id = any(array(
+      select leg.trip_id from (select * from {visible.legs}) leg, {closure}
+      where leg.link_id = closure.link_id and leg.ends_at > now() - {max_leg_age}::interval
+        and leg.ends_at > closure.starts_at
+        and (closure.ends_at is null or leg.starts_at < closure.ends_at)
+        and now() - {max_hold}::interval < (
+          select late.ends_at from (select * from {visible.legs}) late
+          where late.trip_id = leg.trip_id order by late.starts_at desc limit 1)))
+    """
+}
+
 // The searches are made here, and not as the closure is posted, so that they can never hold it up.
 fn list_broken_trips(
   caller: Traveler,
@@ -61,19 +78,7 @@ fn list_broken_trips(
     operator_id =
       error.found(tx.one<Int>("select operator_id from {access.closures()} where id = {id}"))
     visible = access.trip_rows_for_closure(caller, operator_id)
-    closure = access.closures().where("id = {id}").where(conditions.has_not_ended())
-    broken: sql.Rows<TripRow> = """
-      select * from {visible.trips} where id in (
-        select leg.trip_id from (select * from {visible.legs}) leg, {closure}
-        where leg.link_id = closure.link_id and leg.ends_at > now() - {max_leg_age}::interval
-          and leg.ends_at > closure.starts_at
-          and (closure.ends_at is null or leg.starts_at < closure.ends_at)
-          and exists (
-            select 1 from (select * from {visible.legs}) late
-            where late.trip_id = leg.trip_id and late.ends_at > now() - {max_hold}::interval))
-      """
-
-    page = tx.page<TripRow>(broken, "id", paging.page())
+    page = tx.page<TripRow>(trips_broken_by(id, visible), "id", paging.page())
     loaded = page.items.map(each => (each.id, each.with_legs(edit tx, visible.legs)))
     (conditions.now(edit tx), loaded, page.next, conditions.passages(edit tx))
   })

@@ -48,7 +48,7 @@ def read_page(closure_id, query, token):
     assert time.monotonic() - began < MAX_SECONDS
     for item in page["items"]:
         assert [leg["link_id"] for leg in item["alternative"]["legs"]][-3:] == [4, 5, 6]
-    return [item["trip_id"] for item in page["items"]], page["next"]
+    return [item["trip_id"] for item in page["items"]], page.get("next")
 
 
 def check_lists_are_quick(operator):
