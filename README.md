@@ -47,6 +47,8 @@ Ann also has to be at the dentist's by 14:00 the next day. She gives that as `ar
 
 **If you're a traveler, replace your token first,** by calling `POST /accounts/:id/token` with your own id, which the moderator can tell you. They have seen the one that they gave you, and can read your trips with it until you do. Keep the new one safe: if you lose it, a moderator can issue another, but that deletes your saved trips.
 
+**If you're an operator and a repair overruns, extend its closure** with `PUT /closures/:id`, and keep its `starts_at`. A new closure from now would miss the travelers who are already waiting. You have until 24 hours after its end, and then it's 409 `ended`. The new end has to be in the future, or absent, and the closure counts toward your 1,000 again.
+
 ## Routes
 A moderator may do all that an operator may, and an operator all that a traveler may.
 

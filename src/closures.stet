@@ -23,6 +23,9 @@ pub fn add_routes(edit router: http.Router<Bearer>) {
 
 const max_pending_per_operator = 1_000
 
+// How long after its end a closure can still be extended, as when a repair overruns.
+const time_to_extend = 24h
+
 type Reason = Text where 1 <= it.char_count() <= 500
 
 data NewClosure is Json { starts_at: Instant, ends_at: Instant? = none, reason: Reason }
@@ -56,14 +59,17 @@ fn NewClosure.check_dates(self, now: Moment) {
   if ends_at <= now { fail replies.invalid("ends_at", "has passed") }
 }
 
-fn post_closure(operator: Operator, edit tx: Tx, link_id: Int, new: NewClosure) -> Created<Added> {
-  _ = links.find(edit tx, link_id)
-  new.check_dates(conditions.now(edit tx))
-
-  pending = access.own_closures(operator).where(conditions.has_not_ended())
+fn check_quota(edit tx: Tx, operator_id: Int) {
+  pending = access.closures().where("operator_id = {operator_id}").where(conditions.has_not_ended())
   if row.required(tx.one<Int>("select count(*) from {pending}")) >= max_pending_per_operator {
     fail replies.over_quota("you have too many closures that haven't ended")
   }
+}
+
+fn post_closure(operator: Operator, edit tx: Tx, link_id: Int, new: NewClosure) -> Created<Added> {
+  _ = links.find(edit tx, link_id)
+  new.check_dates(conditions.now(edit tx))
+  check_quota(edit tx, access.account_id(operator.caller))
 
   Created(row.required(tx.execute_one<Added>("""
     insert into {access.own_closures(operator)} (link_id, operator_id, starts_at, ends_at, reason)
@@ -73,15 +79,21 @@ fn post_closure(operator: Operator, edit tx: Tx, link_id: Int, new: NewClosure) 
     """)))
 }
 
+data StoredClosure is Row { id: Int, operator_id: Int, ends_at: Moment? }
+
 fn amend_closure(operator: Operator, edit tx: Tx, id: Int, new: NewClosure) {
   closures = access.closures_run_by(operator)
-  before = error.found(tx.find<PostedClosure>(closures, id))
+  before = error.found(tx.find<StoredClosure>(closures, id))
   now = conditions.now(edit tx)
-  if before.ends_at is some(ended) and ended <= now {
-    fail error.conflict("this closure has ended, so post a new one", code: "ended")
+  if before.ends_at is some(ended) and ended + time_to_extend <= now {
+    fail error.conflict("this closure ended over a day ago, so post a new one", code: "ended")
   }
 
   new.check_dates(now)
+
+  // One that had ended counts again, and toward its own operator's quota even if a moderator asks.
+  if before.ends_at is some(ended) and ended <= now { check_quota(edit tx, before.operator_id) }
+
   tx.must_change("""
     update {closures} set starts_at = {new.starts_at}, ends_at = {new.ends_at}, reason = {new.reason}
     where id = {id}

@@ -266,7 +266,7 @@ fn Run.take_step(edit self, step: Step) {
       edit closure = @city.closures[pick(@city.closures, index) else return]
       amended = dates.closure(closure.id, closure.link_id)
       status = moderator().put("/closures/{closure.id}", amended.json()).status()
-      expect status == if closure.has_ended(now) { 409 } else { 204 }
+      expect status == if closure.has_ended(now - 24h) { 409 } else { 204 }
       if status == 204 { closure = amended }
     }
     :lift(index) => {
@@ -546,6 +546,19 @@ test "a closure holds a traveler until its last minute, and a report doesn't" {
   closing = [Step.report(0, 0), :close(0, 1, until_further_notice), :pause(7)]
   a_day_on = [Step.pause_for_nearly_a_day(3), :pause(1), :pause(1), :pause(1), :replan(0)]
   play(closing[..] + a_day_on, Plan { origin: 0, destination: 2, start: 0, chair: :least })
+}
+
+test "a closure that has ended holds a traveler again once it's extended" {
+  brief = Dates { start: 0, early: 0, length: 7, late: 0 }
+  overrun = [Step.close(0, 1, brief), :pause(8), :amend(0, brief)]
+  days_on = [
+    Step.pause_for_nearly_a_day(4),
+    :amend(0, brief),
+    :pause_for_nearly_a_day(1),
+    :pause(8),
+    :amend(0, brief),
+  ]
+  play(overrun[..] + days_on, Plan { origin: 0, destination: 2, start: 0, chair: :least })
 }
 
 test "a trip to an appointment is replanned before it begins, and after" {
