@@ -61,7 +61,7 @@ A moderator may do all that an operator may, and an operator all that a traveler
 | Traveler | `POST /links/:id/reports` | `note` |
 | Traveler | `POST /reports/:id/confirmations` | Says that the obstacle is still there |
 | Traveler | `POST /trips` | `name`, and the fields of `GET /route` |
-| Traveler | `POST /trips/:id/return` | `name`, and `departs_at` unless it's now. Saves the way back as a new trip, or else 422 `no_route` |
+| Traveler | `POST /trips/:id/return` | `name`, `departs_at` unless it's now, and an optional `max_minutes`. Saves the way back as a new trip, or else 422 `no_route` |
 | Traveler | `GET /trips`, `GET` or `DELETE /trips/:id` | Each has its `route`, a `status` (`on_track`, `broken` or `finished`), its `problems` and an `alternative`, and its `arrives_by`, `max_minutes`, `late_minutes` and `alternative_late_minutes` |
 | Traveler | `POST /trips/:id/replan` | Replaces the route with the best one now, after any link that the traveler is partway along. A body with `from_place` says where they really are |
 | Traveler | `GET /closures/:id/broken-trips` | Their own broken trips, with alternatives. The closure's operator and moderators get everyone's, without names, deadlines or lateness |
@@ -91,7 +91,7 @@ A saved trip keeps both fields, and the `departs_at` that was asked for.
 ## The way back
 `POST /trips/:id/return` saves a trip from the end of that trip's saved route back to its start, by the same links in reverse order, even if another way is quicker. The first trip may be `finished`, and isn't changed.
 
-The new trip has the first one's limits and `max_minutes`, but no deadline, and its times are chosen as any new trip's are. So it waits for a link that's out of use, or with a `max_minutes` may leave later: **its route's own `departs_at` says when to go.** If those links can't get the traveler back, that's 422 `no_route`, and `POST /trips` may still find another way.
+The new trip has the first one's limits, and its `max_minutes` unless the body gives another. It has no deadline, and its times are chosen as any new trip's are. So it waits for a link that's out of use, or with a `max_minutes` may leave later: **its route's own `departs_at` says when to go.** If those links can't get the traveler back, that's 422 `no_route`, and `POST /trips` may still find another way.
 
 From then on it's an ordinary trip. It counts toward the 200, and its alternative or a replan may take any links.
 
@@ -131,7 +131,7 @@ The rules are in src/routing, which does no input or output. They use three term
 
 **Proved of a way back:**
 - It has just the links of the first trip's saved route, in reverse order and each in the other direction, and it's safe. That may not be the way that the traveler really came, or lead all the way home, as NOTES.md describes.
-- It has that trip's limits and `max_minutes`, has no deadline, and hasn't begun.
+- It has that trip's limits, and its `max_minutes` unless another was given. It has no deadline, and hasn't begun.
 - One is found whenever those links can get the traveler back within 24 hours of the departure that they asked for, and within any `max_minutes`. Of those ways, it arrives first, and with a `max_minutes` it leaves last of those that tie.
 
 **Where the proofs stop:**

@@ -45,7 +45,7 @@ type Step =
   | all_clear(operator: Two, link: Index, after_report: Index, gap: Nudge)
   | rebuild(link: Index, build: Build, is_slower: Bool, hours: (Soon, Length)?)
   | save_trip(traveler: Two, plan: Plan)
-  | save_return(trip: Index, start: Soon?)
+  | save_return(trip: Index, start: Soon?, max_minutes: Length?)
   | replan(trip: Index)
   | replan_from(trip: Index, place: Place)
   | pause(Length)
@@ -174,7 +174,7 @@ fn Run.save_trip(edit self, traveler: Two, journey: Journey) {
   @note_saved(traveler, journey, @travelers[traveler].post("/trips", body.finish()))
 }
 
-fn Run.save_return(edit self, index: Int, start: Soon?) {
+fn Run.save_return(edit self, index: Int, start: Soon?, max_minutes: Length?) {
   first = @trips[index]
   departs_at = start.map(minutes => this_minute() + 1m * (1 + minutes))
   journey = Journey {
@@ -182,11 +182,18 @@ fn Run.save_return(edit self, index: Int, start: Soon?) {
     destination: first.route.from_place,
     departs_at: departs_at else this_minute() + 1m,
     limits: first.limits,
-    times: first.times.map(asked => Times { deadline: none, max_minutes: asked.max_minutes }),
+    times: (max_minutes else first.times?.max_minutes).map(most => Times {
+      deadline: none,
+      max_minutes: most,
+    }),
     only_by: first.route.legs.map(leg => leg.link_id).reversed(),
   }
 
-  body = json.object().put("name", "Home").put("departs_at", departs_at).finish()
+  body = json.object()
+    .put("name", "Home")
+    .put("departs_at", departs_at)
+    .put("max_minutes", max_minutes)
+    .finish()
   reply = @travelers[first.traveler].post("/trips/{first.id}/return", body)
   @note_saved(first.traveler, journey, reply)
 }
@@ -307,7 +314,7 @@ fn Run.take_step(edit self, step: Step) {
       expect moderator().put("/links/{link.id}", link.json()).status() == 204
     }
     :save_trip(traveler, plan) => @save_trip(traveler, @journey(plan))
-    :save_return(index, start) => @save_return(pick(@trips, index) else return, start)
+    :save_return(index, start, most) => @save_return(pick(@trips, index) else return, start, most)
     :replan(index) => @replan(pick(@trips, index) else return)
     :replan_from(index, place) => @replan_from(pick(@trips, index) else return, @city.places[place])
     :pause(minutes) => wait(1m * minutes)
@@ -571,11 +578,12 @@ test "a trip to an appointment is replanned before it begins, and after" {
 test "a way back waits out a closure, is replanned, and has a way back of its own" {
   closing = Step.close(0, 0, Dates { start: 5, early: 0, length: 9, late: 0 })
   returns = [
-    Step.save_return(0, 4),
-    :save_return(1, 4),
+    Step.save_return(0, 4, none),
+    :save_return(1, 4, none),
     :replan(3),
     :pause(6),
-    :save_return(3, none),
+    :save_return(3, none, none),
+    :save_return(0, none, 6),
   ]
   wish = each(Wish.by(7), Wish.within(5))
   play([closing][..] + returns, Plan { origin: 0, destination: 2, start: 0, chair: :least, wish })

@@ -127,9 +127,14 @@ pub fn save_timed_trip(traveler: TestClient, times: Str, to_place: Int = carmo) 
 }
 
 // Saves the way back from the trip that `first` shows. With no `clock`, it leaves now.
-pub fn save_return(traveler: TestClient, first: Reply, clock: Str?) -> Reply {
+pub fn save_return(
+  traveler: TestClient,
+  first: Reply,
+  clock: Str?,
+  max_minutes: Int? = none,
+) -> Reply {
   body = json.object().put("name", "Home").put("departs_at", clock.map(at => today(at)))
-  traveler.post("/trips/{first.int_at("id")}/return", body.finish())
+  traveler.post("/trips/{first.int_at("id")}/return", body.put("max_minutes", max_minutes).finish())
 }
 
 // The ids of the trips on the closure's list.

@@ -180,16 +180,17 @@ fn add_trip(traveler: Traveler, edit tx: Tx, new: NewTrip) -> Saved {
   replies.saved(trip_rows.add(edit tx, traveler, new.name, trip))
 }
 
-data NewReturn is Json { name: Name, departs_at: Instant? = none }
+data NewReturn is Json { name: Name, departs_at: Instant? = none, max_minutes: MaxMinutes? = none }
 
 // Saves the way back from trip `id`, as a trip of its own.
 fn add_return(traveler: Traveler, edit tx: Tx, id: Int, new: NewReturn) -> Saved {
-  // What's saved has that trip's limits and max_minutes, has no deadline, and hasn't begun.
+  // What's saved has that trip's limits, and its max_minutes unless another was given. It has no
+  // deadline, and hasn't begun.
   claim before trip_rows.add(_, _, _, saved) {
     any find(_, _, asked) returned some(found) {
       asked == id
         and saved.limits == found.trip.limits
-        and saved.timing?.max_minutes == found.trip.timing?.max_minutes
+        and saved.timing?.max_minutes == (new.max_minutes else found.trip.timing?.max_minutes)
         and saved.timing?.deadline is none
         and not saved.had_begun
     }
@@ -218,13 +219,14 @@ fn add_return(traveler: Traveler, edit tx: Tx, id: Int, new: NewReturn) -> Saved
   check_quota(edit tx, traveler)
 
   passages = conditions.passages(edit tx)
-  kept_timing = first.timing.map(wanted => Timing { ..wanted, deadline: none })
-  planned = way_back.find_route(first.route, passages, departure, first.limits, kept_timing)
+  max_minutes = new.max_minutes else first.timing?.max_minutes
+  wanted_timing = max_minutes.map(most => Timing { deadline: none, max_minutes: most })
+  planned = way_back.find_route(first.route, passages, departure, first.limits, wanted_timing)
     else fail journeys.no_way_back()
   trip = Trip {
     route: planned,
     limits: first.limits,
-    timing: kept_timing,
+    timing: wanted_timing,
     not_before: if new.departs_at is none { none } else { some(departure) },
     had_begun: false,
   }

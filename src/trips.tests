@@ -653,7 +653,9 @@ test "a way back that's refused saves nothing" {
       (`{"name": "Home", "departs_at": "2027-03-01T08:59:00Z"}`, "departs_at"),
       (`{"name": "Home", "departs_at": "3000-01-01T00:00:00Z"}`, "departs_at"),
       (`{"name": "Home", "to_place": 1}`, "to_place"),
-      (`{"name": "Home", "max_minutes": 60}`, "max_minutes"),
+      (`{"name": "Home", "arrives_by": "2027-03-01T18:00:00Z"}`, "arrives_by"),
+      (`{"name": "Home", "max_minutes": 0}`, "max_minutes"),
+      (`{"name": "Home", "max_minutes": 1441}`, "max_minutes"),
     ] {
       refused = ann.post("{path_of(first)}/return", body)
       expect refused.status() == 400 and refused.text_at("field") == field
@@ -724,6 +726,33 @@ test "with max_minutes, a way back leaves in the morning, and spends no night in
     expect ann.post("{path_of(home)}/replan", "").body == home.body
     nearer = ann.post("{path_of(home)}/replan", `{"from_place": 7}`)
     expect nearer.text_at("route.departs_at") == today("20:55")
+  })
+}
+
+test "a way back can be given a max_minutes of its own" {
+  with_server(() => {
+    ann = add_account("ann", :traveler)
+    first = save_trip(ann, "12:00", to_place: castle)
+    home = save_return(ann, first, "20:55", 60)
+    expect times_of(home, "route.") == (tomorrow("08:00"), tomorrow("08:22"))
+    expect timing_of(home) == "null 60 null null"
+    expect save_return(ann, first, "20:55", 21).status() == 422
+
+    body = `{"name": "Home", "departs_at": "2027-03-01T20:55:00Z", "max_minutes": null}`
+    expect ann.post("{path_of(first)}/return", body).int_at("route.wait_minutes") == 658
+  })
+}
+
+test "a way back's own max_minutes replaces the first trip's, even if it's longer" {
+  with_server(() => {
+    ann = add_account("ann", :traveler)
+    first = save_timed_trip(ann, `"departs_at": "2027-03-01T12:00:00Z", "max_minutes": 60`, castle)
+    home = save_return(ann, first, "20:55", 1440)
+    expect times_of(home, "route.") == (today("20:57"), tomorrow("08:15"))
+    expect home.int_at("max_minutes") == 1440 and ann.get(path_of(first)).body == first.body
+
+    body = `{"name": "Home", "max_minutes": null}`
+    expect ann.post("{path_of(first)}/return", body).int_at("max_minutes") == 60
   })
 }
 
