@@ -174,6 +174,16 @@ fn Run.save_trip(edit self, traveler: Two, journey: Journey) {
   @note_saved(traveler, journey, @travelers[traveler].post("/trips", body.finish()))
 }
 
+// If the walk had already been where it ends, all that came after that is dropped.
+fn links_home(walk: [route.ItineraryLeg]) -> List<Int> {
+  last = walk.last() else return []
+  if walk.find_where(leg => leg.from_place == last.to_place) is some(at) {
+    return links_home(walk[..at])
+  }
+
+  [last.link_id][..] + links_home(walk[..walk.size - 1])
+}
+
 fn Run.save_return(edit self, index: Int, start: Soon?, max_minutes: Length?) {
   first = @trips[index]
   departs_at = start.map(minutes => this_minute() + 1m * (1 + minutes))
@@ -186,7 +196,7 @@ fn Run.save_return(edit self, index: Int, start: Soon?, max_minutes: Length?) {
       deadline: none,
       max_minutes: most,
     }),
-    only_by: first.route.legs.map(leg => leg.link_id).reversed(),
+    only_by: links_home(first.route.legs),
   }
 
   body = json.object()

@@ -20,6 +20,7 @@ import ./routing/route { Itinerary }
 import ./routing/timing { MaxMinutes, Timing }
 import ./routing/trip { Outlook, Trip }
 import ./routing/way_back
+import ./routing/way_out { WayOut }
 import ./trip_rows { TripRow }
 
 pub fn add_routes(edit router: http.Router<Bearer>) {
@@ -204,10 +205,19 @@ fn add_return(traveler: Traveler, edit tx: Tx, id: Int, new: NewReturn) -> Saved
           and saved.not_before == (if given is none { none } else { some(departure) })
           and any conditions.passages(_) returned passages {
             way_back.is_way_back(
-              saved.route, found.trip.route, passages, departure, saved.limits, saved.timing,
+              saved.route,
+              WayOut.of(found.trip.route),
+              passages,
+              departure,
+              saved.limits,
+              saved.timing,
             )
               and way_back.find_route(
-                found.trip.route, passages, departure, saved.limits, saved.timing,
+                WayOut.of(found.trip.route),
+                passages,
+                departure,
+                saved.limits,
+                saved.timing,
               ) == saved.route
           }
       }
@@ -221,8 +231,13 @@ fn add_return(traveler: Traveler, edit tx: Tx, id: Int, new: NewReturn) -> Saved
   passages = conditions.passages(edit tx)
   max_minutes = new.max_minutes else first.timing?.max_minutes
   wanted_timing = max_minutes.map(most => Timing { deadline: none, max_minutes: most })
-  planned = way_back.find_route(first.route, passages, departure, first.limits, wanted_timing)
-    else fail journeys.no_way_back()
+  planned = way_back.find_route(
+    WayOut.of(first.route),
+    passages,
+    departure,
+    first.limits,
+    wanted_timing,
+  ) else fail journeys.no_way_back()
   trip = Trip {
     route: planned,
     limits: first.limits,

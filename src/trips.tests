@@ -767,7 +767,7 @@ test "a way back that can't keep max_minutes is refused, though a quicker way wo
   })
 }
 
-test "the way back from a route that doubles back does so too" {
+test "the way back from a route that doubles back leaves out the dead end" {
   with_server(() => {
     ann = add_account("ann", :traveler)
     limits = `"max_slope_percent": 15, "max_curb_mm": 40, "min_width_mm": 800`
@@ -778,7 +778,7 @@ test "the way back from a route that doubles back does so too" {
     expect links_of(first, "route.") == [1, 1, 3]
 
     home = save_return(ann, first, "15:00")
-    expect links_of(home, "route.") == [3, 1, 1] and home.text_at("status") == "on_track"
+    expect links_of(home, "route.") == [3] and home.text_at("status") == "on_track"
     expect ann.get(path).body == first.body
   })
 }

@@ -1,44 +1,46 @@
-// Plans a return by the links of an earlier route.
+// Plans a return by the links of the way out.
 part proofs/way_back
 
 import ./minutes { Minute }
-import ./network { Limits, Link }
+import ./network { Limits }
 import ./passage { Passage }
 import ./planner { Journey }
 import ./route { Leg, Route }
 import ./timing { Timing }
-import ./trip
+import ./way_out { Step, WayOut }
 
-// Whether `way` takes just the links of `out`, in reverse order and each in the other direction.
-pub spec fn retraces(way: Route, out: Route) -> Bool {
-  way.origin == out.destination()
-    and way.destination() == out.origin
-    and way.legs.size == out.legs.size
-    and every i, leg in way.legs {
-      came_by = out.legs[out.legs.size - 1 - i]
-      leg.link_id == came_by.link_id
-        and leg.from_place == came_by.to_place
-        and leg.to_place == came_by.from_place
-    }
+spec fn undoes_first_visit(leg: Leg, out: WayOut) -> Bool {
+  out.first_came_by(Step {
+    link_id: leg.link_id,
+    from_place: leg.to_place,
+    to_place: leg.from_place,
+  })
+}
+
+// Whether `way` leads home, and leaves each place by the link by which `out` first reached it.
+pub spec fn retraces(way: Route, out: WayOut) -> Bool {
+  way.origin == out.end()
+    and way.destination() == out.home
+    and every leg in way.legs { undoes_first_visit(leg, out) }
 }
 
 // Whether it's also a route that a new request could be given, so that it's safe and keeps `times`.
 pub spec fn is_way_back(
   way: Route,
-  out: Route,
+  out: WayOut,
   passages: [Passage],
   departure: Minute,
   limits: Limits,
   times: Timing?,
 ) -> Bool {
-  journey = Journey { origin: out.destination(), destination: out.origin, departure, limits }
+  journey = Journey { origin: out.end(), destination: out.home, departure, limits }
   retraces(way, out) and timing.answers(way, journey, times, passages)
 }
 
-// Returns the best route that takes the links of `out` in reverse order. Its times are chosen as
-// any new route's are, on a network that has no other way.
+// Returns the best route that retraces `out`. The links by which that first reached each place form
+// a tree, so a search among just those has only one way home, and only has to choose its times.
 pub fn find_route(
-  out: Route,
+  out: WayOut,
   passages: [Passage],
   departure: Minute,
   limits: Limits,
@@ -46,10 +48,16 @@ pub fn find_route(
 ) -> Route? {
   claim if result is some(way) { is_way_back(way, out, passages, departure, limits, times) }
 
+  // Nobody is left short of home, sent down a street that they don't know, or led in a circle.
+  claim if result is some(way) {
+    way.destination() == out.home and way.visits_no_place_twice() and every leg in way.legs {
+      any step in out.steps { step.link_id == leg.link_id }
+    }
+  }
+
   // It's found whenever there's one, and no other has better times.
   claim every other: Route {
-    if trip.has_each_link_once(passages)
-        and is_way_back(other, out, passages, departure, limits, times) {
+    if is_way_back(other, out, passages, departure, limits, times) {
       result is some(way)
         and if times is some(wanted) {
           wanted.prefers(way, other)
@@ -59,58 +67,16 @@ pub fn find_route(
     }
   }
 
-  line = try laid_in_line(out, passages)
-  journey = Journey { origin: line.size, destination: 0, departure, limits }
-  prove every other: Route {
-    if trip.has_each_link_once(passages)
-        and is_way_back(other, out, passages, departure, limits, times) {
-      any along: Route {
-        timing.answers(along, journey, times, line)
-          and along.departure == other.departure
-          and along.arrival() == other.arrival()
-      }
-    }
-  } by {
-    way_back_is_on_line(other, out, line, passages, limits)
-  }
-
-  found = try timing.new_route(line, journey, times)
-  proof goes_down_the_line(found, line, limits, found.legs.size)
-  at_real_places(found, out)
+  familiar = passages.filter(passage => is_link_of_first_visit(passage, out))
+  journey = Journey { origin: out.end(), destination: out.home, departure, limits }
+  found = try timing.new_route(familiar, journey, times)
+  proof leads_back(found, out, 0)
+  found
 }
 
-// Returns the links of `out` as they are now, with each place replaced by the number of legs that
-// lead up to it. So if `out` passes a place twice, a search can't take that as a shortcut. Returns
-// none if a link no longer joins its leg's places.
-fn laid_in_line(out: Route, passages: [Passage]) -> List<Passage>? {
-  claim if result is some(line) { is_line_of(line, out, passages) }
-  claim if result is none and trip.has_each_link_once(passages) {
-    any leg in out.legs {
-      every passage in passages { not joins(passage, leg) }
-    }
-  }
-
-  var line = List<Passage>()
-  for at, leg in out.legs {
-    invariant line.size == at
-
-    used = try passages.first_where(each => each.link_id == leg.link_id)
-    if used.link.other_end(leg.to_place) != leg.from_place { return none }
-    line.push(Passage { ..used, link: Link { ..used.link, from_place: at, to_place: at + 1 } })
-  }
-
-  line
-}
-
-fn at_real_places(found: Route, out: Route) -> Route {
-  proved require counts_down(found, out.legs.size)
-  proved require every leg in found.legs { leg.link_id == out.legs[leg.to_place].link_id }
-  claim retraces(result, out) and has_times_of(result, found)
-
-  legs = found.legs.map(leg => {
-    came_by = out.legs[leg.to_place]
-    Leg { ..leg, from_place: came_by.to_place, to_place: came_by.from_place }
-  })
-
-  Route { origin: out.destination(), departure: found.departure, legs }
+// A link that has since been moved to other places doesn't count.
+fn is_link_of_first_visit(passage: Passage, out: WayOut) -> Bool {
+  (link_id, one, other) = (passage.link_id, passage.link.from_place, passage.link.to_place)
+  out.is_first_visit(Step { link_id, from_place: one, to_place: other })
+    or out.is_first_visit(Step { link_id, from_place: other, to_place: one })
 }

@@ -2,16 +2,14 @@ import ./hours { Weekday }
 import ./small_networks { Sketch, limits, nine, nine_on, open_daily, ramp }
 import ./timing { MaxMinutes }
 
-// A route from `origin` that was made long ago. Each step is a link and the place that it led to.
-fn came(origin: Int, steps: [(Int, Int)]) -> Route {
-  var legs = List<Leg>()
-  for at, (link_id, to_place) in steps {
-    from_place = legs.last()?.to_place else origin
-    (start, end) = (10 * at, 10 * at + 1)
-    legs.push(Leg { link_id, link_name: "Old name", from_place, to_place, start, end })
+// Each move is a link and the place that it led to.
+fn came(home: Int, moves: [(Int, Int)]) -> WayOut {
+  var out = WayOut { home }
+  for (link_id, to_place) in moves {
+    out.steps.push(Step { link_id, from_place: out.end(), to_place })
   }
 
-  Route { origin, departure: 0, legs }
+  out
 }
 
 fn within_minutes(max_minutes: MaxMinutes?) -> Timing? {
@@ -19,17 +17,19 @@ fn within_minutes(max_minutes: MaxMinutes?) -> Timing? {
 }
 
 // Each leg's link, and how long after nine it starts.
-fn outline(out: Route, passages: [Passage], max_minutes: MaxMinutes? = none) -> List<(Int, Int)>? {
+fn outline(out: WayOut, passages: [Passage], max_minutes: MaxMinutes? = none) -> List<(Int, Int)>? {
   found = try find_route(out, passages, nine, limits, within_minutes(max_minutes))
   found.legs.map(leg => (leg.link_id, leg.start - nine))
 }
 
-fn from_one_to_three() -> Route { came(1, [(1, 2), (2, 3)]) }
+fn from_one_to_three() -> WayOut { came(1, [(1, 2), (2, 3)]) }
 
-test "a way back takes no shortcut, even where the way out doubled back" {
+test "a way back takes no shortcut, but leaves out dead ends and loops" {
   passages = [ramp(1, 1, 2, 4), ramp(2, 2, 3, 3), ramp(3, 1, 3, 1)]
   expect outline(from_one_to_three(), passages) == [(2, 0), (1, 3)]
-  expect outline(came(1, [(1, 2), (1, 1), (3, 3)]), passages) == [(3, 0), (1, 1), (1, 5)]
+  expect outline(came(1, [(1, 2), (1, 1), (3, 3)]), passages) == [(3, 0)]
+  expect outline(came(1, [(1, 2), (2, 3), (3, 1), (3, 3)]), passages) == [(2, 0), (1, 3)]
+  expect outline(came(1, [(1, 2), (2, 3), (3, 1)]), passages) == []
 }
 
 test "there's no way back by a link that has been removed or moved" {
@@ -38,6 +38,10 @@ test "there's no way back by a link that has been removed or moved" {
   expect outline(from_one_to_three(), others[..] + [ramp(1, 1, 3, 4)]) is none
   expect outline(from_one_to_three(), others[..] + [ramp(1, 4, 2, 4)]) is none
   expect outline(from_one_to_three(), others[..] + [ramp(1, 2, 1, 4)]) == [(2, 0), (1, 3)]
+}
+
+test "a way back doesn't need the link of a dead end" {
+  expect outline(came(1, [(1, 2), (1, 1), (3, 3)]), [ramp(3, 1, 3, 1)]) == [(3, 0)]
 }
 
 test "a way back waits for a link, or with max_minutes leaves later" {
@@ -52,10 +56,10 @@ test "a way back waits for a link, or with max_minutes leaves later" {
 type Short = Int where 1 <= it <= 40
 
 // When someone who's ready `leaves` minutes after nine would be back, if that's within the day.
-fn model_arrival(out: Route, sketches: [Sketch], today: Weekday, leaves: Int) -> Int? {
+fn model_arrival(link_ids: [Int], sketches: [Sketch], today: Weekday, leaves: Int) -> Int? {
   var clock = leaves
-  for leg in reverse out.legs {
-    link = sketches[leg.link_id]
+  for link_id in link_ids {
+    link = sketches[link_id]
     while clock <= 1440 and not link.can_start(clock, today) { clock += 1 }
     clock += link.length
   }
@@ -63,11 +67,16 @@ fn model_arrival(out: Route, sketches: [Sketch], today: Weekday, leaves: Int) ->
   if clock <= 1440 { clock } else { none }
 }
 
-fn model_times(out: Route, sketches: [Sketch], today: Weekday, max_minutes: Int?) -> (Int, Int)? {
-  most = max_minutes else return (0, try model_arrival(out, sketches, today, 0))
+fn model_times(
+  link_ids: [Int],
+  sketches: [Sketch],
+  today: Weekday,
+  max_minutes: Int?,
+) -> (Int, Int)? {
+  most = max_minutes else return (0, try model_arrival(link_ids, sketches, today, 0))
   var best: (Int, Int)? = none
   for leaves in 0..=1440 {
-    arrives = model_arrival(out, sketches, today, leaves) else break
+    arrives = model_arrival(link_ids, sketches, today, leaves) else break
     if best is some((_, first)) and first < arrives { break }
     if arrives - leaves <= most { best = (leaves, arrives) }
   }
@@ -75,7 +84,7 @@ fn model_times(out: Route, sketches: [Sketch], today: Weekday, max_minutes: Int?
   best
 }
 
-test "the way back from any walk has its links, at the best times" (
+test "the way back from any walk undoes its first visits, at the best times" (
   sketches: List<Sketch>,
   turns: List<u8>,
   today: Weekday,
@@ -84,23 +93,26 @@ test "the way back from any walk has its links, at the best times" (
   zero = nine_on(today)
   passages = List.filled_by(sketches.size, i => sketches[i].passage(i, today))
 
+  // For each place, the links that lead home, each with the place that it's taken from.
+  var ways_home = Map.of_pairs([(0, List<(Int, Int)>())])
   var steps = List<(Int, Int)>(), place = 0
-  for turn in turns.first_items(5) {
+  for turn in turns.first_items(10) {
     exits = passages.filter_map(each => (each.link_id, try each.link.other_end(place)))
     if exits.is_empty() { break }
     step = exits[Int(turn) % exits.size]
     steps.push(step)
+    if not ways_home.has(step.1) { ways_home[step.1] = [step][..] + ways_home[place] }
     place = step.1
   }
 
   out = came(0, steps)
   found = find_route(out, passages, zero, limits, within_minutes(max_minutes))
   expect found.map(way => (way.departure - zero, way.arrival() - zero))
-    == model_times(out, sketches, today, max_minutes)
+    == model_times(ways_home[place].map(step => step.0), sketches, today, max_minutes)
 
   way = found else return
   expect (way.origin, way.destination()) == (place, 0)
-  expect way.legs.map(leg => (leg.link_id, leg.from_place)) == steps.reversed()
+  expect way.legs.map(leg => (leg.link_id, leg.from_place)) == ways_home[place]
   for leg in way.legs {
     link = sketches[leg.link_id]
     expect link.can_start(leg.start - zero, today) and leg.end - leg.start == link.length
