@@ -89,11 +89,19 @@ A saved trip keeps both fields, and the `departs_at` that was asked for.
 - `late_minutes` and `alternative_late_minutes` are the minutes past the deadline, 0 if the route is on time, and null if there's no deadline or no alternative. Lateness alone doesn't make a trip `broken`.
 
 ## The way back
-`POST /trips/:id/return` saves a trip from the end of that trip's saved route back to its start, by the same links in reverse order, even if another way is quicker. The first trip may be `finished`, and isn't changed.
+`POST /trips/:id/return` saves a trip from that trip's destination to home, even if another way is quicker than the one that the traveler came by. The first trip may be `finished`, and isn't changed.
+- *Home* is where the trip's route started when it began, or until then, where it starts.
+- Until the trip has begun, the *way out* is its saved route. After that, a replan keeps the way out as far as it first reaches the new route's start, and adds the new route. The kept links aren't shown, and can't break the trip.
+- The way back leaves each place by the link by which the way out first reached it, so it has no loops or dead ends.
 
 The new trip has the first one's limits, and its `max_minutes` unless the body gives another. It has no deadline, and its times are chosen as any new trip's are. So it waits for a link that's out of use, or with a `max_minutes` may leave later: **its route's own `departs_at` says when to go.** If those links can't get the traveler back, that's 422 `no_route`, and `POST /trips` may still find another way.
 
 From then on it's an ordinary trip. It counts toward the 200, and its alternative or a replan may take any links.
+
+**The service can't know how you really came,** so this has limits:
+- If you went another way and didn't replan, the way back has the saved links, and not the ones that you took.
+- If you replan a trip that has begun from a place that isn't on your way out, its return gets 422 `no_route` until you replan from home. Use `POST /trips` to get back.
+- A trip from before ways out were kept starts with its saved route as the way out. If it had already been replanned on the way, its home is where that route starts.
 
 ## Where a traveler is taken to be
 The service can't know, so it takes them to have kept to the saved route's times, unless a closure *holds* them. A closure that hasn't ended breaks a trip if it overlaps any leg, even one whose minutes have passed. The traveler is then taken to be at the start of the first such leg, and the alternative and a replan leave from there now. That stops once the closure has ended, been deleted or been amended to miss the leg, and at the latest 24 hours after the route's arrival.
@@ -113,7 +121,7 @@ The rules are in src/routing, which does no input or output. They use three term
 - `GET /route` and `POST /trips` plan for the places, times and limits that were asked for, on the network that they read.
 - With neither `arrives_by` nor `max_minutes`, a route is found whenever one is possible, and none arrives sooner.
 - With either, a route is found whenever one fits the table above. It's on time, keeps `max_minutes`, and is the one that the table chooses, ties included.
-- A new route, or one that's planned afresh, never visits a place twice, unless it's the way back from one that did.
+- A new route, or one that's planned afresh, never visits a place twice.
 - Travel and waiting minutes add up exactly to the total, which is the time from departure to arrival. They're the sums of the legs' minutes, and none is negative. The legs that are shown are those that were planned, each with the wait that comes before it.
 - An older all-clear, or a tie, leaves a report in force and `active` until its two hours are up.
 - An opening runs from its `opens` to its `closes`, by Lisbon's clocks. If they show a time twice, the link opens at the later one and closes at the earlier.

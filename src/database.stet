@@ -146,5 +146,7 @@ pub Migrations is db.Schema {
           add column had_begun boolean not null default false
         """,
     ),
+    // It's null for a trip that hadn't begun, and for one that was last replanned before this step.
+    db.step("add_trip_kept_way", "alter table trip add column kept_way jsonb"),
   ]
 }

@@ -65,6 +65,8 @@ data SavedTrip {
   route: Itinerary,
   times: Times?,
   not_before: Moment,
+  home: Int,
+  way_out: List<route.ItineraryLeg>?,
   has_been_out: Bool = false,
 }
 
@@ -189,14 +191,14 @@ fn Run.save_return(edit self, index: Int, start: Soon?, max_minutes: Length?) {
   departs_at = start.map(minutes => this_minute() + 1m * (1 + minutes))
   journey = Journey {
     origin: first.route.to_place,
-    destination: first.route.from_place,
+    destination: first.home,
     departs_at: departs_at else this_minute() + 1m,
     limits: first.limits,
     times: (max_minutes else first.times?.max_minutes).map(most => Times {
       deadline: none,
       max_minutes: most,
     }),
-    only_by: links_home(first.route.legs),
+    only_by: first.way_out.map(walk => links_home(walk)),
   }
 
   body = json.object()
@@ -205,7 +207,11 @@ fn Run.save_return(edit self, index: Int, start: Soon?, max_minutes: Length?) {
     .put("max_minutes", max_minutes)
     .finish()
   reply = @travelers[first.traveler].post("/trips/{first.id}/return", body)
-  @note_saved(first.traveler, journey, reply)
+  if first.way_out is none {
+    expect reply.status() == 422
+  } else {
+    @note_saved(first.traveler, journey, reply)
+  }
 }
 
 fn Run.note_saved(edit self, traveler: Two, journey: Journey, reply: Reply) {
@@ -219,6 +225,8 @@ fn Run.note_saved(edit self, traveler: Two, journey: Journey, reply: Reply) {
       route: way,
       times: journey.times,
       not_before: journey.departs_at,
+      home: way.from_place,
+      way_out: way.legs,
     })
   }
 }
@@ -255,7 +263,19 @@ fn Run.replan_from(edit self, index: Int, place: Int) {
 
 fn SavedTrip.has_begun(self) -> Bool { @has_been_out or @route.departs_at < Clock.now() }
 
-fn SavedTrip.switch_to(edit self, way: Itinerary) { (@has_been_out, @route) = (@has_begun(), way) }
+fn SavedTrip.switch_to(edit self, way: Itinerary) {
+  @has_been_out = @has_begun()
+  if not @has_been_out { @home = way.from_place }
+  @route = way
+  @way_out = if way.from_place == @home {
+    way.legs
+  } else if @way_out is some(walk)
+      and walk.find_where(leg => leg.to_place == way.from_place) is some(at) {
+    walk[..at + 1] + way.legs
+  } else {
+    none
+  }
+}
 
 // Expects `way` to begin with `leg`, and returns the rest of it.
 fn after_first_leg(way: Itinerary, leg: route.ItineraryLeg) -> Itinerary {
@@ -597,4 +617,12 @@ test "a way back waits out a closure, is replanned, and has a way back of its ow
   ]
   wish = each(Wish.by(7), Wish.within(5))
   play([closing][..] + returns, Plan { origin: 0, destination: 2, start: 0, chair: :least, wish })
+}
+
+test "a way back leads home after replans from any two places" {
+  set_time_limit(120s)
+  back = Step.save_return(0, none, none)
+  first = [Step.pause(3), :replan(0), :replan_from(0, each(0..model.place_count)), back]
+  second = [Step.pause(1), :replan_from(0, each(0..model.place_count)), back]
+  play(first[..] + second, Plan { origin: 0, destination: 2, start: 0, chair: :steep })
 }

@@ -98,18 +98,19 @@ pub fn report(traveler: TestClient, link_id: Int) -> Reply {
   traveler.post("/links/{link_id}/reports", `{"note": "A van is parked across the door"}`)
 }
 
-// Saves the journey of `route_to_carmo`, unless it's to another place.
+// Saves the journey of `route_to_carmo`, unless it's given other places.
 pub fn save_trip(
   traveler: TestClient,
   clock: Str,
   name: Str = "To the dentist",
   limits: Str = `"max_slope_percent": 6, "max_curb_mm": 20, "min_width_mm": 800`,
   to_place: Int = carmo,
+  from_place: Int = rossio,
 ) -> Reply {
   traveler.post(
     "/trips",
     """
-      \{"name": {json.quote(name)}, "from_place": {rossio}, "to_place": {to_place},
+      \{"name": {json.quote(name)}, "from_place": {from_place}, "to_place": {to_place},
        "departs_at": "{today(clock)}", {limits}}
       """,
   )

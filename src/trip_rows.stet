@@ -1,4 +1,5 @@
 // How a saved trip is kept in the tables `trip` and `trip_leg`.
+import json
 import sql { Row }
 import server/db { Tx }
 import server/row
@@ -8,6 +9,7 @@ import ./routing/network { Limits }
 import ./routing/route { Leg, Route }
 import ./routing/timing { MaxMinutes, Timing }
 import ./routing/trip { Trip }
+import ./routing/way_out { WayOut }
 
 // This leaves out the trip's owner and its name.
 pub data TripRow is Row {
@@ -19,6 +21,7 @@ pub data TripRow is Row {
   max_minutes: MaxMinutes?,
   not_before: Moment?,
   had_begun: Bool,
+  kept_way: json.AsText<WayOut>?,
 }
 
 pub data LegRow is Row {
@@ -70,32 +73,35 @@ pub fn TripRow.with_legs(self, edit tx: Tx, legs: sql.Rows<LegOfTrip>) -> Trip {
     limits: @limits,
     timing: @max_minutes.map(max_minutes => Timing { deadline, max_minutes }),
     not_before: @not_before.map(moment => minutes.round_down(moment)),
-    had_begun: @had_begun,
+    kept: if @had_begun { @kept_way?.value else WayOut { home: @from_place } } else { none },
   }
 }
 
 // Returns the new trip's id.
 pub fn add(edit tx: Tx, traveler: Traveler, name: Str, trip: Trip) -> Int {
+  require trip.kept is none
+
   Trip { route: planned, limits, .. } = trip
   not_before = trip.not_before.map(minute => minutes.moment(minute))
   id = row.required(tx.execute_one<Int>("""
     insert into {access.own_trips(traveler)}
       (name, from_place, departs_at, max_slope_percent, max_curb_mm, min_width_mm, arrives_by,
-       max_minutes, not_before, had_begun)
+       max_minutes, not_before)
     values ({name}, {planned.origin}, {minutes.moment(planned.departure)},
       {limits.max_slope_percent}, {limits.max_curb_mm}, {limits.min_width_mm}, {trip.arrives_by()},
-      {trip.timing?.max_minutes}, {not_before}, {trip.had_begun})
+      {trip.timing?.max_minutes}, {not_before})
     returning id
     """))
   add_legs(edit tx, traveler, id, planned)
   id
 }
 
-pub fn replace_route(edit tx: Tx, traveler: Traveler, id: Int, planned: Route, has_begun: Bool) {
+pub fn replace_route(edit tx: Tx, traveler: Traveler, id: Int, trip: Trip) {
+  Trip { route: planned, kept, .. } = trip
   tx.must_change("""
     update {access.own_trips(traveler)}
     set from_place = {planned.origin}, departs_at = {minutes.moment(planned.departure)},
-      had_begun = {has_begun}
+      had_begun = {kept is not none}, kept_way = {kept.map(way => json.AsText(way))}
     where id = {id}
     """)
   tx.execute("delete from {access.own_legs(traveler)} where trip_id = {id}")

@@ -20,7 +20,6 @@ import ./routing/route { Itinerary }
 import ./routing/timing { MaxMinutes, Timing }
 import ./routing/trip { Outlook, Trip }
 import ./routing/way_back
-import ./routing/way_out { WayOut }
 import ./trip_rows { TripRow }
 
 pub fn add_routes(edit router: http.Router<Bearer>) {
@@ -155,7 +154,7 @@ fn add_trip(traveler: Traveler, edit tx: Tx, new: NewTrip) -> Saved {
         and new.journey.value.asks_for_timing(saved.timing)
         and saved.not_before
           == (if new.journey.value.departs_at is none { none } else { some(journey.departure) })
-        and not saved.had_begun
+        and saved.kept is none
         and any conditions.passages(_) returned passages {
           timing.answers(saved.route, journey, saved.timing, passages)
             and timing.new_route(passages, journey, saved.timing) == saved.route
@@ -175,7 +174,7 @@ fn add_trip(traveler: Traveler, edit tx: Tx, new: NewTrip) -> Saved {
     limits: journey.limits,
     timing: wanted_timing,
     not_before: new.journey.value.departs_at.map(moment => minutes.round_up(moment)),
-    had_begun: false,
+    kept: none,
   }
 
   replies.saved(trip_rows.add(edit tx, traveler, new.name, trip))
@@ -193,32 +192,21 @@ fn add_return(traveler: Traveler, edit tx: Tx, id: Int, new: NewReturn) -> Saved
         and saved.limits == found.trip.limits
         and saved.timing?.max_minutes == (new.max_minutes else found.trip.timing?.max_minutes)
         and saved.timing?.deadline is none
-        and not saved.had_begun
+        and saved.kept is none
     }
   }
 
-  // Its route is the best safe one by that trip's links, for the departure that was asked for.
+  // Its route is the best safe one by that trip's way out, for the departure that was asked for.
   claim before trip_rows.add(_, _, _, saved) {
     any find(_, _, asked) returned some(found) {
       asked == id and any journeys.checked_departure(given, _) returned departure {
         given == new.departs_at
+          and found.trip.way_out() is some(out)
           and saved.not_before == (if given is none { none } else { some(departure) })
           and any conditions.passages(_) returned passages {
-            way_back.is_way_back(
-              saved.route,
-              WayOut.of(found.trip.route),
-              passages,
-              departure,
-              saved.limits,
-              saved.timing,
-            )
-              and way_back.find_route(
-                WayOut.of(found.trip.route),
-                passages,
-                departure,
-                saved.limits,
-                saved.timing,
-              ) == saved.route
+            way_back.is_way_back(saved.route, out, passages, departure, saved.limits, saved.timing)
+              and way_back.find_route(out, passages, departure, saved.limits, saved.timing)
+                == saved.route
           }
       }
     }
@@ -228,22 +216,18 @@ fn add_return(traveler: Traveler, edit tx: Tx, id: Int, new: NewReturn) -> Saved
   departure = journeys.checked_departure(new.departs_at, conditions.now(edit tx))
   check_quota(edit tx, traveler)
 
+  came_by = first.way_out() else fail journeys.off_the_way_out()
   passages = conditions.passages(edit tx)
   max_minutes = new.max_minutes else first.timing?.max_minutes
   wanted_timing = max_minutes.map(most => Timing { deadline: none, max_minutes: most })
-  planned = way_back.find_route(
-    WayOut.of(first.route),
-    passages,
-    departure,
-    first.limits,
-    wanted_timing,
-  ) else fail journeys.no_way_back()
+  planned = way_back.find_route(came_by, passages, departure, first.limits, wanted_timing)
+    else fail journeys.no_way_back()
   trip = Trip {
     route: planned,
     limits: first.limits,
     timing: wanted_timing,
     not_before: if new.departs_at is none { none } else { some(departure) },
-    had_begun: false,
+    kept: none,
   }
 
   replies.saved(trip_rows.add(edit tx, traveler, new.name, trip))
@@ -275,16 +259,16 @@ fn replan_trip(
 fn replan(edit tx: Tx, traveler: Traveler, id: Int, from_place: Int?) {
   // A trip's route is only replaced by a safe one from the place that was given, or else by its own
   // alternative and the leg that leads up to that.
-  claim before trip_rows.replace_route(_, _, changed, planned, _) {
+  claim before trip_rows.replace_route(_, _, changed, saved) {
     changed == id and any find(_, _, asked) returned some(found) {
       asked == id and any conditions.passages(_) returned passages {
         any conditions.now(_) returned now {
           if from_place is some(place) {
-            found.trip.restarted(place, passages, now) == planned
-              and found.trip.is_restarted_by(planned, place, passages, now)
+            found.trip.restarted(place, passages, now) == saved.route
+              and found.trip.is_restarted_by(saved.route, place, passages, now)
           } else {
             found.trip.replanned(passages, now) is some(alternative)
-              and found.trip.joins(planned, alternative, passages, now)
+              and found.trip.joins(saved.route, alternative, passages, now)
           }
         }
       }
@@ -292,21 +276,24 @@ fn replan(edit tx: Tx, traveler: Traveler, id: Int, from_place: Int?) {
   }
 
   // Nobody is lost track of while they're on a link, unless they say that they're elsewhere.
-  claim before trip_rows.replace_route(_, _, _, planned, _) {
+  claim before trip_rows.replace_route(_, _, _, saved) {
     from_place is not none or any find(_, _, _) returned some(found) {
       any conditions.passages(_) returned passages {
-        any conditions.now(_) returned now { found.trip.is_continued_by(planned, passages, now) }
+        any conditions.now(_) returned now {
+          found.trip.is_continued_by(saved.route, passages, now)
+        }
       }
     }
   }
 
-  // A trip that has begun stays so, and one that hasn't keeps its timing.
-  claim before trip_rows.replace_route(_, _, _, planned, has_begun) {
+  // A trip that has begun stays so and keeps its way out, and one that hasn't keeps its timing.
+  claim before trip_rows.replace_route(_, _, _, saved) {
     any find(_, _, _) returned some(found) {
       any conditions.passages(_) returned passages {
         any conditions.now(_) returned now {
-          has_begun == found.trip.has_begun(now)
-            and found.trip.is_not_let_down_by(planned, passages, now)
+          saved == found.trip.with_route(saved.route, now)
+            and (saved.kept is not none) == found.trip.has_begun(now)
+            and found.trip.is_not_let_down_by(saved.route, passages, now)
         }
       }
     }
@@ -327,7 +314,7 @@ fn replan(edit tx: Tx, traveler: Traveler, id: Int, from_place: Int?) {
   }
 
   planned = best else fail journeys.no_route(is_timed: trip.timing_in_force(now) is not none)
-  trip_rows.replace_route(edit tx, traveler, id, planned, trip.has_begun(now))
+  trip_rows.replace_route(edit tx, traveler, id, trip.with_route(planned, now))
 }
 
 fn delete_trip(traveler: Traveler, edit tx: Tx, id: Int) {

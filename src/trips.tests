@@ -1,7 +1,11 @@
 import json
 import keys
 import tasks
-import server/scenarios { Reply, anonymous, kill, start, wait }
+import server/db { Schema }
+import server/scenarios { Reply, TestClient, anonymous, kill, start, wait }
+import server/test_db
+import ./database
+import ./main as server
 import ./scenes {
   add_account, baixa, broken_by, castle, close, links_of, moderator, report, route_to_carmo,
   santa_justa, save_return, save_timed_trip, save_trip, times_of, today, tomorrow, wait_until,
@@ -585,7 +589,7 @@ test "a way back outlasts the first trip, and a closure breaks it like any other
   })
 }
 
-test "a way back leads to where the saved route starts" {
+test "until a trip has begun, its way back leads to where its saved route starts" {
   with_server(() => {
     ann = add_account("ann", :traveler)
     path = path_of(save_trip(ann, "12:00"))
@@ -800,9 +804,9 @@ test "a way back that races with a replan has the whole of one route or the othe
     ann = add_account("ann", :traveler)
     first = save_trip(ann, "12:00")
     _ = close(moderator(), santa_justa, "11:00", "13:00")
-    replan_at = each(0..3)
+    replanner = each(0..3)
     replies = tasks.map_index(3, i => {
-      if i == replan_at {
+      if i == replanner {
         ann.post("{path_of(first)}/replan", `{"from_place": 5}`)
       } else {
         save_return(ann, first, "15:00")
@@ -810,11 +814,114 @@ test "a way back that races with a replan has the whole of one route or the othe
     })
 
     for i, reply in replies {
-      if i == replan_at { continue }
+      if i == replanner { continue }
       way = (reply.int_at("route.to_place"), links_of(reply, "route."))
       expect way == (1, [2, 1]) or way == (5, [6, 5])
     }
 
-    expect ann.get(path_of(first)).body == replies[replan_at].body
+    expect ann.get(path_of(first)).body == replies[replanner].body
+  })
+}
+
+// ## The way back, after a replan on the way out
+
+// Replans just before `clock`, so that a new route can leave then.
+fn replan_at(clock: Str, traveler: TestClient, first: Reply, from_place: Int? = none) -> Reply {
+  wait_until(today(clock), offset: -5s)
+  traveler.post("{path_of(first)}/replan", json.object().put("from_place", from_place).finish())
+}
+
+// The links of a way back at 15:00, and where and when it ends.
+fn way_home(traveler: TestClient, first: Reply) -> (List<Int>, Int, Text) {
+  home = save_return(traveler, first, "15:00")
+  (links_of(home, "route."), home.int_at("route.to_place"), home.text_at("route.arrives_at"))
+}
+
+test "a way back leads home after a replan in the elevator, and after one from the destination" {
+  with_server(() => {
+    ann = add_account("ann", :traveler)
+    first = save_trip(ann, "12:00")
+    expect links_of(replan_at("12:05", ann, first), "route.") == [2]
+    expect way_home(ann, first) == ([2, 1], 1, today("15:07"))
+    expect links_of(replan_at("12:10", ann, first, 3), "route.").is_empty()
+
+    kill()
+    start([])
+    expect way_home(ann, first) == ([2, 1], 1, today("15:07"))
+  })
+}
+
+test "the links that a replan keeps lead home, but can't break the trip" {
+  with_server(() => {
+    ann = add_account("ann", :traveler)
+    first = save_trip(ann, "12:00")
+    _ = close(moderator(), santa_justa, "11:00", "13:00")
+    expect links_of(replan_at("12:10", ann, first), "route.") == [4, 5, 6]
+    expect way_home(ann, first) == ([6, 5, 4, 1], 1, today("15:21"))
+
+    wait_until(today("12:11"))
+    closure_id = close(moderator(), 1, "11:00", "13:00")
+    expect ann.get(path_of(first)).text_at("status") == "on_track"
+    expect broken_by(closure_id, moderator()).is_empty()
+  })
+}
+
+test "a way back leaves out a dead end, but a replan can go on from one" {
+  with_server(() => {
+    ann = add_account("ann", :traveler)
+    first = save_trip(ann, "12:00", from_place: 5)
+    closure_id = close(moderator(), santa_justa, "12:00", "14:00")
+    expect links_of(replan_at("12:01", ann, first), "route.") == [4, 4, 5, 6]
+    expect way_home(ann, first) == ([6, 5], 5, today("15:13"))
+
+    _ = moderator().delete("/closures/{closure_id}")
+    expect links_of(replan_at("12:04", ann, first, 2), "route.") == [2]
+    expect way_home(ann, first) == ([2, 4], 5, today("15:07"))
+  })
+}
+
+test "after a replan from off the way out, there's no way back until one from home" {
+  with_server(() => {
+    ann = add_account("ann", :traveler)
+    first = save_trip(ann, "12:00")
+    for (clock, place, link_ids) in [("12:10", 6, [7, 2][..]), ("12:20", 2, [2][..])] {
+      expect links_of(replan_at(clock, ann, first, place), "route.") == link_ids
+      refused = save_return(ann, first, "15:00")
+      expect refused.status() == 422 and refused.text_at("code") == "no_route"
+      expect ann.get("/trips").int_at("items.size") == 1
+    }
+
+    expect replan_at("12:30", ann, first, 1).status() == 200
+    expect way_home(ann, first) == ([2, 1], 1, today("15:07"))
+  })
+}
+
+test "a replan before the trip has begun moves its home" {
+  with_server(() => {
+    ann = add_account("ann", :traveler)
+    first = save_trip(ann, "12:00")
+    expect links_of(replan_at("10:00", ann, first, 6), "route.") == [7, 2]
+    expect way_home(ann, first) == ([2, 7], 6, today("15:12"))
+    expect links_of(replan_at("12:10", ann, first), "route.") == [2]
+    expect way_home(ann, first) == ([2, 7], 6, today("15:12"))
+  })
+}
+
+// It was replanned from place 5 once it had begun, when no way out was kept.
+const trip_from_before: Sql = """
+  insert into trip
+    (traveler_id, name, from_place, departs_at, max_slope_percent, max_curb_mm, min_width_mm, had_begun)
+  values (1, 'Out', 5, '2027-03-01T09:00Z', 6, 20, 800, true);
+  insert into trip_leg values
+    (1, 4, 'Rua da Assunção', 5, 2, '2027-03-01T09:00Z', '2027-03-01T09:04Z'),
+    (1, 2, 'Elevador de Santa Justa', 2, 3, '2027-03-01T09:04Z', '2027-03-01T09:07Z')
+  """
+
+test "a trip from before ways out were kept has its route's start as home" {
+  test_db.run(server.main, database.Migrations.steps[..15], inserts: [trip_from_before], () => {
+    first = moderator().get("/trips/1")
+    expect way_home(moderator(), first) == ([2, 4], 5, today("15:07"))
+    expect links_of(replan_at("09:05", moderator(), first), "route.") == [2]
+    expect way_home(moderator(), first) == ([2, 4], 5, today("15:07"))
   })
 }

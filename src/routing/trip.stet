@@ -6,13 +6,17 @@ import ./passage { Cause, Notice, Passage }
 import ./planner { Journey }
 import ./route { Itinerary, Leg, Route }
 import ./timing { Timing }
+import ./way_out { WayOut }
 
 pub data Trip {
   route: Route,
   limits: Limits,
   timing: Timing?,
   not_before: Minute?,  // The departure that was asked for.
-  had_begun: Bool,      // Whether the traveler was already out when this route was saved.
+
+  // What was kept of the way out, if the traveler was already out when this route was saved. It's
+  // only home if the route doesn't start on the way out.
+  kept: WayOut?,
 }
 
 // How long after a trip's planned arrival a closure can still hold its traveler.
@@ -72,14 +76,28 @@ pub fn Trip.is_finished(self, passages: [Passage], now: Moment) -> Bool {
 
 // Whether the trip has a deadline or a limit on its minutes, and the traveler hasn't set off.
 pub spec fn Trip.is_planned_afresh(self, now: Moment) -> Bool {
-  @timing is not none and not @had_begun and now.micros() <= minutes.micros(@route.departure)
+  @timing is not none and @kept is none and now.micros() <= minutes.micros(@route.departure)
 }
 
 // A replan may save a route that leaves in a moment, so its departure alone doesn't tell.
 pub fn Trip.has_begun(self, now: Moment) -> Bool {
-  claim result == (@had_begun or minutes.micros(@route.departure) < now.micros())
+  claim result == (@kept is not none or minutes.micros(@route.departure) < now.micros())
 
-  @had_begun or @route.departure < minutes.round_up(now)
+  @kept is not none or @route.departure < minutes.round_up(now)
+}
+
+pub fn Trip.home(self) -> Int { @kept?.home else @route.origin }
+
+// Returns none if it isn't known how the traveler got to the start of their route.
+pub fn Trip.way_out(self) -> WayOut? {
+  (@kept else WayOut { home: @route.origin }).followed_by(@route)
+}
+
+// Returns the trip as it is once a replan has saved `way`.
+pub fn Trip.with_route(self, way: Route, now: Moment) -> Trip {
+  if not @has_begun(now) { return Trip { ..self, route: way, kept: none } }
+  kept = @way_out()?.as_far_as(way.origin) else WayOut { home: @home() }
+  Trip { ..self, route: way, kept }
 }
 
 // Someone who's already out just wants to arrive, so their deadline and limit no longer steer them.

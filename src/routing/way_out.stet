@@ -1,17 +1,11 @@
 // The links by which a traveler is taken to have come from home, without their times.
+import json { Json }
 import ./route { Route }
 
 pub data Step { link_id: Int, from_place: Int, to_place: Int }
 
 pub data WayOut { home: Int, steps: List<Step> = [] }
-
-pub fn WayOut.of(way: Route) -> WayOut {
-  steps = way.legs.map(leg => {
-    Step { link_id: leg.link_id, from_place: leg.from_place, to_place: leg.to_place }
-  })
-
-  WayOut { home: way.origin, steps }
-}
+pub WayOut is Json
 
 pub fn WayOut.end(self) -> Int { @steps.last()?.to_place else @home }
 
@@ -32,4 +26,21 @@ pub fn WayOut.is_first_visit(self, step: Step) -> Bool {
   claim result == @first_came_by(step)
 
   step.to_place != @home and @steps.first_where(each => each.to_place == step.to_place) == step
+}
+
+// Returns the part up to where it first reaches `place`, or none if it never does.
+pub fn WayOut.as_far_as(self, place: Int) -> WayOut? {
+  if place == @home { return WayOut { home: @home } }
+  at = try @steps.find_where(step => step.to_place == place)
+  WayOut { home: @home, steps: @steps[..at + 1] }
+}
+
+// Returns none if `way` doesn't start where this ends.
+pub fn WayOut.followed_by(self, way: Route) -> WayOut? {
+  if way.origin != @end() { return none }
+  added = way.legs.map(leg => {
+    Step { link_id: leg.link_id, from_place: leg.from_place, to_place: leg.to_place }
+  })
+
+  WayOut { home: @home, steps: @steps + added }
 }
