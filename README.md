@@ -45,6 +45,8 @@ Ann also has to be at the dentist's by 14:00 the next day. She gives that as `ar
 
     curl '127.0.0.1:8080/route?from_place=1&to_place=10&departs_at=2030-01-07T20:45:00Z&max_minutes=60&max_slope_percent=6&max_curb_mm=20&min_width_mm=800'
 
+**If you're stuck, or still at home after your departure, replan with `from_place`.** Otherwise you're taken to have kept to your route, and may be sent on from a place that you never reached.
+
 **If you're a traveler, replace your token first,** by calling `POST /accounts/:id/token` with your own id, which the moderator can tell you. They have seen the one that they gave you, and can read your trips with it until you do. Keep the new one safe: if you lose it, a moderator can issue another, but that deletes your saved trips.
 
 **If you're an operator and a repair overruns, extend its closure** with `PUT /closures/:id`, and keep its `starts_at`. A new closure from now would miss the travelers who are already waiting. You have until 24 hours after its end, and then it's 409 `ended`. The new end has to be in the future, or absent, and the closure counts toward your 1,000 again.
@@ -85,7 +87,7 @@ A new route is never late, so if none fits, that's 422 `no_route`. A deadline th
 
 A saved trip keeps both fields, and the `departs_at` that was asked for.
 - **Until it has begun,** its alternative and any replan are planned afresh by those rules, from its first place or a given `from_place`. So it may leave earlier than planned, but never in the past or before that `departs_at`. If nothing is on time, it gets the least late route that keeps `max_minutes`, up to 24 hours late, and of those that tie, the one that leaves last.
-- **It has begun** once its route's departure has passed, and stays so however it's replanned. It then gets the route that arrives first, as any other trip does, even if that's late or over `max_minutes`.
+- **It has begun** once its route's departure has passed, and stays so unless it's replanned from home, as described below. It then gets the route that arrives first, as any other trip does, even if that's late or over `max_minutes`.
 - `late_minutes` and `alternative_late_minutes` are the minutes past the deadline, 0 if the route is on time, and null if there's no deadline or no alternative. Lateness alone doesn't make a trip `broken`.
 
 ## The way back
@@ -109,6 +111,11 @@ The service can't know, so it takes them to have kept to the saved route's times
 **Only closures hold a traveler.** If a report, opening hours or an edit of a link stopped them, the trip is `on_track` or `finished` again once that leg's minutes have passed.
 
 A traveler can always correct this, even on a `finished` trip, by replanning with a body such as `{"from_place": 2}`. The route becomes the best one from there, with the trip's destination and limits. It leaves now, or at the saved route's departure if that's later, with no leg kept in front, unless the trip is planned afresh as above. From the destination itself it's empty. An unknown place or field gets 400, no route gets 422, and neither changes the trip.
+
+**A replan whose `from_place` is home treats the trip as not begun.** So with a deadline or a `max_minutes` it's planned afresh, and it begins when its new route's departure passes. This has limits:
+- You have to say so. Until you do, the alternative and a plain replan take you to be out, and ignore `max_minutes`.
+- If no route keeps `max_minutes`, or all are over 24 hours late, that's 422, even if a longer or later one exists.
+- Home is the trip's own start, wherever you live. For a way back, it's the place that you're returning from. A replan from another place before the new departure makes that place home.
 
 ## What's proved, and what's tested
 The rules are in src/routing, which does no input or output. They use three terms:

@@ -250,22 +250,23 @@ fn Run.replan(edit self, index: Int) {
   }
 
   @expect_best(onward, @rest_of(trip))
-  @trips[index].switch_to(planned)
+  @trips[index].switch_to(planned, trip.has_begun())
 }
 
 fn Run.replan_from(edit self, index: Int, place: Int) {
   trip = @trips[index]
+  is_out = trip.has_begun() and place != trip.home
   body = json.object().put("from_place", place).finish()
   planned = itinerary_at(@travelers[trip.traveler].post("/trips/{trip.id}/replan", body), "route")
-  @expect_best(planned, trip.journey_from(place))
-  @trips[index].switch_to(planned else return)
+  @expect_best(planned, trip.journey_from(place, is_out))
+  @trips[index].switch_to(planned else return, is_out)
 }
 
 fn SavedTrip.has_begun(self) -> Bool { @has_been_out or @route.departs_at < Clock.now() }
 
-fn SavedTrip.switch_to(edit self, way: Itinerary) {
-  @has_been_out = @has_begun()
-  if not @has_been_out { @home = way.from_place }
+fn SavedTrip.switch_to(edit self, way: Itinerary, is_out: Bool) {
+  @has_been_out = is_out
+  if not is_out { @home = way.from_place }
   @route = way
   @way_out = if way.from_place == @home {
     way.legs
@@ -448,12 +449,8 @@ fn Run.is_over(self, trip: SavedTrip) -> Bool {
   trip.route.arrives_at <= Clock.now() and @held_at(trip) is none
 }
 
-fn SavedTrip.journey_from(self, origin: Int) -> Journey {
-  times = if @has_begun() {
-    none
-  } else {
-    @times.map(asked => Times { ..asked, may_be_late: true })
-  }
+fn SavedTrip.journey_from(self, origin: Int, is_out: Bool) -> Journey {
+  times = if is_out { none } else { @times.map(asked => Times { ..asked, may_be_late: true }) }
 
   soonest = if times is none { @route.departs_at } else { @not_before }
   departs_at = max(soonest, this_minute() + 1m)
@@ -462,9 +459,9 @@ fn SavedTrip.journey_from(self, origin: Int) -> Journey {
 
 // The journey that's left for a traveler who has kept to the plan, as far as closures let them.
 fn Run.rest_of(self, trip: SavedTrip) -> Journey {
-  if @held_at(trip) is some(place) { return trip.journey_from(place) }
+  if @held_at(trip) is some(place) { return trip.journey_from(place, is_out: true) }
 
-  var rest = trip.journey_from(trip.route.from_place)
+  var rest = trip.journey_from(trip.route.from_place, trip.has_begun())
   for leg in trip.route.legs {
     if leg.starts_at < Clock.now() and (leg.ends_at <= Clock.now() or @allows(leg, trip.limits)) {
       (rest.origin, rest.departs_at) = (leg.to_place, max(rest.departs_at, leg.ends_at))

@@ -286,15 +286,25 @@ fn replan(edit tx: Tx, traveler: Traveler, id: Int, from_place: Int?) {
     }
   }
 
-  // A trip that has begun stays so and keeps its way out, and one that hasn't keeps its timing.
+  // A trip that has begun stays so and keeps its way out, unless the traveler says that they're at
+  // home. One that hasn't keeps its timing.
   claim before trip_rows.replace_route(_, _, _, saved) {
     any find(_, _, _) returned some(found) {
       any conditions.passages(_) returned passages {
         any conditions.now(_) returned now {
-          saved == found.trip.with_route(saved.route, now)
-            and (saved.kept is not none) == found.trip.has_begun(now)
-            and found.trip.is_not_let_down_by(saved.route, passages, now)
+          saved == found.trip.with_route(saved.route, from_place, now)
+            and (saved.kept is not none) == found.trip.has_begun(from_place, now)
+            and found.trip.is_not_let_down_by(saved.route, from_place, passages, now)
         }
+      }
+    }
+  }
+
+  // Someone who says that they're at home is never sent out for longer than they can manage.
+  claim before trip_rows.replace_route(_, _, _, saved) {
+    any find(_, _, _) returned some(found) {
+      if from_place == found.trip.home() and found.trip.timing is some(wanted) {
+        saved.route.arrival() - saved.route.departure <= wanted.max_minutes
       }
     }
   }
@@ -313,8 +323,9 @@ fn replan(edit tx: Tx, traveler: Traveler, id: Int, from_place: Int?) {
     trip.switched(passages, now)
   }
 
-  planned = best else fail journeys.no_route(is_timed: trip.timing_in_force(now) is not none)
-  trip_rows.replace_route(edit tx, traveler, id, trip.with_route(planned, now))
+  planned =
+    best else fail journeys.no_route(is_timed: trip.timing_in_force(from_place, now) is not none)
+  trip_rows.replace_route(edit tx, traveler, id, trip.with_route(planned, from_place, now))
 }
 
 fn delete_trip(traveler: Traveler, edit tx: Tx, id: Int) {

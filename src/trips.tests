@@ -925,3 +925,84 @@ test "a trip from before ways out were kept has its route's start as home" {
     expect way_home(moderator(), first) == ([2, 4], 5, today("15:07"))
   })
 }
+
+// ## Still at home
+
+// Its alternative leaves at 07:47 the next day, until its own departure has passed.
+fn broken_evening_trip(traveler: TestClient) -> Reply {
+  saved =
+    save_timed_trip(traveler, `"departs_at": "2027-03-01T19:58:00Z", "max_minutes": 60`, castle)
+  _ = close(moderator(), 12, "19:00", "21:00")
+  saved
+}
+
+test "a replan from home keeps max_minutes, and the trip begins at its new departure" {
+  with_server(() => {
+    ann = add_account("ann", :traveler)
+    saved = broken_evening_trip(ann)
+
+    // Home is still home after a replan from another place, on the way out or off it.
+    if each(true, false) {
+      expect replan_at("20:05", ann, saved, each(2, 6)).status() == 200
+    }
+
+    morning = replan_at("20:10", ann, saved, 1)
+    expect times_of(morning, "route.") == (tomorrow("07:47"), tomorrow("08:09"))
+    expect morning.int_at("route.wait_minutes") == 0
+    expect replan_at("20:15", ann, saved).body == morning.body
+
+    wait_until(tomorrow("07:47"))
+    _ = report(ann, 12)
+    expect ann.get(path_of(saved)).int_at("alternative.from_place") == 2
+    expect ann.get(path_of(saved)).int_at("alternative.total_minutes") == 120
+  })
+}
+
+test "a replan from another place goes on at once, even if the route now starts there" {
+  with_server(() => {
+    ann = add_account("ann", :traveler)
+    saved = broken_evening_trip(ann)
+    for (clock, wait_minutes) in [("20:10", 695), ("20:11", 694)] {
+      onward = replan_at(clock, ann, saved, 2)
+      expect times_of(onward, "route.") == (today(clock), tomorrow("08:03"))
+      expect onward.int_at("route.wait_minutes") == wait_minutes
+    }
+  })
+}
+
+test "a replan from home is the least late, if it can't be on time" {
+  with_server(() => {
+    ann = add_account("ann", :traveler)
+    late = replan_at("13:55", ann, save_timed_trip(ann, by_two), 1)
+    expect late.text_at("route.departs_at") == today("13:55") and late.int_at("late_minutes") == 2
+  })
+}
+
+test "a replan from home that can't keep max_minutes changes nothing" {
+  with_server(() => {
+    ann = add_account("ann", :traveler)
+    saved = save_timed_trip(ann, "{by_two}, \"max_minutes\": 20")
+    _ = close(moderator(), santa_justa, "13:00", none)
+    wait_until(today("13:54"))
+    before = ann.get(path_of(saved))
+    expect links_of(before, "alternative.") == [4, 5, 6]
+
+    refused = replan_at("13:55", ann, saved, 1)
+    expect refused.status() == 422 and refused.text_at("code") == "no_route"
+    expect ann.get(path_of(saved)).body == before.body
+  })
+}
+
+test "a plain replan whose route starts at home mends the way out, but the trip stays begun" {
+  with_server(() => {
+    ann = add_account("ann", :traveler)
+    limits = `"max_slope_percent": 6, "max_curb_mm": 20, "min_width_mm": 800, "max_minutes": 5`
+    first = save_trip(ann, "12:00", limits: limits, from_place: 2)
+    expect links_of(replan_at("12:10", ann, first, 6), "route.") == [7, 2]
+    expect save_return(ann, first, "15:00").status() == 422
+
+    _ = close(moderator(), santa_justa, "12:15", "12:30")
+    expect times_of(replan_at("12:20", ann, first), "route.") == (today("12:20"), today("12:33"))
+    expect way_home(ann, first) == ([2], 2, today("15:03"))
+  })
+}

@@ -74,15 +74,19 @@ pub fn Trip.is_finished(self, passages: [Passage], now: Moment) -> Bool {
   @route.arrival() <= minutes.round_down(now) and @held_leg(passages, now) is none
 }
 
-// Whether the trip has a deadline or a limit on its minutes, and the traveler hasn't set off.
-pub spec fn Trip.is_planned_afresh(self, now: Moment) -> Bool {
-  @timing is not none and @kept is none and now.micros() <= minutes.micros(@route.departure)
+// Whether the trip has a deadline or a limit on its minutes, and the traveler hasn't set off. Here
+// and below, `said` is where they say that they are, if they do.
+pub spec fn Trip.is_planned_afresh(self, said: Int?, now: Moment) -> Bool {
+  @timing is not none
+    and (said == @home() or (@kept is none and now.micros() <= minutes.micros(@route.departure)))
 }
 
 // A replan may save a route that leaves in a moment, so its departure alone doesn't tell.
-pub fn Trip.has_begun(self, now: Moment) -> Bool {
-  claim result == (@kept is not none or minutes.micros(@route.departure) < now.micros())
+pub fn Trip.has_begun(self, said: Int?, now: Moment) -> Bool {
+  claim result
+    == (said != @home() and (@kept is not none or minutes.micros(@route.departure) < now.micros()))
 
+  if said == @home() { return false }
   @kept is not none or @route.departure < minutes.round_up(now)
 }
 
@@ -94,17 +98,17 @@ pub fn Trip.way_out(self) -> WayOut? {
 }
 
 // Returns the trip as it is once a replan has saved `way`.
-pub fn Trip.with_route(self, way: Route, now: Moment) -> Trip {
-  if not @has_begun(now) { return Trip { ..self, route: way, kept: none } }
+pub fn Trip.with_route(self, way: Route, said: Int?, now: Moment) -> Trip {
+  if not @has_begun(said, now) { return Trip { ..self, route: way, kept: none } }
   kept = @way_out()?.as_far_as(way.origin) else WayOut { home: @home() }
   Trip { ..self, route: way, kept }
 }
 
 // Someone who's already out just wants to arrive, so their deadline and limit no longer steer them.
-pub fn Trip.timing_in_force(self, now: Moment) -> Timing? {
-  claim result == if @is_planned_afresh(now) { @timing } else { none }
+pub fn Trip.timing_in_force(self, said: Int?, now: Moment) -> Timing? {
+  claim result == if @is_planned_afresh(said, now) { @timing } else { none }
 
-  if @has_begun(now) { none } else { @timing }
+  if @has_begun(said, now) { none } else { @timing }
 }
 
 pub fn Trip.arrives_by(self) -> Moment? { minutes.moment(try @timing?.deadline) }
@@ -284,8 +288,14 @@ spec fn Trip.could_take(self, way: Route, passages: [Passage], now: Moment) -> B
 }
 
 // Someone who hasn't set off is never kept out too long, or made late when they needn't be.
-pub spec fn Trip.is_not_let_down_by(self, way: Route, passages: [Passage], now: Moment) -> Bool {
-  if not @is_planned_afresh(now) { return true }
+pub spec fn Trip.is_not_let_down_by(
+  self,
+  way: Route,
+  said: Int?,
+  passages: [Passage],
+  now: Moment,
+) -> Bool {
+  if not @is_planned_afresh(said, now) { return true }
   @could_take(way, passages, now) and every other: Route {
     if @timing?.deadline is some(due)
         and other.origin == way.origin
@@ -300,9 +310,9 @@ pub spec fn Trip.is_not_let_down_by(self, way: Route, passages: [Passage], now: 
 // Returns the best route for the rest of the trip, within the same limits.
 pub fn Trip.replanned(self, passages: [Passage], now: Moment) -> Route? {
   claim if result is some(found) { @is_finished_by(found, passages) }
-  claim if result is some(found) { @is_not_let_down_by(found, passages, now) }
+  claim if result is some(found) { @is_not_let_down_by(found, none, passages, now) }
 
-  spec is_afresh = @is_planned_afresh(now)
+  spec is_afresh = @is_planned_afresh(none, now)
   claim if is_afresh { @is_offered_afresh(result, @route.origin, passages, now) }
   claim if not is_afresh and result is some(found) and has_each_link_once(passages) {
     @resumes_at(passages, now, found.origin, found.departure)
@@ -329,7 +339,7 @@ pub fn Trip.replanned(self, passages: [Passage], now: Moment) -> Route? {
     found.origin == @route.origin and (is_afresh or found.departure == @route.departure)
   }
 
-  if @timing_in_force(now) is some(wanted) {
+  if @timing_in_force(none, now) is some(wanted) {
     return wanted.best_or_least_late(passages, @journey_afresh(@route.origin, now))
   }
 
@@ -347,24 +357,24 @@ pub spec fn Trip.is_restarted_by(
   now: Moment,
 ) -> Bool {
   way.origin == place
-    and (@is_planned_afresh(now) or @can_first_leave_at(way.departure, now))
+    and (@is_planned_afresh(place, now) or @can_first_leave_at(way.departure, now))
     and @is_finished_by(way, passages)
 }
 
 // Returns the best route for a traveler who says that they're at `place`.
 pub fn Trip.restarted(self, place: Int, passages: [Passage], now: Moment) -> Route? {
   claim if result is some(found) { @is_restarted_by(found, place, passages, now) }
-  claim if result is some(found) { @is_not_let_down_by(found, passages, now) }
-  claim if @is_planned_afresh(now) { @is_offered_afresh(result, place, passages, now) }
+  claim if result is some(found) { @is_not_let_down_by(found, place, passages, now) }
+  claim if @is_planned_afresh(place, now) { @is_offered_afresh(result, place, passages, now) }
 
   // It's found whenever there's one, and none arrives sooner.
   claim every other: Route {
-    if not @is_planned_afresh(now) and @is_restarted_by(other, place, passages, now) {
+    if not @is_planned_afresh(place, now) and @is_restarted_by(other, place, passages, now) {
       result is some(found) and found.arrival() <= other.arrival()
     }
   }
 
-  if @timing_in_force(now) is some(wanted) {
+  if @timing_in_force(place, now) is some(wanted) {
     return wanted.best_or_least_late(passages, @journey_afresh(place, now))
   }
 
@@ -406,7 +416,7 @@ pub spec fn Trip.joins(
 // Returns the route to save for a traveler who takes the alternative.
 pub fn Trip.switched(self, passages: [Passage], now: Moment) -> Route? {
   claim if result is some(way) { @is_continued_by(way, passages, now) }
-  claim if result is some(way) { @is_not_let_down_by(way, passages, now) }
+  claim if result is some(way) { @is_not_let_down_by(way, none, passages, now) }
   claim if @replanned(passages, now) is some(found) {
     result is some(way) and @joins(way, found, passages, now)
   } else {
