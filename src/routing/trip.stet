@@ -94,11 +94,32 @@ pub fn Trip.home(self) -> Int { @kept?.home else @route.origin }
 
 // Returns none if it isn't known how the traveler got to the start of their route.
 pub fn Trip.way_out(self) -> WayOut? {
+  claim if result is some(out) { out.home == @home() and out.end() == @route.destination() }
+  claim if @kept is none {
+    result is some(out) and out.home == @route.origin and out.consists_of([], @route)
+  }
+
   (@kept else WayOut { home: @route.origin }).followed_by(@route)
 }
 
 // Returns the trip as it is once a replan has saved `way`.
 pub fn Trip.with_route(self, way: Route, said: Int?, now: Moment) -> Trip {
+  claim result.route == way
+  claim result.home() == if @has_begun(said, now) { @home() } else { way.origin }
+
+  // The way out is kept as far as it first reaches the new route, and is lost if it never does.
+  claim if result.way_out() returns after {
+    if way.origin == result.home() {
+      after is some(out) and out.consists_of([], way)
+    } else if @way_out() is some(before) and before.steps.any(step => step.to_place == way.origin) {
+      after is some(out) and any at in 0..before.steps.size {
+        before.first_reaches(way.origin, at) and out.consists_of(before.steps[..at + 1], way)
+      }
+    } else {
+      after is none
+    }
+  }
+
   if not @has_begun(said, now) { return Trip { ..self, route: way, kept: none } }
   kept = @way_out()?.as_far_as(way.origin) else WayOut { home: @home() }
   Trip { ..self, route: way, kept }

@@ -35,6 +35,16 @@ pub fn WayOut.as_far_as(self, place: Int) -> WayOut? {
   WayOut { home: @home, steps: @steps[..at + 1] }
 }
 
+// Whether it's just the steps `earlier`, and then the legs of `way`.
+pub spec fn WayOut.consists_of(self, earlier: [Step], way: Route) -> Bool {
+  @steps.size == earlier.size + way.legs.size
+    and (every i, step in earlier { @steps[i] == step })
+    and every i, leg in way.legs {
+      step = @steps[earlier.size + i]
+      (step.link_id, step.from_place, step.to_place) == (leg.link_id, leg.from_place, leg.to_place)
+    }
+}
+
 // Returns none if `way` doesn't start where this ends.
 pub fn WayOut.followed_by(self, way: Route) -> WayOut? {
   if way.origin != @end() { return none }
