@@ -91,6 +91,21 @@ def check_ways_back(timed_trip):
         timed(f"no way back, {label}", lambda: call("POST", f"/trips/{trip_id}/return", body, 422))
 
 
+def check_kept_ways(trips):
+    """Has a page of travelers replan from their last link, so that each trip keeps all the others."""
+    run_sql("update trip set had_begun = true; delete from closure where link_id = 1")
+    for trip_id in trips:
+        check_itinerary(call("POST", f"/trips/{trip_id}/replan", {"from_place": CHAIN})["route"], 1, 1)
+    timed("GET /trips, with kept links", lambda: call("GET", "/trips"))
+
+    path, body = f"/trips/{trips[0]}", {"name": "Home", "max_minutes": CHAIN}
+    home = timed("save a way back by kept links", lambda: call("POST", f"{path}/return", body, 201))
+    assert [leg["link_id"] for leg in home["route"]["legs"]] == list(range(CHAIN, 0, -1))
+
+    afresh = timed("replan from home", lambda: call("POST", f"{path}/replan", {"from_place": 1}))
+    check_itinerary(afresh["route"], CHAIN, CHAIN)
+
+
 def main():
     load_network()
     check_routes()
@@ -104,6 +119,7 @@ def main():
     check_broken_trips("a day late", trips, last_links, 2879, 1440)
     check_broken_trips("no route", trips, last_links, 2880, None)
     check_ways_back(trips[0])
+    check_kept_ways(trips)
 
 
 run(main)
