@@ -49,7 +49,7 @@ None.
 - Only `GET /route` refuses an unknown field in its query. Other routes ignore one.
 - A replan with no body, `{}` or a null `from_place` is a plain one, which gets 409 on a `finished` trip.
 - A plain replan keeps the link that the traveler is on, unless that's the broken one or they're held, so it can still break the trip. The saved route then starts with that link, which isn't counted in the 24 hours, and may lead back through the place where that link began.
-- A way back keeps rules 1, 2 and 11 like any other route. So it goes by the links as they are now, and waits for one that's closed, shut or reported. With a `max_minutes`, it may leave later than its `departs_at`. If that doesn't get the traveler back, or a link has been removed, moved to other places or made too hard for them, that's 422 `no_route`, even if there's another way.
+- A way back keeps rules 1, 2 and 11 like any other route. So it goes by the links as they are now, and waits for one that's closed, shut or reported. With a `max_minutes`, it may leave later than its `departs_at`. If that doesn't get the traveler back, or a link that it needs has been removed, moved to other places or made too hard for them, that's 422 `no_route`, even if there's another way.
 - The way out is made of saved routes alone, even if one was `broken` and the traveler went another way. A replan from a place that's still ahead on it keeps the links up to there.
 - Once a replan has left the way out, any later one whose route starts at home begins it again, even a plain one. Coming back to another place on it doesn't.
 - A way back may leave before the first trip arrives, or has left. It hasn't begun, even if the first trip has.

@@ -67,7 +67,7 @@ A moderator may do all that an operator may, and an operator all that a traveler
 | Traveler | `GET /trips`, `GET` or `DELETE /trips/:id` | Each has its `route`, a `status` (`on_track`, `broken` or `finished`), its `problems` and an `alternative`, and its `arrives_by`, `max_minutes`, `late_minutes` and `alternative_late_minutes` |
 | Traveler | `POST /trips/:id/replan` | Replaces the route with the best one now, after any link that the traveler is partway along. A body with `from_place` says where they really are |
 | Traveler | `GET /closures/:id/broken-trips` | Their own broken trips, with alternatives. The closure's operator and moderators get everyone's, without names, deadlines or lateness |
-| Operator | `POST /links/:id/closures`, `PUT` or `DELETE /closures/:id` | `starts_at`, `reason`, and `ends_at` unless it's until further notice |
+| Operator | `POST /links/:id/closures`, `PUT` or `DELETE /closures/:id` | `starts_at`, `reason`, and `ends_at` unless it's until further notice. A closure can be amended until 24 hours after its end |
 | Operator | `POST /links/:id/all-clears` | `checked_at`. Gives the reports that still stand |
 | Moderator | `POST /places`, `PUT` or `DELETE /places/:id` | `name` |
 | Moderator | `POST /links`, `PUT` or `DELETE /links/:id` | `name`, `kind` (`sidewalk`, `ramp` or `elevator`), `from_place`, `to_place`, `minutes`, `slope_percent`, `curb_mm`, `width_mm` and `hours` |
@@ -121,7 +121,7 @@ A traveler can always correct this, even on a `finished` trip, by replanning wit
 The rules are in src/routing, which does no input or output. They use three terms:
 - A leg is *safe* if all of this is so. Its link still joins the same places, in the same minutes. It's no steeper, narrower or higher at a curb than the traveler's limits. It's within the link's opening hours, and overlaps no closure. Nor does it overlap the two hours after a report was made or last confirmed, unless there's a strictly newer all-clear.
 - A route is *possible* if its legs are safe and it takes at most 24 hours, waits included. Nothing longer is looked for.
-- A trip is *planned afresh* if it has a deadline or a `max_minutes`, and hasn't begun.
+- A trip is *planned afresh* if it has a deadline or a `max_minutes`, and either hasn't begun or is being replanned with home as `from_place`.
 
 **Proved of routes:**
 - Every leg of a new route or of an alternative is safe.
@@ -141,11 +141,12 @@ The rules are in src/routing, which does no input or output. They use three term
 - `late_minutes` and `alternative_late_minutes` are right for the routes and the deadline that the trip shows.
 - A plain replan saves the trip's own alternative. If the traveler is partway along a safe leg, and isn't held, that leg stays in front of it.
 - A replan with `from_place` saves a safe route from there to the trip's destination, which leaves as described above. Unless it's planned afresh, one is found whenever one is possible, and none arrives sooner.
-- A replan doesn't change whether a trip has begun.
+- A replan with home as `from_place` saves the trip as not begun, with a route that keeps its `max_minutes`. No other replan changes whether it has begun.
+- Once a trip has begun, a replan doesn't move its home. It keeps the way out as far as that first reaches the new route's start, and adds the new route. If that start isn't on it, there's no way out until a route starts at home again. Before it has begun, the way out is just the saved route.
 - A closure's list shows the same alternative that the trip's owner is offered. It adds nothing about their limits, deadline or `max_minutes`, but its two routes can give those away, as NOTES.md describes.
 
 **Proved of a way back:**
-- It has just the links of the first trip's saved route, in reverse order and each in the other direction, and it's safe. That may not be the way that the traveler really came, or lead all the way home, as NOTES.md describes.
+- It leads from the first trip's destination to its home, is safe, and never visits a place twice. It leaves each place by the link by which the way out first reached it. That may not be the way that the traveler really came, as described above.
 - It has that trip's limits, and its `max_minutes` unless another was given. It has no deadline, and hasn't begun.
 - One is found whenever those links can get the traveler back within 24 hours of the departure that they asked for, and within any `max_minutes`. Of those ways, it arrives first, and with a `max_minutes` it leaves last of those that tie.
 
@@ -157,10 +158,12 @@ The rules are in src/routing, which does no input or output. They use three term
 **Checked on every call:** each leg starts where the last one ended, and no earlier. Lisbon's clocks are on UTC or up to two hours ahead, which the search for openings relies on.
 
 **Only tested:**
-- The SQL: reading each link's closures, reports and latest all-clear for the planner, leaving out closures that have ended, and saving and loading trips, with their deadlines and whether they've begun. src/main.tests takes drawn steps on the real server and on a plain model, and compares a route, the reports and the trips after each one.
+- The SQL: reading each link's closures, reports and latest all-clear for the planner, leaving out closures that have ended, and saving and loading trips, with their deadlines, their ways out and whether they've begun. src/main.tests takes drawn steps on the real server and on a plain model, and compares a route, the reports and the trips after each one.
 - That each handler uses the right time, and that a trip's status and a closure's list are worked out from the network that was read.
 - That saving a way back leaves the first trip as it was, since that's a matter of SQL. The model compares every trip after each one, and a test races it with a replan.
 - Which trips are on a closure's list, since SQL picks those out. It's compared with the model and with each trip's own `problems`, and to the microsecond at both ends of a leg.
+- When a closure can be extended, that it then counts toward its operator's quota, and that it holds and lists trips again.
+- That a trip from before ways out were kept has its route's start as home.
 - That an opening falls on the weekdays that it names, and what it does at a time that the clocks skip. Hours are compared with a clock in Lisbon, across both of the year's changes.
 - Reading `from_place` from a replan's body, the name that a leg gives its link, and which cause a problem gives if it isn't a closure.
 - Who may see and change what. src/access.tests also runs the server in two worlds, and compares the replies. Other travelers can't tell whether someone has a trip, and those who run a closure aren't shown a trip's owner, name, limits or deadline. NOTES.md says what ids and routes do give away.
