@@ -14,8 +14,8 @@ pub data Trip {
   timing: Timing?,
   not_before: Minute?,  // The departure that was asked for.
 
-  // What was kept of the way out, if the traveler was already out when this route was saved. It's
-  // only home if the route doesn't start on the way out.
+  // What was kept of the way out, if the traveler was already out when this route was saved. It
+  // ends where the route starts, unless that was off the way out, and then it has no steps.
   kept: WayOut?,
 }
 
