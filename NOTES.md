@@ -4,22 +4,20 @@
 None.
 
 ## Rules that must always hold
+These cover every route that's planned for me: a new one, an alternative, a replan and a way back.
+
 1. My route is never steeper, narrower or higher at a curb than I said I can manage.
 2. My route never has me on a link while it's closed, outside its opening hours, or reported as blocked.
 3. An operator's older all-clear never overrides a newer obstacle report.
 4. My travel and waiting minutes add up exactly to the journey time that I'm told.
-5. If a closure breaks my saved trip, it's listed as broken, with another way if there is one.
+5. If a closure breaks my saved trip, also by being extended, the trip is on its list, with another way if there is one.
 6. While a closure that hasn't ended overlaps a leg of my trip, the trip is `broken`, until a day after I should have arrived.
-7. A route from where I say I am is as safe as any other.
-8. No other traveler can see or change my trips.
-9. A token that someone else issues for my account never shows a trip that I'd already saved.
-10. I'm never offered a late route when one that the rules allow is on time, nor without being told how late it is.
-11. Until I've set off, no route that I'm offered keeps me out longer than my `max_minutes`.
-12. A route that's planned for a deadline or a `max_minutes` is as safe as any other, and its minutes add up.
-13. A way back ends at home, uses only links of my way out, and never visits a place twice.
-14. Saving a way back never changes the trip that it's made from.
-15. When I say that I'm at home, the route that's saved keeps my `max_minutes`.
-16. A closure's list has every trip that it breaks, also once it's extended.
+7. No other traveler can see or change my trips.
+8. A token that someone else issues for my account never shows a trip that I'd already saved.
+9. I'm never offered a late route when one that the rules allow is on time, nor without being told how late it is.
+10. Until I've set off, or when I say that I'm at home, no route that I'm offered or that's saved keeps me out longer than my `max_minutes`.
+11. A way back ends at home, uses only links of my way out, and never visits a place twice.
+12. Saving a way back never changes the trip that it's made from.
 
 ## Other rules
 - A traveler sees only their own trips on a closure's list. The operator who posted it, and moderators, see each broken route and its alternative, but not whose it is, its name or the traveler's limits. That gives away where and when someone will be, and where they may be held. Any operator can post a closure on any link, read its list and delete it, and by backdating it can see routes until a day after their arrival. The two routes also hint at the limits: an operator can narrow them down by trying closures, and a moderator can find one exactly in about ten edits of a link. They hint at a deadline and a `max_minutes` in the same way, though the list shows neither, nor how late a route is. So a traveler has to read that from the trip itself.
@@ -49,7 +47,7 @@ None.
 - Only `GET /route` refuses an unknown field in its query. Other routes ignore one.
 - A replan with no body, `{}` or a null `from_place` is a plain one, which gets 409 on a `finished` trip.
 - A plain replan keeps the link that the traveler is on, unless that's the broken one or they're held, so it can still break the trip. The saved route then starts with that link, which isn't counted in the 24 hours, and may lead back through the place where that link began.
-- A way back keeps rules 1, 2 and 11 like any other route. So it goes by the links as they are now, and waits for one that's closed, shut or reported. With a `max_minutes`, it may leave later than its `departs_at`. If that doesn't get the traveler back, or a link that it needs has been removed, moved to other places or made too hard for them, that's 422 `no_route`, even if there's another way.
+- A way back goes by the links as they are now. If one that it needs has been removed, moved to other places or made too hard for the traveler, that's 422 `no_route`, even if there's another way.
 - The way out is made of saved routes alone, even if one was `broken` and the traveler went another way. A replan from a place that's still ahead on it keeps the links up to there.
 - Once a replan has left the way out, any later one whose route starts at home begins it again, even a plain one. Coming back to another place on it doesn't.
 - A way back may leave before the first trip arrives, or has left. It hasn't begun, even if the first trip has.

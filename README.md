@@ -117,6 +117,11 @@ A traveler can always correct this, even on a `finished` trip, by replanning wit
 - If no route keeps `max_minutes`, or all are over 24 hours late, that's 422, even if a longer or later one exists.
 - Home is the trip's own start, wherever you live. For a way back, it's the place that you're returning from. A replan from another place before the new departure makes that place home.
 
+## Other limits
+- A route that's on time may arrive the evening before its deadline, and `max_minutes` doesn't count the hours in between.
+- A wait doesn't give its cause, which may be a reported obstacle.
+- A stuck traveler's plain replan can drop the broken link from their route, so that a backdated closure misses them.
+
 ## What's proved, and what's tested
 The rules are in src/routing, which does no input or output. They use three terms:
 - A leg is *safe* if all of this is so. Its link still joins the same places, in the same minutes. It's no steeper, narrower or higher at a curb than the traveler's limits. It's within the link's opening hours, and overlaps no closure. Nor does it overlap the two hours after a report was made or last confirmed, unless there's a strictly newer all-clear.
