@@ -3,6 +3,7 @@ import server/access_test { Customer }
 import server/scenarios { anonymous }
 import server/test_db
 import server/two_worlds
+import ./routing/network { Limits }
 import ./scenes { add_account, moderator, santa_justa, with_server }
 
 with scenarios
@@ -76,7 +77,7 @@ test "someone who doesn't run a closure can't tell whether another traveler has 
       owner: ann,
       outsiders: [bo, emel, anonymous()],
       () => scenes.save_trip(ann, "12:00"),
-      () => ann.delete("/trips/{scenes.save_trip(ann, "18:00", "Never mind").int_at("id")}"),
+      () => ann.delete(scenes.path_of(scenes.save_trip(ann, "18:00", "Never mind"))),
     )
 
     closure_id = scenes.close(moderator(), santa_justa, "12:00", "14:00")
@@ -91,13 +92,20 @@ test "those who run a closure can't tell a trip's owner, name, limits or deadlin
     carris = add_account("carris", :operator)
 
     // These limits and times lead to the same route and the same alternative as the usual ones.
-    limits = `"max_slope_percent": 7, "max_curb_mm": 25, "min_width_mm": 750, `
-      + `"arrives_by": "2027-03-01T12:07:00Z", "max_minutes": 45`
+    limits = Limits { max_slope_percent: 7, max_curb_mm: 25, min_width_mm: 750 }
+    due = scenes.today("12:07")
     _ = worlds.secretly_either(
       owner: ann,
       outsiders: [carris, moderator()],
       () => scenes.save_trip(ann, "12:00"),
-      () => scenes.save_trip(bo, "12:00", "Chemotherapy", limits),
+      () => scenes.save_trip(
+        bo,
+        "12:00",
+        "Chemotherapy",
+        limits: limits,
+        arrives_by: due,
+        max_minutes: 45,
+      ),
     )
 
     closure_id = scenes.close(carris, santa_justa, "12:00", "14:00")

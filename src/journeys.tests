@@ -205,7 +205,10 @@ test "a deadline or max_minutes that makes no sense is refused by name" {
     for fields in cases {
       query = fields.map(((key, text)) => "{key}={text.trim_chars(`"`)}").join("&")
       members = fields.map(((key, text)) => "{json.quote(key)}: {text}").join(", ")
-      for reply in [timed_route(carmo, query), scenes.save_timed_trip(moderator(), members)] {
+      for reply in [
+        timed_route(carmo, query),
+        scenes.save_trip(moderator(), raw_members: members),
+      ] {
         expect reply.status() == 400 and reply.text_at("field") == fields[0].0
       }
     }

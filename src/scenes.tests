@@ -9,6 +9,7 @@ import server/test_db
 import ./access { Role }
 import ./database
 import ./main as server
+import ./routing/network { Limits }
 
 const admin_token: Str = "the admin's token for tests"
 
@@ -98,34 +99,33 @@ pub fn report(traveler: TestClient, link_id: Int) -> Reply {
   traveler.post("/links/{link_id}/reports", `{"note": "A van is parked across the door"}`)
 }
 
-// Saves the journey of `route_to_carmo`, unless it's given other places.
+// Saves the journey of `route_to_carmo`, unless it's given other places or limits. A time that
+// isn't given is left out of the body. `raw_members` is JSON, for a value that no other parameter
+// can hold.
 pub fn save_trip(
   traveler: TestClient,
-  clock: Str,
+  clock: Str? = none,
   name: Str = "To the dentist",
-  limits: Str = `"max_slope_percent": 6, "max_curb_mm": 20, "min_width_mm": 800`,
-  to_place: Int = carmo,
   from_place: Int = rossio,
+  to_place: Int = carmo,
+  limits: Limits = Limits { max_slope_percent: 6, max_curb_mm: 20, min_width_mm: 800 },
+  arrives_by: Str? = none,
+  max_minutes: Int? = none,
+  raw_members: Str? = none,
 ) -> Reply {
-  traveler.post(
-    "/trips",
+  var members = """
+    "name": {json.quote(name)}, "from_place": {from_place}, "to_place": {to_place},
+    "max_slope_percent": {limits.max_slope_percent}, "max_curb_mm": {limits.max_curb_mm},
+    "min_width_mm": {limits.min_width_mm}
     """
-      \{"name": {json.quote(name)}, "from_place": {from_place}, "to_place": {to_place},
-       "departs_at": "{today(clock)}", {limits}}
-      """,
-  )
+  if clock is some(at) { members.add(", \"departs_at\": \"{today(at)}\"") }
+  if arrives_by is some(due) { members.add(", \"arrives_by\": \"{due}\"") }
+  if max_minutes is some(most) { members.add(", \"max_minutes\": {most}") }
+  if raw_members is some(raw) { members.add(", {raw}") }
+  traveler.post("/trips", "\{{members}}")
 }
 
-// Saves the same journey, with `times` as its only members that say when.
-pub fn save_timed_trip(traveler: TestClient, times: Str, to_place: Int = carmo) -> Reply {
-  traveler.post(
-    "/trips",
-    """
-      \{"name": "To the dentist", "from_place": {rossio}, "to_place": {to_place}, {times},
-       "max_slope_percent": 6, "max_curb_mm": 20, "min_width_mm": 800}
-      """,
-  )
-}
+pub fn path_of(trip: Reply) -> Text { "/trips/{trip.int_at("id")}" }
 
 // Saves the way back from the trip that `first` shows. With no `clock`, it leaves now.
 pub fn save_return(
@@ -135,7 +135,7 @@ pub fn save_return(
   max_minutes: Int? = none,
 ) -> Reply {
   body = json.object().put("name", "Home").put("departs_at", clock.map(at => today(at)))
-  traveler.post("/trips/{first.int_at("id")}/return", body.put("max_minutes", max_minutes).finish())
+  traveler.post("{path_of(first)}/return", body.put("max_minutes", max_minutes).finish())
 }
 
 // The ids of the trips on the closure's list.

@@ -6,10 +6,10 @@ import server/scenarios { Reply, TestClient, anonymous, kill, start, wait }
 import server/test_db
 import ./database
 import ./main as server
+import ./routing/network { Limits }
 import ./scenes {
   add_account, baixa, broken_by, castle, close, links_of, moderator, report, route_to_carmo,
-  santa_justa, save_return, save_timed_trip, save_trip, times_of, today, tomorrow, wait_until,
-  with_server,
+  santa_justa, path_of, save_return, save_trip, times_of, today, tomorrow, wait_until, with_server,
 }
 
 with scenarios
@@ -24,7 +24,7 @@ test "a trip keeps the route that was planned, until it's deleted" {
 
     kill()
     start([])
-    path = "/trips/{saved.int_at("id")}"
+    path = path_of(saved)
     expect ann.get(path).body == saved.body and ann.get("/trips").json_at("items.0") == saved.body
     expect ann.delete(path).status() == 204 and ann.get(path).status() == 404
   })
@@ -42,7 +42,7 @@ test "a trip with no route isn't saved" {
 
 test "nobody else sees or deletes a trip" {
   with_server(() => {
-    path = "/trips/{save_trip(add_account("ann", :traveler), "12:00").int_at("id")}"
+    path = path_of(save_trip(add_account("ann", :traveler), "12:00"))
     for other in [add_account("bo", :traveler), moderator()] {
       expect other.get(path).status() == 404 and other.delete(path).status() == 404
       expect other.get("/trips").int_at("items.size") == 0
@@ -68,7 +68,7 @@ test "of two trips that are saved at once, only one takes the last room in the q
 test "a trip is broken while a closure or a report is in its way" {
   with_server(() => {
     ann = add_account("ann", :traveler)
-    path = "/trips/{save_trip(ann, "10:00").int_at("id")}"
+    path = path_of(save_trip(ann, "10:00"))
     expect ann.get(path).text_at("status") == "on_track"
 
     closure_id = close(moderator(), santa_justa, "10:06", "12:00")
@@ -89,7 +89,7 @@ test "a trip is broken while a closure or a report is in its way" {
 test "a moderator's change can break a trip too" {
   with_server(() => {
     ann = add_account("ann", :traveler)
-    path = "/trips/{save_trip(ann, "12:00").int_at("id")}"
+    path = path_of(save_trip(ann, "12:00"))
     elevator = anonymous().get("/links/{santa_justa}").body.replace(`"id":2,`, "")
     for (before, after, cause) in [
       (`"curb_mm":10`, `"curb_mm":21`, "beyond_limits"),
@@ -112,7 +112,7 @@ test "a moderator's change can break a trip too" {
 test "once a trip has begun, an edit behind it doesn't count, and the alternative starts from its next stop" {
   with_server(() => {
     ann = add_account("ann", :traveler)
-    path = "/trips/{save_trip(ann, "09:50").int_at("id")}"
+    path = path_of(save_trip(ann, "09:50"))
     closure_id = close(moderator(), santa_justa, "09:00", none)
 
     wait(51m)  // She's on the first link.
@@ -134,7 +134,7 @@ test "once a trip has begun, an edit behind it doesn't count, and the alternativ
 test "replanning takes the alternative, and keeps the old route if there's none" {
   with_server(() => {
     ann = add_account("ann", :traveler)
-    path = "/trips/{save_trip(ann, "12:00").int_at("id")}"
+    path = path_of(save_trip(ann, "12:00"))
     closure_ids = [santa_justa, 5].map(link_id => close(moderator(), link_id, "09:00", none))
     expect ann.post("{path}/replan", "").text_at("code") == "no_route"
     expect links_of(ann.get(path), "route.") == [1, 2]
@@ -151,7 +151,7 @@ test "replanning takes the alternative, and keeps the old route if there's none"
 test "a trip that has begun is replanned from its next stop, and one that's over isn't" {
   with_server(() => {
     ann = add_account("ann", :traveler)
-    path = "/trips/{save_trip(ann, "09:01").int_at("id")}"
+    path = path_of(save_trip(ann, "09:01"))
     planned = ann.get(path).json_at("route")
     wait(2m)
     replanned = ann.post("{path}/replan", "")
@@ -174,7 +174,7 @@ test "a trip that has begun is replanned from its next stop, and one that's over
 test "the link that a traveler is on can still break their trip after they replan" {
   with_server(() => {
     ann = add_account("ann", :traveler)
-    path = "/trips/{save_trip(ann, "09:01").int_at("id")}"
+    path = path_of(save_trip(ann, "09:01"))
     (link_id, minutes) = each((1, 2), (santa_justa, 6))
     wait(1m * minutes)
     expect ann.post("{path}/replan", "").text_at("status") == "on_track"
@@ -194,7 +194,7 @@ test "a trip stays broken below a closed elevator, until a day after it should h
     expect saved.text_at("route.legs.3.starts_at") == today("12:13")
     expect saved.text_at("route.arrives_at") == today("12:22")
 
-    path = "/trips/{saved.int_at("id")}"
+    path = path_of(saved)
     closure_id = close(moderator(), baixa, "11:00", none)
     for moment in [today("12:17"), today("12:24"), tomorrow("12:21")] {
       wait_until(moment)
@@ -235,7 +235,7 @@ test "a traveler who's held is replanned from below the closure, with no leg in 
 test "a traveler who's held may wait for the closure to end, and isn't held after that" {
   with_server(() => {
     ann = add_account("ann", :traveler)
-    path = "/trips/{save_trip(ann, "12:00", to_place: castle).int_at("id")}"
+    path = path_of(save_trip(ann, "12:00", to_place: castle))
     _ = close(moderator(), baixa, "11:00", "12:40")
 
     wait_until(today("12:17"), offset: -5s)
@@ -256,7 +256,7 @@ test "a traveler who's held may wait for the closure to end, and isn't held afte
 test "of several closures behind a traveler, the first on their route holds them" {
   with_server(() => {
     ann = add_account("ann", :traveler)
-    path = "/trips/{save_trip(ann, "12:00", to_place: castle).int_at("id")}"
+    path = path_of(save_trip(ann, "12:00", to_place: castle))
     wait_until(today("12:20"))
     closure_ids = [baixa, 4].map(link_id => close(moderator(), link_id, "11:00", "13:00"))
     expect ann.get(path).int_at("problems.size") == 2
@@ -277,7 +277,7 @@ test "of several closures behind a traveler, the first on their route holds them
 test "a traveler who got past a closure says so, and is no longer held" {
   with_server(() => {
     ann = add_account("ann", :traveler)
-    path = "/trips/{save_trip(ann, "12:00", to_place: castle).int_at("id")}"
+    path = path_of(save_trip(ann, "12:00", to_place: castle))
     wait_until(today("12:17"), offset: -5s)
     closure_id = close(moderator(), baixa, "12:15", none)
     expect ann.get(path).text_at("status") == "on_track"
@@ -294,7 +294,7 @@ test "a traveler who got past a closure says so, and is no longer held" {
 test "a report doesn't hold a traveler, but they can start a finished trip again" {
   with_server(() => {
     (ann, bo) = (add_account("ann", :traveler), add_account("bo", :traveler))
-    path = "/trips/{save_trip(ann, "12:00").int_at("id")}"
+    path = path_of(save_trip(ann, "12:00"))
     wait_until(today("12:05"))
     _ = report(ann, santa_justa)
 
@@ -317,7 +317,7 @@ test "a replan that's refused changes nothing" {
   with_server(() => {
     ann = add_account("ann", :traveler)
     saved = save_trip(ann, "12:00")
-    path = "/trips/{saved.int_at("id")}"
+    path = path_of(saved)
     for (body, field) in [
       (`{"from_place": 99}`, "from_place"),
       (`{"from_place": ""}`, "from_place"),
@@ -338,7 +338,7 @@ test "a replan that's refused changes nothing" {
 test "from a given place a route leaves no sooner than planned, and from its end it's empty" {
   with_server(() => {
     ann = add_account("ann", :traveler)
-    path = "/trips/{save_trip(ann, "12:00").int_at("id")}"
+    path = path_of(save_trip(ann, "12:00"))
     for (place, link_ids) in [(scenes.carmo, List<Int>()), (2, [santa_justa])] {
       replanned = ann.post("{path}/replan", json.object().put("from_place", place).finish())
       expect links_of(replanned, "route.") == link_ids
@@ -350,7 +350,7 @@ test "from a given place a route leaves no sooner than planned, and from its end
 
 // ## A deadline, or a limit on the time out
 
-const by_two: Str = `"arrives_by": "2027-03-01T14:00:30Z"`
+const by_two: Str = "2027-03-01T14:00:30Z"
 
 const timing_fields: List<Text> = [
   "arrives_by", "max_minutes", "late_minutes", "alternative_late_minutes",
@@ -361,12 +361,12 @@ fn timing_of(reply: Reply) -> Text { timing_fields.map(field => reply.json_at(fi
 test "a trip shows its deadline and max_minutes as they're applied, or null" {
   with_server(() => {
     ann = add_account("ann", :traveler)
-    due = save_timed_trip(ann, by_two)
+    due = save_trip(ann, arrives_by: by_two)
     expect times_of(due, "route.") == (today("13:53"), today("14:00"))
     expect timing_of(due) == `"2027-03-01T14:00:00.000Z" 180 0 null`
-    expect timing_of(save_timed_trip(ann, `"max_minutes": 7`)) == "null 7 null null"
+    expect timing_of(save_trip(ann, max_minutes: 7)) == "null 7 null null"
     expect timing_of(save_trip(ann, "12:00")) == "null null null null"
-    expect timing_of(save_timed_trip(ann, `"arrives_by": null, "max_minutes": null`))
+    expect timing_of(save_trip(ann, raw_members: `"arrives_by": null, "max_minutes": null`))
       == "null null null null"
 
     kill()
@@ -378,20 +378,16 @@ test "a trip shows its deadline and max_minutes as they're applied, or null" {
 test "a new trip is never late, or too long" {
   with_server(() => {
     ann = add_account("ann", :traveler)
-    for times in [`"departs_at": "2027-03-01T13:54:00Z"`, `"max_minutes": 6`] {
-      expect save_timed_trip(ann, "{by_two}, {times}").text_at("code") == "no_route"
-    }
-
+    expect save_trip(ann, "13:54", arrives_by: by_two).text_at("code") == "no_route"
+    expect save_trip(ann, arrives_by: by_two, max_minutes: 6).text_at("code") == "no_route"
     expect ann.get("/trips").int_at("items.size") == 0
   })
 }
 
-const from_quarter_to: Str = `"departs_at": "2027-03-01T13:45:00Z"`
-
 test "before it has begun, a trip may be replanned to leave earlier" {
   with_server(() => {
     ann = add_account("ann", :traveler)
-    path = "/trips/{save_timed_trip(ann, by_two).int_at("id")}"
+    path = path_of(save_trip(ann, arrives_by: by_two))
     closure_id = close(moderator(), santa_justa, "13:00", none)
 
     broken = ann.get(path)
@@ -414,10 +410,10 @@ test "before it has begun, a trip may be replanned to leave earlier" {
 test "if nothing is on time, the least late route is offered, and says how late it is" {
   with_server(() => {
     ann = add_account("ann", :traveler)
-    saved = save_timed_trip(ann, "{by_two}, {from_quarter_to}")
+    saved = save_trip(ann, "13:45", arrives_by: by_two)
     expect saved.text_at("route.departs_at") == today("13:53")
 
-    path = "/trips/{saved.int_at("id")}"
+    path = path_of(saved)
     closure_id = close(moderator(), santa_justa, "13:00", none)
     broken = ann.get(path)
     expect times_of(broken, "alternative.") == (today("13:45"), today("14:06"))
@@ -434,8 +430,8 @@ test "if nothing is on time, the least late route is offered, and says how late 
 test "a late route still keeps max_minutes" {
   with_server(() => {
     ann = add_account("ann", :traveler)
-    saved = save_timed_trip(ann, "{by_two}, {from_quarter_to}, \"max_minutes\": 20")
-    path = "/trips/{saved.int_at("id")}"
+    saved = save_trip(ann, "13:45", arrives_by: by_two, max_minutes: 20)
+    path = path_of(saved)
     closure_id = close(moderator(), santa_justa, "13:00", none)
     stuck = ann.get(path)
     expect stuck.text_at("status") == "broken" and stuck.json_at("alternative") == "null"
@@ -453,7 +449,7 @@ test "a late route still keeps max_minutes" {
 test "once a trip has begun it goes on as soon as it can, however it's replanned" {
   with_server(() => {
     ann = add_account("ann", :traveler)
-    path = "/trips/{save_timed_trip(ann, "{by_two}, \"max_minutes\": 10").int_at("id")}"
+    path = path_of(save_trip(ann, arrives_by: by_two, max_minutes: 10))
     wait_until(today("13:55"))
     _ = close(moderator(), santa_justa, "13:00", none)
     broken = ann.get(path)
@@ -473,7 +469,7 @@ test "once a trip has begun it goes on as soon as it can, however it's replanned
 test "an alternative never leaves in the past, and a trip begins as its departure passes" {
   with_server(() => {
     ann = add_account("ann", :traveler)
-    path = "/trips/{save_timed_trip(ann, by_two).int_at("id")}"
+    path = path_of(save_trip(ann, arrives_by: by_two))
     _ = close(moderator(), santa_justa, "13:00", none)
     for (clock, offset, place, leaves) in [
       ("13:39", -5s, 1, "13:39"),
@@ -491,7 +487,7 @@ test "an alternative never leaves in the past, and a trip begins as its departur
 test "with neither field, an alternative leaves no earlier than planned" {
   with_server(() => {
     ann = add_account("ann", :traveler)
-    path = "/trips/{save_trip(ann, "13:53").int_at("id")}"
+    path = path_of(save_trip(ann, "13:53"))
     _ = close(moderator(), santa_justa, "13:00", none)
     expect times_of(ann.get(path), "alternative.") == (today("13:53"), today("14:14"))
     expect timing_of(ann.get(path)) == "null null null null"
@@ -502,19 +498,17 @@ test "with max_minutes alone, a trip goes back to an earlier time when that reop
   with_server(() => {
     ann = add_account("ann", :traveler)
     closure_id = close(moderator(), santa_justa, "13:00", "15:00")
-    saved = save_timed_trip(ann, "{from_quarter_to}, \"max_minutes\": 10")
+    saved = save_trip(ann, "13:45", max_minutes: 10)
     expect times_of(saved, "route.") == (today("14:56"), today("15:03"))
 
     _ = moderator().delete("/closures/{closure_id}")
-    replanned = ann.post("/trips/{saved.int_at("id")}/replan", "")
+    replanned = ann.post("{path_of(saved)}/replan", "")
     expect times_of(replanned, "route.") == (today("13:45"), today("13:52"))
     expect timing_of(replanned) == "null 10 null null"
   })
 }
 
 // ## The way back
-
-fn path_of(trip: Reply) -> Text { "/trips/{trip.int_at("id")}" }
 
 test "a way back is a new trip by the same links, and the first is as it was" {
   with_server(() => {
@@ -536,7 +530,7 @@ test "a way back is a new trip by the same links, and the first is as it was" {
 test "a way back leaves on a whole minute, and doesn't repeat the waits" {
   with_server(() => {
     ann = add_account("ann", :traveler)
-    first = save_timed_trip(ann, `"departs_at": "2027-03-02T06:50:00Z"`)
+    first = save_trip(ann, raw_members: `"departs_at": "2027-03-02T06:50:00Z"`)
     expect first.int_at("route.legs.1.wait_minutes") == 6
 
     body = `{"name": "Home", "departs_at": "2027-03-02T09:00:30Z"}`
@@ -567,7 +561,7 @@ test "a way back keeps to a detour, until it's replanned" {
 test "a way back has the first trip's max_minutes, but not its deadline" {
   with_server(() => {
     ann = add_account("ann", :traveler)
-    home = save_return(ann, save_timed_trip(ann, by_two, to_place: castle), "17:00")
+    home = save_return(ann, save_trip(ann, to_place: castle, arrives_by: by_two), "17:00")
     expect links_of(home, "route.") == [12, 11, 10, 8, 4, 1]
     expect times_of(home, "route.") == (today("17:00"), today("17:22"))
     expect timing_of(home) == "null 180 null null"
@@ -614,13 +608,7 @@ test "until a trip has begun, its way back leads to where its saved route starts
 test "the way back from a trip that goes nowhere is empty" {
   with_server(() => {
     ann = add_account("ann", :traveler)
-    first = ann.post(
-      "/trips",
-      """
-        \{"name": "Staying", "from_place": 3, "to_place": 3, "max_slope_percent": 6,
-         "max_curb_mm": 20, "min_width_mm": 800, "max_minutes": {each("null", "60")}}
-        """,
-    )
+    first = save_trip(ann, from_place: 3, to_place: 3, max_minutes: each(none, some(60)))
     home = save_return(ann, first, "15:00")
     expect links_of(home, "route.").is_empty() and home.int_at("route.to_place") == 3
     expect times_of(home, "route.") == (today("15:00"), today("15:00"))
@@ -719,7 +707,7 @@ test "with max_minutes, a way back leaves in the morning, and spends no night in
     patient = save_return(ann, save_trip(ann, "12:00", to_place: castle), "20:55")
     expect times_of(patient, "route.") == (today("20:55"), tomorrow("08:15"))
 
-    first = save_timed_trip(ann, by_two, to_place: castle)
+    first = save_trip(ann, to_place: castle, arrives_by: by_two)
     wait_until(today("13:50"))
     expect ann.post("{path_of(first)}/replan", `{"from_place": 1}`).int_at("late_minutes") == 13
 
@@ -750,7 +738,7 @@ test "a way back can be given a max_minutes of its own" {
 test "a way back's own max_minutes replaces the first trip's, even if it's longer" {
   with_server(() => {
     ann = add_account("ann", :traveler)
-    first = save_timed_trip(ann, `"departs_at": "2027-03-01T12:00:00Z", "max_minutes": 60`, castle)
+    first = save_trip(ann, "12:00", to_place: castle, max_minutes: 60)
     home = save_return(ann, first, "20:55", 1440)
     expect times_of(home, "route.") == (today("20:57"), tomorrow("08:15"))
     expect home.int_at("max_minutes") == 1440 and ann.get(path_of(first)).body == first.body
@@ -763,7 +751,7 @@ test "a way back's own max_minutes replaces the first trip's, even if it's longe
 test "a way back that can't keep max_minutes is refused, though a quicker way would" {
   with_server(() => {
     ann = add_account("ann", :traveler)
-    first = save_timed_trip(ann, "{by_two}, \"max_minutes\": 20")
+    first = save_trip(ann, arrives_by: by_two, max_minutes: 20)
     wait_until(today("13:55"))
     _ = close(moderator(), santa_justa, "13:00", "14:30")
     expect ann.post("{path_of(first)}/replan", "").int_at("route.total_minutes") == 21
@@ -774,7 +762,7 @@ test "a way back that can't keep max_minutes is refused, though a quicker way wo
 test "the way back from a route that doubles back leaves out the dead end" {
   with_server(() => {
     ann = add_account("ann", :traveler)
-    limits = `"max_slope_percent": 15, "max_curb_mm": 40, "min_width_mm": 800`
+    limits = Limits { max_slope_percent: 15, max_curb_mm: 40, min_width_mm: 800 }
     path = path_of(save_trip(ann, "12:00", limits: limits))
     wait_until(today("12:01"))
     _ = close(moderator(), santa_justa, "12:00", none)
@@ -907,6 +895,14 @@ test "a replan before the trip has begun moves its home" {
   })
 }
 
+// The tables as they were before the step `add_trip_kept_way`. The server runs the rest as it
+// starts.
+fn migrations_before_kept_way() -> List<db.Step> {
+  steps = database.Migrations.steps
+  at = steps.find_where(step => step.statement().with_placeholders().contains("kept_way"))
+  copy steps[..at else panic("a step adds that column")]
+}
+
 // It was replanned from place 5 once it had begun, when no way out was kept.
 const trip_from_before: Sql = """
   insert into trip
@@ -918,7 +914,7 @@ const trip_from_before: Sql = """
   """
 
 test "a trip from before ways out were kept has its route's start as home" {
-  test_db.run(server.main, database.Migrations.steps[..15], inserts: [trip_from_before], () => {
+  test_db.run(server.main, migrations_before_kept_way(), inserts: [trip_from_before], () => {
     first = moderator().get("/trips/1")
     expect way_home(moderator(), first) == ([2, 4], 5, today("15:07"))
     expect links_of(replan_at("09:05", moderator(), first), "route.") == [2]
@@ -930,8 +926,7 @@ test "a trip from before ways out were kept has its route's start as home" {
 
 // Its alternative leaves at 07:47 the next day, until its own departure has passed.
 fn broken_evening_trip(traveler: TestClient) -> Reply {
-  saved =
-    save_timed_trip(traveler, `"departs_at": "2027-03-01T19:58:00Z", "max_minutes": 60`, castle)
+  saved = save_trip(traveler, "19:58", to_place: castle, max_minutes: 60)
   _ = close(moderator(), 12, "19:00", "21:00")
   saved
 }
@@ -973,7 +968,7 @@ test "a replan from another place goes on at once, even if the route now starts 
 test "a replan from home is the least late, if it can't be on time" {
   with_server(() => {
     ann = add_account("ann", :traveler)
-    late = replan_at("13:55", ann, save_timed_trip(ann, by_two), 1)
+    late = replan_at("13:55", ann, save_trip(ann, arrives_by: by_two), 1)
     expect late.text_at("route.departs_at") == today("13:55") and late.int_at("late_minutes") == 2
   })
 }
@@ -981,7 +976,7 @@ test "a replan from home is the least late, if it can't be on time" {
 test "a replan from home that can't keep max_minutes changes nothing" {
   with_server(() => {
     ann = add_account("ann", :traveler)
-    saved = save_timed_trip(ann, "{by_two}, \"max_minutes\": 20")
+    saved = save_trip(ann, arrives_by: by_two, max_minutes: 20)
     _ = close(moderator(), santa_justa, "13:00", none)
     wait_until(today("13:54"))
     before = ann.get(path_of(saved))
@@ -996,8 +991,7 @@ test "a replan from home that can't keep max_minutes changes nothing" {
 test "a plain replan whose route starts at home mends the way out, but the trip stays begun" {
   with_server(() => {
     ann = add_account("ann", :traveler)
-    limits = `"max_slope_percent": 6, "max_curb_mm": 20, "min_width_mm": 800, "max_minutes": 5`
-    first = save_trip(ann, "12:00", limits: limits, from_place: 2)
+    first = save_trip(ann, "12:00", from_place: 2, max_minutes: 5)
     expect links_of(replan_at("12:10", ann, first, 6), "route.") == [7, 2]
     expect save_return(ann, first, "15:00").status() == 422
 
