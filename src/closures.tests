@@ -87,6 +87,14 @@ test "a retry posts one closure, even if a reply is lost" {
   })
 }
 
+test "the list ignores a field that it doesn't know" {
+  with_server(() => {
+    id = close(moderator(), 7, "11:00", none)
+    listed = anonymous().get("/closures?link=10")
+    expect listed.int_at("items.size") == 1 and listed.int_at("items.0.id") == id
+  })
+}
+
 // ## Extending a closure that has ended
 
 test "extending a closure that overran holds its traveler again" {
@@ -105,6 +113,22 @@ test "extending a closure that overran holds its traveler again" {
     expect held.text_at("status") == "broken" and held.int_at("alternative.from_place") == 7
     expect times_of(held, "alternative.") == (today("12:45"), today("13:39"))
     expect held.int_at("alternative.wait_minutes") == 45
+    expect links_of(held, "alternative.") == [10, 11, 12]
+  })
+}
+
+test "an extended closure covers the time since its end, so it holds a traveler who came then" {
+  with_server(() => {
+    (ann, carris) = (add_account("ann", :traveler), add_account("carris", :operator))
+    path = scenes.path_of(save_trip(ann, "12:00", to_place: castle))
+    id = close(carris, baixa, "10:30", "11:40")
+    wait_until(today("12:30"), offset: 30s)
+    expect ann.get(path).text_at("status") == "finished"
+
+    expect carris.put("/closures/{id}", closure_json("10:30", "13:00")).status() == 204
+    held = ann.get(path)
+    expect held.text_at("status") == "broken" and held.int_at("alternative.from_place") == 7
+    expect times_of(held, "alternative.") == (today("12:31"), today("13:09"))
     expect links_of(held, "alternative.") == [10, 11, 12]
   })
 }

@@ -55,6 +55,11 @@ pub const baixa = 10       // The elevator that's the only way up to the castle.
 
 pub const usual_limits: Str = "max_slope_percent=6&max_curb_mm=20&min_width_mm=800"
 
+// The elevator as it is now, in the form that a moderator sends to change it.
+pub fn santa_justa_json() -> Text {
+  anonymous().get("/links/{santa_justa}").body.replace(`"id":2,`, "")
+}
+
 // A time of day such as "09:30", on the day that the scene begins.
 pub fn today(clock: Str) -> Text { "2027-03-01T{clock}:00.000Z" }
 
@@ -79,6 +84,11 @@ pub fn times_of(reply: Reply, path: Str = "") -> (Text, Text) {
 // The links of the itinerary at `path` in the reply, which is empty or ends in a dot.
 pub fn links_of(reply: Reply, path: Str = "") -> List<Int> {
   List.filled_by(reply.int_at("{path}legs.size"), i => reply.int_at("{path}legs.{i}.link_id"))
+}
+
+pub fn expect_no_route(reply: Reply, why: Str) {
+  expect reply.status() == 422 and reply.text_at("code") == "no_route"
+  expect reply.text_at("error") == why
 }
 
 pub fn closure_json(start: Str, end: Str?) -> Text {

@@ -8,8 +8,9 @@ import ./database
 import ./main as server
 import ./routing/network { Limits }
 import ./scenes {
-  add_account, baixa, broken_by, castle, close, links_of, moderator, report, route_to_carmo,
-  santa_justa, path_of, save_return, save_trip, times_of, today, tomorrow, wait_until, with_server,
+  add_account, expect_no_route, santa_justa_json, baixa, broken_by, castle, close, links_of,
+  moderator, report, route_to_carmo, santa_justa, path_of, save_return, save_trip, times_of, today,
+  tomorrow, wait_until, with_server,
 }
 
 with scenarios
@@ -37,6 +38,32 @@ test "a trip with no route isn't saved" {
     expect save_trip(ann, "12:00").text_at("code") == "no_route"
     expect save_trip(ann, "08:00").text_at("field") == "departs_at"
     expect ann.get("/trips").int_at("items.size") == 0
+  })
+}
+
+test "each kind of no_route says what was looked for" {
+  with_server(() => {
+    ann = add_account("ann", :traveler)
+    (to_castle, strayed) = (save_trip(ann, "12:00", to_place: castle), save_trip(ann, "12:00"))
+    _ = close(moderator(), baixa, "11:00", none)
+    expect_no_route(
+      save_trip(ann, "12:00", to_place: castle),
+      "no route within these limits arrives within 24 hours",
+    )
+    expect_no_route(
+      save_trip(ann, "12:00", to_place: castle, max_minutes: 60),
+      "no route within these limits fits these times",
+    )
+    expect_no_route(
+      save_return(ann, to_castle, "15:00"),
+      "no way back by the same links fits these limits and times",
+    )
+
+    expect replan_at("12:10", ann, strayed, 6).status() == 200
+    expect_no_route(
+      save_return(ann, strayed, "15:00"),
+      "this trip was replanned from a place off its way out, so its way back isn't known",
+    )
   })
 }
 
@@ -90,7 +117,7 @@ test "a moderator's change can break a trip too" {
   with_server(() => {
     ann = add_account("ann", :traveler)
     path = path_of(save_trip(ann, "12:00"))
-    elevator = anonymous().get("/links/{santa_justa}").body.replace(`"id":2,`, "")
+    elevator = santa_justa_json()
     for (before, after, cause) in [
       (`"curb_mm":10`, `"curb_mm":21`, "beyond_limits"),
       ("23:00", "12:06", "opening_hours"),
@@ -106,6 +133,72 @@ test "a moderator's change can break a trip too" {
     stranded = ann.get(path)
     expect stranded.text_at("problems.0.cause.type") == "link_removed"
     expect stranded.text_at("status") == "broken" and stranded.json_at("alternative") == "null"
+  })
+}
+
+test "a leg keeps its link's old name, until it's planned again" {
+  with_server(() => {
+    ann = add_account("ann", :traveler)
+    saved = save_trip(ann, "12:00")
+    renamed = santa_justa_json().replace("Elevador de Santa Justa", "Lift")
+    expect moderator().put("/links/{santa_justa}", renamed).status() == 204
+
+    shown = ann.get(path_of(saved))
+    expect shown.text_at("status") == "on_track"
+    expect shown.text_at("route.legs.1.link_name") == "Elevador de Santa Justa"
+    expect save_return(ann, saved, "15:00").text_at("route.legs.0.link_name") == "Lift"
+    expect ann.post("{path_of(saved)}/replan", "").text_at("route.legs.1.link_name") == "Lift"
+  })
+}
+
+test "a leg's problems are its hours, its closures as they were posted, and then its link's edits" {
+  with_server(() => {
+    ann = add_account("ann", :traveler)
+    path = path_of(save_trip(ann, "12:00"))
+    closure_ids = ["12:05", "11:00"].map(start => close(moderator(), santa_justa, start, "13:00"))
+    edited = santa_justa_json()
+      .replace(`"curb_mm":10`, `"curb_mm":21`)
+      .replace(`"minutes":3`, `"minutes":4`)
+      .replace("23:00", "12:06")
+    expect moderator().put("/links/{santa_justa}", edited).status() == 204
+
+    broken = ann.get(path)
+    causes = ["opening_hours", "closure", "closure", "beyond_limits", "link_changed"]
+    expect broken.int_at("problems.size") == causes.size
+    for at, cause in causes {
+      expect broken.int_at("problems.{at}.link_id") == santa_justa
+      expect broken.text_at("problems.{at}.cause.type") == cause
+    }
+
+    expect [1, 2].map(at => broken.int_at("problems.{at}.cause.id")) == closure_ids
+    expect links_of(broken, "alternative.") == [1, 4, 5, 6]
+    expect broken.text_at("alternative.arrives_at") == today("12:21")
+  })
+}
+
+test "a trip outlasts its last link and its destination, but their closures and reports don't" {
+  with_server(() => {
+    ann = add_account("ann", :traveler)
+    saved = save_trip(ann, "12:00", to_place: castle)
+    closure_path = "/closures/{close(moderator(), 12, "11:00", none)}"
+    report_path = "/reports/{report(ann, 12).int_at("id")}"
+    for path in ["/links/12", "/links/13", "/places/10"] {
+      expect moderator().delete(path).status() == 204
+    }
+
+    for path in [closure_path, "{closure_path}/broken-trips", report_path] {
+      expect moderator().get(path).status() == 404
+    }
+
+    stranded = ann.get(path_of(saved))
+    expect stranded.json_at("route") == saved.json_at("route")
+    expect stranded.text_at("status") == "broken" and stranded.json_at("alternative") == "null"
+    expect stranded.json_at("problems") == `[{"link_id":12,"cause":{"type":"link_removed"}}]`
+
+    expect ann.post("{path_of(saved)}/replan", "").status() == 422
+    expect save_return(ann, saved, "15:00").status() == 422
+    refused = ann.post("{path_of(saved)}/replan", `{"from_place": 10}`)
+    expect refused.status() == 400 and refused.text_at("field") == "from_place"
   })
 }
 
@@ -310,6 +403,16 @@ test "a report doesn't hold a traveler, but they can start a finished trip again
     expect links_of(replanned, "route.") == [4, 5, 6] and replanned.text_at("status") == "on_track"
     expect replanned.text_at("route.arrives_at") == today("12:27")
     expect bo.post("{path}/replan", `{"from_place": 2}`).status() == 404
+  })
+}
+
+test "from_place in the query is ignored, so that's a plain replan" {
+  with_server(() => {
+    ann = add_account("ann", :traveler)
+    path = path_of(save_trip(ann, "12:00"))
+    _ = close(moderator(), 7, "11:00", none)
+    replanned = ann.post("{path}/replan?from_place=5", "")
+    expect links_of(replanned, "route.") == [1, 2] and replanned.int_at("route.from_place") == 1
   })
 }
 
@@ -628,6 +731,15 @@ test "the way back from a finished trip leaves now, unless it's given a time" {
   })
 }
 
+test "a way back may leave before the first trip has" {
+  with_server(() => {
+    ann = add_account("ann", :traveler)
+    home = save_return(ann, save_trip(ann, "12:00"), "10:00")
+    expect home.status() == 201 and links_of(home, "route.") == [2, 1]
+    expect home.text_at("route.arrives_at") == today("10:07")
+  })
+}
+
 test "a way back that's refused saves nothing" {
   with_server(() => {
     ann = add_account("ann", :traveler)
@@ -682,7 +794,7 @@ test "a way back goes by each link as it is now" {
     ann = add_account("ann", :traveler)
     first = save_trip(ann, "12:00")
     path = "/links/{santa_justa}"
-    elevator = anonymous().get(path).body.replace(`"id":2,`, "")
+    elevator = santa_justa_json()
     _ = moderator().put(path, elevator.replace(`"minutes":3`, `"minutes":5`))
     expect times_of(save_return(ann, first, "15:00"), "route.") == (today("15:00"), today("15:09"))
 
@@ -895,6 +1007,30 @@ test "a replan before the trip has begun moves its home" {
   })
 }
 
+// Rows outlast the program that wrote them, so these columns have to keep their meaning.
+test "whether a trip had begun, and its way out, are stored as they always have been" {
+  with_server(() => {
+    ann = add_account("ann", :traveler)
+    first = save_trip(ann, "12:00")
+    for (clock, from_place, had_begun, kept_way) in [
+      ("10:00", some(1), "false", "null"),
+      ("12:01", none, "true", `{"home": 1, "steps": []}`),
+      (
+        "12:05",
+        none,
+        "true",
+        `{"home": 1, "steps": [{"link_id": 1, "to_place": 2, "from_place": 1}]}`,
+      ),
+      ("12:10", some(6), "true", `{"home": 1, "steps": []}`),
+      ("12:20", some(1), "false", "null"),
+    ] {
+      expect replan_at(clock, ann, first, from_place).status() == 200
+      stored = test_db.rows("select had_begun::text, coalesce(kept_way, 'null')::text from trip")[0]
+      expect stored[0] == had_begun and stored[1] == kept_way
+    }
+  })
+}
+
 // The tables as they were before the step `add_trip_kept_way`. The server runs the rest as it
 // starts.
 fn migrations_before_kept_way() -> List<db.Step> {
@@ -970,6 +1106,27 @@ test "a replan from home is the least late, if it can't be on time" {
     ann = add_account("ann", :traveler)
     late = replan_at("13:55", ann, save_trip(ann, arrives_by: by_two), 1)
     expect late.text_at("route.departs_at") == today("13:55") and late.int_at("late_minutes") == 2
+  })
+}
+
+test "a replan from home may be a day late and no more, but one from elsewhere still goes on" {
+  with_server(() => {
+    ann = add_account("ann", :traveler)
+    paths = List.filled_by(2, _ => path_of(save_trip(ann, arrives_by: today("14:00"))))
+    wait_until(tomorrow("13:52"), offset: 30s)
+    last_chance = ann.post("{paths[0]}/replan", `{"from_place": 1}`)
+    expect last_chance.text_at("route.departs_at") == tomorrow("13:53")
+    expect last_chance.int_at("late_minutes") == 1440
+
+    wait_until(tomorrow("13:53"), offset: 30s)
+    expect_no_route(
+      ann.post("{paths[1]}/replan", `{"from_place": 1}`),
+      "no route within these limits fits these times",
+    )
+
+    onward = ann.post("{paths[1]}/replan", `{"from_place": 2}`)
+    expect onward.text_at("route.departs_at") == tomorrow("13:54")
+    expect onward.int_at("late_minutes") == 1437
   })
 }
 
