@@ -8,7 +8,7 @@ import ./routing/minutes
 import ./routing/network { Limits }
 import ./routing/route { Leg, Route }
 import ./routing/timing { MaxMinutes, Timing }
-import ./routing/trip { Trip }
+import ./routing/trip { Progress, Trip }
 import ./routing/way_out { WayOut }
 
 // This leaves out the trip's owner and its name.
@@ -73,13 +73,32 @@ pub fn TripRow.with_legs(self, edit tx: Tx, legs: sql.Rows<LegOfTrip>) -> Trip {
     limits: @limits,
     timing: @max_minutes.map(max_minutes => Timing { deadline, max_minutes }),
     not_before: @not_before.map(moment => minutes.round_down(moment)),
-    kept: if @had_begun { @kept_way?.value else WayOut { home: @from_place } } else { none },
+    progress: @progress(),
   }
+}
+
+// Returns what the column `kept_way` holds for the trip. `TripRow.progress` reads it back.
+fn kept_way_of(trip: Trip) -> WayOut? {
+  match trip.progress {
+    :not_begun => none
+    :on_the_way_out(kept) => kept
+    :begun_at_home | :off_the_way_out(_) => WayOut { home: trip.home() }
+  }
+}
+
+fn TripRow.progress(self) -> Progress {
+  if not @had_begun { return :not_begun }
+
+  // A trip that was last replanned before ways out were kept has no record of its first home, so
+  // its route's start stands in for that.
+  kept = @kept_way?.value else return :begun_at_home
+  if kept.end() != @from_place { return :off_the_way_out(kept.home) }
+  if kept.steps.is_empty() { :begun_at_home } else { :on_the_way_out(kept) }
 }
 
 // Returns the new trip's id.
 pub fn add(edit tx: Tx, traveler: Traveler, name: Str, trip: Trip) -> Int {
-  require trip.kept is none
+  require trip.progress is :not_begun
 
   Trip { route: planned, limits, .. } = trip
   not_before = trip.not_before.map(minute => minutes.moment(minute))
@@ -97,11 +116,12 @@ pub fn add(edit tx: Tx, traveler: Traveler, name: Str, trip: Trip) -> Int {
 }
 
 pub fn replace_route(edit tx: Tx, traveler: Traveler, id: Int, trip: Trip) {
-  Trip { route: planned, kept, .. } = trip
+  planned = trip.route
+  had_begun = trip.progress is not :not_begun
   tx.must_change("""
     update {access.own_trips(traveler)}
     set from_place = {planned.origin}, departs_at = {minutes.moment(planned.departure)},
-      had_begun = {kept is not none}, kept_way = {kept.map(way => json.AsText(way))}
+      had_begun = {had_begun}, kept_way = {kept_way_of(trip).map(way => json.AsText(way))}
     where id = {id}
     """)
   tx.execute("delete from {access.own_legs(traveler)} where trip_id = {id}")

@@ -154,7 +154,7 @@ fn add_trip(traveler: Traveler, edit tx: Tx, new: NewTrip) -> Saved {
         and new.journey.value.asks_for_timing(saved.timing)
         and saved.not_before
           == (if new.journey.value.departs_at is none { none } else { some(journey.departure) })
-        and saved.kept is none
+        and saved.progress is :not_begun
         and any conditions.passages(_) returned passages {
           timing.answers(saved.route, journey, saved.timing, passages)
             and timing.new_route(passages, journey, saved.timing) == saved.route
@@ -174,7 +174,7 @@ fn add_trip(traveler: Traveler, edit tx: Tx, new: NewTrip) -> Saved {
     limits: journey.limits,
     timing: wanted_timing,
     not_before: new.journey.value.departs_at.map(moment => minutes.round_up(moment)),
-    kept: none,
+    progress: :not_begun,
   }
 
   replies.saved(trip_rows.add(edit tx, traveler, new.name, trip))
@@ -192,7 +192,7 @@ fn add_return(traveler: Traveler, edit tx: Tx, id: Int, new: NewReturn) -> Saved
         and saved.limits == found.trip.limits
         and saved.timing?.max_minutes == (new.max_minutes else found.trip.timing?.max_minutes)
         and saved.timing?.deadline is none
-        and saved.kept is none
+        and saved.progress is :not_begun
     }
   }
 
@@ -227,7 +227,7 @@ fn add_return(traveler: Traveler, edit tx: Tx, id: Int, new: NewReturn) -> Saved
     limits: first.limits,
     timing: wanted_timing,
     not_before: if new.departs_at is none { none } else { some(departure) },
-    kept: none,
+    progress: :not_begun,
   }
 
   replies.saved(trip_rows.add(edit tx, traveler, new.name, trip))
@@ -293,7 +293,7 @@ fn replan(edit tx: Tx, traveler: Traveler, id: Int, from_place: Int?) {
       any conditions.passages(_) returned passages {
         any conditions.now(_) returned now {
           saved == found.trip.with_route(saved.route, from_place, now)
-            and (saved.kept is not none) == found.trip.has_begun(from_place, now)
+            and (saved.progress is not :not_begun) == found.trip.has_begun(from_place, now)
             and found.trip.is_not_let_down_by(saved.route, from_place, passages, now)
         }
       }

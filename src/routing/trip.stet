@@ -13,11 +13,16 @@ pub data Trip {
   limits: Limits,
   timing: Timing?,
   not_before: Minute?,  // The departure that was asked for.
-
-  // What was kept of the way out, if the traveler was already out when this route was saved. It
-  // ends where the route starts, unless that was off the way out, and then it has no steps.
-  kept: WayOut?,
+  progress: Progress,
 }
+
+// How far the traveler had got when the trip's route was saved. A trip also begins as that route's
+// departure passes, so ask `has_begun` about the present.
+pub type Progress =
+  | not_begun
+  | begun_at_home               // They had set off, but the route starts at home.
+  | on_the_way_out(WayOut)      // They came by these steps, which end where the route starts.
+  | off_the_way_out(home: Int)  // It isn't known how they got to where the route starts.
 
 // How long after a trip's planned arrival a closure can still hold its traveler.
 pub const max_hold_minutes = 24 * 60
@@ -78,28 +83,40 @@ pub fn Trip.is_finished(self, passages: [Passage], now: Moment) -> Bool {
 // and below, `said` is where they say that they are, if they do.
 pub spec fn Trip.is_planned_afresh(self, said: Int?, now: Moment) -> Bool {
   @timing is not none
-    and (said == @home() or (@kept is none and now.micros() <= minutes.micros(@route.departure)))
+    and (said == @home()
+      or (@progress is :not_begun and now.micros() <= minutes.micros(@route.departure)))
 }
 
 // A replan may save a route that leaves in a moment, so its departure alone doesn't tell.
 pub fn Trip.has_begun(self, said: Int?, now: Moment) -> Bool {
   claim result
-    == (said != @home() and (@kept is not none or minutes.micros(@route.departure) < now.micros()))
+    == (said != @home()
+      and (@progress is not :not_begun or minutes.micros(@route.departure) < now.micros()))
 
   if said == @home() { return false }
-  @kept is not none or @route.departure < minutes.round_up(now)
+  @progress is not :not_begun or @route.departure < minutes.round_up(now)
 }
 
-pub fn Trip.home(self) -> Int { @kept?.home else @route.origin }
+pub fn Trip.home(self) -> Int {
+  match @progress {
+    :not_begun | :begun_at_home => @route.origin
+    :on_the_way_out(kept) => kept.home
+    :off_the_way_out(home) => home
+  }
+}
 
 // Returns none if it isn't known how the traveler got to the start of their route.
 pub fn Trip.way_out(self) -> WayOut? {
   claim if result is some(out) { out.home == @home() and out.end() == @route.destination() }
-  claim if @kept is none {
+  claim if @progress is :not_begun | :begun_at_home {
     result is some(out) and out.home == @route.origin and out.consists_of([], @route)
   }
 
-  (@kept else WayOut { home: @route.origin }).followed_by(@route)
+  match @progress {
+    :not_begun | :begun_at_home => WayOut { home: @route.origin }.followed_by(@route)
+    :on_the_way_out(kept) => kept.followed_by(@route)
+    :off_the_way_out(_) => none
+  }
 }
 
 // Returns the trip as it is once a replan has saved `way`.
@@ -120,9 +137,17 @@ pub fn Trip.with_route(self, way: Route, said: Int?, now: Moment) -> Trip {
     }
   }
 
-  if not @has_begun(said, now) { return Trip { ..self, route: way, kept: none } }
-  kept = @way_out()?.as_far_as(way.origin) else WayOut { home: @home() }
-  Trip { ..self, route: way, kept }
+  progress: Progress = if not @has_begun(said, now) {
+    :not_begun
+  } else if way.origin == @home() {
+    :begun_at_home
+  } else if @way_out()?.as_far_as(way.origin) is some(kept) {
+    :on_the_way_out(kept)
+  } else {
+    :off_the_way_out(@home())
+  }
+
+  Trip { ..self, route: way, progress }
 }
 
 // Someone who's already out just wants to arrive, so their deadline and limit no longer steer them.

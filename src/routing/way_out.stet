@@ -28,9 +28,8 @@ pub fn WayOut.is_first_visit(self, step: Step) -> Bool {
   step.to_place != @home and @steps.first_where(each => each.to_place == step.to_place) == step
 }
 
-// Returns the part up to where it first reaches `place`, or none if it never does.
+// Returns the part up to the first step that leads to `place`, or none if no step does.
 pub fn WayOut.as_far_as(self, place: Int) -> WayOut? {
-  if place == @home { return WayOut { home: @home } }
   at = try @steps.find_where(step => step.to_place == place)
   WayOut { home: @home, steps: @steps[..at + 1] }
 }
