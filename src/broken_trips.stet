@@ -30,7 +30,7 @@ fn BrokenTrip.of(trip_id: Int, trip: Trip, passages: [Passage], now: Moment) -> 
     if outlook.status == :broken { result.alternative == outlook.alternative }
   }
 
-  alternative = trip.replanned(passages, now).map(found => found.itinerary())
+  alternative = trip.alternative(passages, now).map(found => found.itinerary())
   BrokenTrip { trip_id, route: trip.route.itinerary(), alternative }
 }
 

@@ -264,10 +264,10 @@ fn replan(edit tx: Tx, traveler: Traveler, id: Int, from_place: Int?) {
       asked == id and any conditions.passages(_) returned passages {
         any conditions.now(_) returned now {
           if from_place is some(place) {
-            found.trip.restarted(place, passages, now) == saved.route
-              and found.trip.is_restarted_by(saved.route, place, passages, now)
+            found.trip.route_from_place(place, passages, now) == saved.route
+              and found.trip.is_way_from_place(saved.route, place, passages, now)
           } else {
-            found.trip.replanned(passages, now) is some(alternative)
+            found.trip.alternative(passages, now) is some(alternative)
               and found.trip.joins(saved.route, alternative, passages, now)
           }
         }
@@ -314,13 +314,13 @@ fn replan(edit tx: Tx, traveler: Traveler, id: Int, from_place: Int?) {
   passages = conditions.passages(edit tx)
   best = if from_place is some(place) {
     places.check_exists(edit tx, "from_place", place)
-    trip.restarted(place, passages, now)
+    trip.route_from_place(place, passages, now)
   } else {
     if trip.is_finished(passages, now) {
       fail error.conflict("this trip is over", code: "finished")
     }
 
-    trip.switched(passages, now)
+    trip.route_by_alternative(passages, now)
   }
 
   planned =

@@ -211,8 +211,8 @@ pub fn Trip.outlook(self, passages: [Passage], now: Moment) -> Outlook {
     }
   }
 
-  // A broken trip's alternative is the route that `replanned` vouches for. No other trip has one.
-  claim if result.status == :broken and @replanned(passages, now) is some(found) {
+  // A broken trip's alternative is the route that `Trip.alternative` finds. No other trip has one.
+  claim if result.status == :broken and @alternative(passages, now) is some(found) {
     result.alternative == found.itinerary()
   } else {
     result.alternative is none
@@ -244,7 +244,7 @@ pub fn Trip.outlook(self, passages: [Passage], now: Moment) -> Outlook {
     return Outlook { status: :on_track, problems, alternative: none }
   }
 
-  alternative = @replanned(passages, now).map(found => found.itinerary())
+  alternative = @alternative(passages, now).map(found => found.itinerary())
   Outlook { status: :broken, problems, alternative }
 }
 
@@ -281,7 +281,7 @@ spec fn Trip.resumes_at(self, passages: [Passage], now: Moment, place: Int, minu
 }
 
 // Whether a route finishes the trip within a day, by legs that are safe for the trip's own limits.
-spec fn Trip.is_finished_by(self, way: Route, passages: [Passage]) -> Bool {
+spec fn Trip.is_way_to_destination(self, way: Route, passages: [Passage]) -> Bool {
   way.destination() == @route.destination() and every leg in way.legs {
     planner.is_safe(leg, @limits, passages) and leg.end <= way.departure + 1440
   }
@@ -354,8 +354,8 @@ pub spec fn Trip.is_not_let_down_by(
 }
 
 // Returns the best route for the rest of the trip, within the same limits.
-pub fn Trip.replanned(self, passages: [Passage], now: Moment) -> Route? {
-  claim if result is some(found) { @is_finished_by(found, passages) }
+pub fn Trip.alternative(self, passages: [Passage], now: Moment) -> Route? {
+  claim if result is some(found) { @is_way_to_destination(found, passages) }
   claim if result is some(found) { @is_not_let_down_by(found, none, passages, now) }
 
   spec is_afresh = @is_planned_afresh(none, now)
@@ -369,7 +369,7 @@ pub fn Trip.replanned(self, passages: [Passage], now: Moment) -> Route? {
     if not is_afresh
         and has_each_link_once(passages)
         and @resumes_at(passages, now, other.origin, other.departure)
-        and @is_finished_by(other, passages) {
+        and @is_way_to_destination(other, passages) {
       result is some(found) and found.arrival() <= other.arrival()
     }
   }
@@ -395,7 +395,7 @@ pub fn Trip.replanned(self, passages: [Passage], now: Moment) -> Route? {
 
 // Whether a route finishes the trip from `place`, and leaves as soon as the traveler may, unless
 // their timing says when.
-pub spec fn Trip.is_restarted_by(
+pub spec fn Trip.is_way_from_place(
   self,
   way: Route,
   place: Int,
@@ -404,18 +404,18 @@ pub spec fn Trip.is_restarted_by(
 ) -> Bool {
   way.origin == place
     and (@is_planned_afresh(place, now) or @can_first_leave_at(way.departure, now))
-    and @is_finished_by(way, passages)
+    and @is_way_to_destination(way, passages)
 }
 
 // Returns the best route for a traveler who says that they're at `place`.
-pub fn Trip.restarted(self, place: Int, passages: [Passage], now: Moment) -> Route? {
-  claim if result is some(found) { @is_restarted_by(found, place, passages, now) }
+pub fn Trip.route_from_place(self, place: Int, passages: [Passage], now: Moment) -> Route? {
+  claim if result is some(found) { @is_way_from_place(found, place, passages, now) }
   claim if result is some(found) { @is_not_let_down_by(found, place, passages, now) }
   claim if @is_planned_afresh(place, now) { @is_offered_afresh(result, place, passages, now) }
 
   // It's found whenever there's one, and none arrives sooner.
   claim every other: Route {
-    if not @is_planned_afresh(place, now) and @is_restarted_by(other, place, passages, now) {
+    if not @is_planned_afresh(place, now) and @is_way_from_place(other, place, passages, now) {
       result is some(found) and found.arrival() <= other.arrival()
     }
   }
@@ -460,16 +460,16 @@ pub spec fn Trip.joins(
 }
 
 // Returns the route to save for a traveler who takes the alternative.
-pub fn Trip.switched(self, passages: [Passage], now: Moment) -> Route? {
+pub fn Trip.route_by_alternative(self, passages: [Passage], now: Moment) -> Route? {
   claim if result is some(way) { @is_continued_by(way, passages, now) }
   claim if result is some(way) { @is_not_let_down_by(way, none, passages, now) }
-  claim if @replanned(passages, now) is some(found) {
+  claim if @alternative(passages, now) is some(found) {
     result is some(way) and @joins(way, found, passages, now)
   } else {
     result is none
   }
 
-  found = try @replanned(passages, now)
+  found = try @alternative(passages, now)
   leg = @leg_to_finish(passages, now) else return found
   Route { origin: leg.from_place, departure: leg.start, legs: [leg] + found.legs }
 }
@@ -484,8 +484,8 @@ fn Trip.leg_to_finish(self, passages: [Passage], now: Moment) -> Leg? {
   proof route.legs_are_in_order(@route)
   if @held_leg(passages, now) is not none { return none }
   leg = try @next_leg(now)
-  has_begun = leg.start < minutes.round_up(now)
-  if has_begun and causes(leg, @limits, passages).is_empty() { leg } else { none }
+  is_on_it = leg.start < minutes.round_up(now)
+  if is_on_it and causes(leg, @limits, passages).is_empty() { leg } else { none }
 }
 
 // The first leg whose minutes haven't passed.
