@@ -17,6 +17,7 @@ import ./database
 import ./journeys
 import ./links
 import ./places
+import ./replans
 import ./reports
 import ./trips
 
@@ -29,6 +30,7 @@ fn add_routes(edit router: http.Router<Bearer>) {
   reports.add_routes(edit router)
   all_clears.add_routes(edit router)
   trips.add_routes(edit router)
+  replans.add_routes(edit router)
   broken_trips.add_routes(edit router)
   router.health("/healthz", () => true)
 }

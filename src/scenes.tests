@@ -148,6 +148,23 @@ pub fn save_return(
   traveler.post("{path_of(first)}/return", body.put("max_minutes", max_minutes).finish())
 }
 
+// A deadline, which is rounded down to 14:00.
+pub const by_two: Str = "2027-03-01T14:00:30Z"
+
+pub const timing_fields: List<Text> = [
+  "arrives_by", "max_minutes", "late_minutes", "alternative_late_minutes",
+]
+
+pub fn timing_of(reply: Reply) -> Text {
+  timing_fields.map(field => reply.json_at(field)).join(" ")
+}
+
+// Replans just before `clock`, so that a new route can leave then.
+pub fn replan_at(clock: Str, traveler: TestClient, first: Reply, from_place: Int? = none) -> Reply {
+  wait_until(today(clock), offset: -5s)
+  traveler.post("{path_of(first)}/replan", json.object().put("from_place", from_place).finish())
+}
+
 // The ids of the trips on the closure's list.
 pub fn broken_by(closure_id: Int, caller: TestClient) -> List<Int> {
   reply = caller.get("/closures/{closure_id}/broken-trips")

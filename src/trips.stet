@@ -11,7 +11,6 @@ import server/verbs { Verbs }
 import ./access { Bearer, Traveler }
 import ./conditions
 import ./journeys { JourneyRequest }
-import ./places
 import ./replies { Saved }
 import ./routing/minutes { Instant }
 import ./routing/network { Limits, Name }
@@ -28,7 +27,6 @@ pub fn add_routes(edit router: http.Router<Bearer>) {
     group.query("GET /trips/:id", show_trip)
     group.change_then("POST /trips", add_trip, show_saved)
     group.change_then("POST /trips/:id/return", add_return, show_saved)
-    group.change_then("POST /trips/:id/replan", replan_trip, find_view)
   })
 
   router.change("DELETE /trips/:id", delete_trip)
@@ -36,14 +34,14 @@ pub fn add_routes(edit router: http.Router<Bearer>) {
 
 // A transaction reads the network and searches it without a pause. On the largest network that
 // comes close to the usual limit on CPU time, so a slower machine would answer 500.
-const search_in_transaction = http.Options { cpu: 2s }
+pub const search_in_transaction = http.Options { cpu: 2s }
 
 const max_trips_per_traveler = 200
 
 data NamedRow is Row { name: Text, row: TripRow }
-data NamedTrip { id: Int, name: Text, trip: Trip }
+pub data NamedTrip { id: Int, name: Text, trip: Trip }
 
-data TripView {
+pub data TripView {
   id: Int,
   name: Text,
   limits: Limits,
@@ -55,7 +53,7 @@ data TripView {
   alternative_late_minutes: Int?,
 }
 
-TripView is Json { writes_null = true }
+pub TripView is Json { writes_null = true }
 
 fn NamedRow.with_legs(self, edit tx: Tx, traveler: Traveler) -> NamedTrip {
   legs = access.own_trip_rows(traveler).legs
@@ -104,12 +102,12 @@ fn NamedTrip.view(self, passages: [Passage], now: Moment) -> TripView {
   }
 }
 
-fn find(edit tx: Tx, traveler: Traveler, id: Int) -> NamedTrip? {
+pub fn find(edit tx: Tx, traveler: Traveler, id: Int) -> NamedTrip? {
   found = try tx.find<NamedRow>(access.own_trips(traveler), id)
   found.with_legs(edit tx, traveler)
 }
 
-fn find_view(traveler: Traveler, edit tx: Tx, id: Int) -> TripView? {
+pub fn find_view(traveler: Traveler, edit tx: Tx, id: Int) -> TripView? {
   found = try find(edit tx, traveler, id)
   now = conditions.now(edit tx)
   found.view(conditions.passages(edit tx), now)
@@ -235,97 +233,6 @@ fn add_return(traveler: Traveler, edit tx: Tx, id: Int, new: NewReturn) -> Saved
 
 fn show_saved(traveler: Traveler, edit tx: Tx, id: Int) -> Created<TripView>? {
   Created(try find_view(traveler, edit tx, id))
-}
-
-data Whereabouts is Json { from_place: Int? = none }
-
-// The body may be left out, which the library's reader doesn't allow for.
-fn replan_trip(
-  traveler: Traveler,
-  edit tx: Tx,
-  id: Int,
-  body: http.Body,
-  said: http.Later<Whereabouts>,
-) -> Saved {
-  claim before replan(_, _, asked, _) { asked == id }
-
-  from_place = if body.bytes.is_empty() { none } else { said.read().from_place }
-  replan(edit tx, traveler, id, from_place)
-  replies.saved(id)
-}
-
-// Takes the alternative, goes back to a quicker way that has reopened, or starts again from where
-// the traveler says that they are.
-fn replan(edit tx: Tx, traveler: Traveler, id: Int, from_place: Int?) {
-  // A trip's route is only replaced by a safe one from the place that was given, or else by its own
-  // alternative and the leg that leads up to that.
-  claim before trip_rows.replace_route(_, _, changed, saved) {
-    changed == id and any find(_, _, asked) returned some(found) {
-      asked == id and any conditions.passages(_) returned passages {
-        any conditions.now(_) returned now {
-          if from_place is some(place) {
-            found.trip.route_from_place(place, passages, now) == saved.route
-              and found.trip.is_way_from_place(saved.route, place, passages, now)
-          } else {
-            found.trip.alternative(passages, now) is some(alternative)
-              and found.trip.joins(saved.route, alternative, passages, now)
-          }
-        }
-      }
-    }
-  }
-
-  // Nobody is lost track of while they're on a link, unless they say that they're elsewhere.
-  claim before trip_rows.replace_route(_, _, _, saved) {
-    from_place is not none or any find(_, _, _) returned some(found) {
-      any conditions.passages(_) returned passages {
-        any conditions.now(_) returned now {
-          found.trip.is_continued_by(saved.route, passages, now)
-        }
-      }
-    }
-  }
-
-  // A trip that has begun stays so and keeps its way out, unless the traveler says that they're at
-  // home. One that hasn't keeps its timing.
-  claim before trip_rows.replace_route(_, _, _, saved) {
-    any find(_, _, _) returned some(found) {
-      any conditions.passages(_) returned passages {
-        any conditions.now(_) returned now {
-          saved == found.trip.with_route(saved.route, from_place, now)
-            and (saved.progress is not :not_begun) == found.trip.has_begun(from_place, now)
-            and found.trip.is_not_let_down_by(saved.route, from_place, passages, now)
-        }
-      }
-    }
-  }
-
-  // Someone who says that they're at home is never sent out for longer than they can manage.
-  claim before trip_rows.replace_route(_, _, _, saved) {
-    any find(_, _, _) returned some(found) {
-      if from_place == found.trip.home() and found.trip.timing is some(wanted) {
-        saved.route.arrival() - saved.route.departure <= wanted.max_minutes
-      }
-    }
-  }
-
-  trip = error.found(find(edit tx, traveler, id)).trip
-  now = conditions.now(edit tx)
-  passages = conditions.passages(edit tx)
-  best = if from_place is some(place) {
-    places.check_exists(edit tx, "from_place", place)
-    trip.route_from_place(place, passages, now)
-  } else {
-    if trip.is_finished(passages, now) {
-      fail error.conflict("this trip is over", code: "finished")
-    }
-
-    trip.route_by_alternative(passages, now)
-  }
-
-  planned =
-    best else fail journeys.no_route(is_timed: trip.timing_in_force(from_place, now) is not none)
-  trip_rows.replace_route(edit tx, traveler, id, trip.with_route(planned, from_place, now))
 }
 
 fn delete_trip(traveler: Traveler, edit tx: Tx, id: Int) {
