@@ -1,19 +1,18 @@
 // Until a trip has begun, its deadline and max_minutes choose when any other route leaves.
 part of trip
 
-// Whether the trip has a deadline or a limit on its minutes, and the traveler hasn't set off. Here
-// and below, `said` is where they say that they are, if they do.
-pub spec fn Trip.is_planned_afresh(self, said: Int?, now: Moment) -> Bool {
+// Whether the trip has a deadline or a limit on its minutes, and the traveler hasn't set off.
+pub spec fn Trip.is_planned_afresh(self, now: Moment) -> Bool {
   @timing is not none
-    and (said == @home()
-      or (@progress is :not_begun and now.micros() <= minutes.micros(@route.departure)))
+    and @progress is :not_begun
+    and now.micros() <= minutes.micros(@route.departure)
 }
 
 // Someone who's already out just wants to arrive, so their deadline and limit no longer steer them.
-pub fn Trip.timing_in_force(self, said: Int?, now: Moment) -> Timing? {
-  claim result == if @is_planned_afresh(said, now) { @timing } else { none }
+pub fn Trip.timing_in_force(self, now: Moment) -> Timing? {
+  claim result == if @is_planned_afresh(now) { @timing } else { none }
 
-  if @has_begun(said, now) { none } else { @timing }
+  if @has_begun(now) { none } else { @timing }
 }
 
 // Whether `offer` is what the trip's timing settles for, from `place`. It may leave from the next
@@ -53,15 +52,8 @@ spec fn Trip.could_take(self, way: Route, passages: [Passage], now: Moment) -> B
     and way.arrival() - way.departure <= wanted.max_minutes
 }
 
-// Someone who hasn't set off is never kept out too long, or made late when they needn't be.
-pub spec fn Trip.is_not_let_down_by(
-  self,
-  way: Route,
-  said: Int?,
-  passages: [Passage],
-  now: Moment,
-) -> Bool {
-  if not @is_planned_afresh(said, now) { return true }
+// Whether `way` neither keeps the traveler out too long, nor makes them late when they needn't be.
+pub spec fn Trip.is_not_let_down_by(self, way: Route, passages: [Passage], now: Moment) -> Bool {
   @could_take(way, passages, now) and every other: Route {
     if @timing?.deadline is some(due)
         and other.origin == way.origin

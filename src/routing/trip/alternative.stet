@@ -16,9 +16,9 @@ fn Trip.best_route_from(self, origin: Int, departure: Minute, passages: [Passage
 // Returns the best route for the rest of the trip, within the same limits.
 pub fn Trip.alternative(self, passages: [Passage], now: Moment) -> Route? {
   claim if result is some(found) { @is_way_to_destination(found, passages) }
-  claim if result is some(found) { @is_not_let_down_by(found, none, passages, now) }
 
-  spec is_afresh = @is_planned_afresh(none, now)
+  spec is_afresh = @is_planned_afresh(now)
+  claim if is_afresh and result is some(found) { @is_not_let_down_by(found, passages, now) }
   claim if is_afresh { @is_offered_afresh(result, @route.origin, passages, now) }
   claim if not is_afresh and result is some(found) and has_each_link_once(passages) {
     @resumes_at(passages, now, found.origin, found.departure)
@@ -45,7 +45,7 @@ pub fn Trip.alternative(self, passages: [Passage], now: Moment) -> Route? {
     found.origin == @route.origin and (is_afresh or found.departure == @route.departure)
   }
 
-  if @timing_in_force(none, now) is some(wanted) {
+  if @timing_in_force(now) is some(wanted) {
     return wanted.best_or_least_late(passages, @journey_afresh(@route.origin, now))
   }
 
@@ -80,7 +80,10 @@ pub spec fn Trip.joins(
 // Returns the route to save for a traveler who takes the alternative.
 pub fn Trip.route_by_alternative(self, passages: [Passage], now: Moment) -> Route? {
   claim if result is some(way) { @is_continued_by(way, passages, now) }
-  claim if result is some(way) { @is_not_let_down_by(way, none, passages, now) }
+  claim if @is_planned_afresh(now) and result is some(way) {
+    @is_not_let_down_by(way, passages, now)
+  }
+
   claim if @alternative(passages, now) is some(found) {
     result is some(way) and @joins(way, found, passages, now)
   } else {

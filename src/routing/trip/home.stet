@@ -10,12 +10,9 @@ pub type Progress =
   | off_the_way_out(home: Int)  // It isn't known how they got to where the route starts.
 
 // A replan may save a route that leaves in a moment, so its departure alone doesn't tell.
-pub fn Trip.has_begun(self, said: Int?, now: Moment) -> Bool {
-  claim result
-    == (said != @home()
-      and (@progress is not :not_begun or minutes.micros(@route.departure) < now.micros()))
+pub fn Trip.has_begun(self, now: Moment) -> Bool {
+  claim result == (@progress is not :not_begun or minutes.micros(@route.departure) < now.micros())
 
-  if said == @home() { return false }
   @progress is not :not_begun or @route.departure < minutes.round_up(now)
 }
 
@@ -41,10 +38,11 @@ pub fn Trip.way_out(self) -> WayOut? {
   }
 }
 
-// Returns the trip as it is once a replan has saved `way`.
-pub fn Trip.with_route(self, way: Route, said: Int?, now: Moment) -> Trip {
+// Returns the trip as it is once a replan has saved `way`. `is_out` is whether the traveler has
+// set off by then.
+pub fn Trip.with_route(self, way: Route, is_out: Bool) -> Trip {
   claim result.route == way
-  claim result.home() == if @has_begun(said, now) { @home() } else { way.origin }
+  claim result.home() == if is_out { @home() } else { way.origin }
 
   // The way out is kept as far as it first reaches the new route, and is lost if it never does.
   claim if result.way_out() returns after {
@@ -59,7 +57,7 @@ pub fn Trip.with_route(self, way: Route, said: Int?, now: Moment) -> Trip {
     }
   }
 
-  progress: Progress = if not @has_begun(said, now) {
+  progress: Progress = if not is_out {
     :not_begun
   } else if way.origin == @home() {
     :begun_at_home
