@@ -135,18 +135,6 @@ pub fn no_route(is_timed: Bool) -> error.Error {
   error.new(422, "no route within these limits arrives within 24 hours", code: "no_route")
 }
 
-pub fn no_way_back() -> error.Error {
-  error.new(422, "no way back by the same links fits these limits and times", code: "no_route")
-}
-
-pub fn off_the_way_out() -> error.Error {
-  error.new(
-    422,
-    "this trip was replanned from a place off its way out, so its way back isn't known",
-    code: "no_route",
-  )
-}
-
 // The names come first, so that a misspelled field is named as it was sent, and not as missing.
 fn show_route(_: Anyone, request: http.Request, wanted: http.Later<JourneyRequest>) -> Itinerary {
   claim if succeeds {

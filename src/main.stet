@@ -19,6 +19,7 @@ import ./links
 import ./places
 import ./replans
 import ./reports
+import ./returns
 import ./trips
 
 fn add_routes(edit router: http.Router<Bearer>) {
@@ -30,6 +31,7 @@ fn add_routes(edit router: http.Router<Bearer>) {
   reports.add_routes(edit router)
   all_clears.add_routes(edit router)
   trips.add_routes(edit router)
+  returns.add_routes(edit router)
   replans.add_routes(edit router)
   broken_trips.add_routes(edit router)
   router.health("/healthz", () => true)

@@ -12,13 +12,12 @@ import ./access { Bearer, Traveler }
 import ./conditions
 import ./journeys { JourneyRequest }
 import ./replies { Saved }
-import ./routing/minutes { Instant }
+import ./routing/minutes
 import ./routing/network { Limits, Name }
 import ./routing/passage { Passage }
 import ./routing/route { Itinerary }
-import ./routing/timing { MaxMinutes, Timing }
+import ./routing/timing { MaxMinutes }
 import ./routing/trip { Outlook, Trip }
-import ./routing/way_back
 import ./trip_rows { TripRow }
 
 pub fn add_routes(edit router: http.Router<Bearer>) {
@@ -26,7 +25,6 @@ pub fn add_routes(edit router: http.Router<Bearer>) {
   router.with(search_in_transaction, group => {
     group.query("GET /trips/:id", show_trip)
     group.change_then("POST /trips", add_trip, show_saved)
-    group.change_then("POST /trips/:id/return", add_return, show_saved)
   })
 
   router.change("DELETE /trips/:id", delete_trip)
@@ -135,7 +133,7 @@ fn show_trip(traveler: Traveler, edit tx: Tx, id: Int) -> TripView {
   error.found(find_view(traveler, edit tx, id))
 }
 
-fn check_quota(edit tx: Tx, traveler: Traveler) {
+pub fn check_quota(edit tx: Tx, traveler: Traveler) {
   count = row.required(tx.one<Int>("select count(*) from {access.own_trips(traveler)}"))
   if count >= max_trips_per_traveler { fail replies.over_quota("delete a trip to make room") }
 }
@@ -178,60 +176,7 @@ fn add_trip(traveler: Traveler, edit tx: Tx, new: NewTrip) -> Saved {
   replies.saved(trip_rows.add(edit tx, traveler, new.name, trip))
 }
 
-data NewReturn is Json { name: Name, departs_at: Instant? = none, max_minutes: MaxMinutes? = none }
-
-// Saves the way back from trip `id`, as a trip of its own.
-fn add_return(traveler: Traveler, edit tx: Tx, id: Int, new: NewReturn) -> Saved {
-  // What's saved has that trip's limits, and its max_minutes unless another was given. It has no
-  // deadline, and hasn't begun.
-  claim before trip_rows.add(_, _, _, saved) {
-    any find(_, _, asked) returned some(found) {
-      asked == id
-        and saved.limits == found.trip.limits
-        and saved.timing?.max_minutes == (new.max_minutes else found.trip.timing?.max_minutes)
-        and saved.timing?.deadline is none
-        and saved.progress is :not_begun
-    }
-  }
-
-  // Its route is the best safe one by that trip's way out, for the departure that was asked for.
-  claim before trip_rows.add(_, _, _, saved) {
-    any find(_, _, asked) returned some(found) {
-      asked == id and any journeys.checked_departure(given, _) returned departure {
-        given == new.departs_at
-          and found.trip.way_out() is some(out)
-          and saved.not_before == (if given is none { none } else { some(departure) })
-          and any conditions.passages(_) returned passages {
-            way_back.is_way_back(saved.route, out, passages, departure, saved.limits, saved.timing)
-              and way_back.find_route(out, passages, departure, saved.limits, saved.timing)
-                == saved.route
-          }
-      }
-    }
-  }
-
-  first = error.found(find(edit tx, traveler, id)).trip
-  departure = journeys.checked_departure(new.departs_at, conditions.now(edit tx))
-  check_quota(edit tx, traveler)
-
-  came_by = first.way_out() else fail journeys.off_the_way_out()
-  passages = conditions.passages(edit tx)
-  max_minutes = new.max_minutes else first.timing?.max_minutes
-  wanted_timing = max_minutes.map(most => Timing { deadline: none, max_minutes: most })
-  planned = way_back.find_route(came_by, passages, departure, first.limits, wanted_timing)
-    else fail journeys.no_way_back()
-  trip = Trip {
-    route: planned,
-    limits: first.limits,
-    timing: wanted_timing,
-    not_before: if new.departs_at is none { none } else { some(departure) },
-    progress: :not_begun,
-  }
-
-  replies.saved(trip_rows.add(edit tx, traveler, new.name, trip))
-}
-
-fn show_saved(traveler: Traveler, edit tx: Tx, id: Int) -> Created<TripView>? {
+pub fn show_saved(traveler: Traveler, edit tx: Tx, id: Int) -> Created<TripView>? {
   Created(try find_view(traveler, edit tx, id))
 }
 
