@@ -16,6 +16,7 @@ import ./closures
 import ./database
 import ./journeys
 import ./links
+import ./new_trips
 import ./places
 import ./replans
 import ./reports
@@ -31,6 +32,7 @@ fn add_routes(edit router: http.Router<Bearer>) {
   reports.add_routes(edit router)
   all_clears.add_routes(edit router)
   trips.add_routes(edit router)
+  new_trips.add_routes(edit router)
   returns.add_routes(edit router)
   replans.add_routes(edit router)
   broken_trips.add_routes(edit router)

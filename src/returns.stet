@@ -7,6 +7,7 @@ import server/verbs { Verbs }
 import ./access { Bearer, Traveler }
 import ./conditions
 import ./journeys
+import ./new_trips
 import ./replies { Saved }
 import ./routing/minutes { Instant }
 import ./routing/network { Name }
@@ -18,7 +19,7 @@ import ./trips
 
 pub fn add_routes(edit router: http.Router<Bearer>) {
   router.with(trips.search_in_transaction, group => {
-    group.change_then("POST /trips/:id/return", add_return, trips.show_saved)
+    group.change_then("POST /trips/:id/return", add_return, new_trips.show_saved)
   })
 }
 
@@ -56,7 +57,7 @@ fn add_return(traveler: Traveler, edit tx: Tx, id: Int, new: NewReturn) -> Saved
 
   first = error.found(trips.find(edit tx, traveler, id)).trip
   departure = journeys.checked_departure(new.departs_at, conditions.now(edit tx))
-  trips.check_quota(edit tx, traveler)
+  new_trips.check_quota(edit tx, traveler)
 
   came_by = first.way_out() else fail off_the_way_out()
   passages = conditions.passages(edit tx)

@@ -1,14 +1,15 @@
 import keys
-import tasks
 import server/scenarios { kill, start, wait }
 import ./scenes {
-  add_account, baixa, broken_by, by_two, castle, close, expect_no_route, links_of, moderator,
-  path_of, replan_at, report, route_to_carmo, santa_justa, santa_justa_json, save_return, save_trip,
-  times_of, timing_of, today, tomorrow, wait_until, with_server,
+  add_account, baixa, broken_by, by_two, castle, close, links_of, moderator, path_of, report,
+  route_to_carmo, santa_justa, santa_justa_json, save_return, save_trip, times_of, timing_of, today,
+  tomorrow, wait_until, with_server,
 }
 
 with scenarios
 with keys.Keys, keys.KeyChecks = scenes.test_keys()
+
+// ## Showing and deleting
 
 test "a trip keeps the route that was planned, until it's deleted" {
   with_server(() => {
@@ -25,42 +26,6 @@ test "a trip keeps the route that was planned, until it's deleted" {
   })
 }
 
-test "a trip with no route isn't saved" {
-  with_server(() => {
-    ann = add_account("ann", :traveler)
-    for link_id in [santa_justa, 5] { _ = close(moderator(), link_id, "08:00", none) }
-    expect save_trip(ann, "12:00").text_at("code") == "no_route"
-    expect save_trip(ann, "08:00").text_at("field") == "departs_at"
-    expect ann.get("/trips").int_at("items.size") == 0
-  })
-}
-
-test "each kind of no_route says what was looked for" {
-  with_server(() => {
-    ann = add_account("ann", :traveler)
-    (to_castle, strayed) = (save_trip(ann, "12:00", to_place: castle), save_trip(ann, "12:00"))
-    _ = close(moderator(), baixa, "11:00", none)
-    expect_no_route(
-      save_trip(ann, "12:00", to_place: castle),
-      "no route within these limits arrives within 24 hours",
-    )
-    expect_no_route(
-      save_trip(ann, "12:00", to_place: castle, max_minutes: 60),
-      "no route within these limits fits these times",
-    )
-    expect_no_route(
-      save_return(ann, to_castle, "15:00"),
-      "no way back by the same links fits these limits and times",
-    )
-
-    expect replan_at("12:10", ann, strayed, 6).status() == 200
-    expect_no_route(
-      save_return(ann, strayed, "15:00"),
-      "this trip was replanned from a place off its way out, so its way back isn't known",
-    )
-  })
-}
-
 test "nobody else sees or deletes a trip" {
   with_server(() => {
     path = path_of(save_trip(add_account("ann", :traveler), "12:00"))
@@ -71,20 +36,39 @@ test "nobody else sees or deletes a trip" {
   })
 }
 
-test "of two trips that are saved at once, only one takes the last room in the quota" {
-  set_time_limit(120s)
+test "a trip shows its deadline and max_minutes as they're applied, or null" {
   with_server(() => {
     ann = add_account("ann", :traveler)
-    for _ in 1..max_trips_per_traveler { expect save_trip(ann, "12:00").status() == 201 }
-    expect tasks.map_index(2, _ => save_trip(ann, "12:00").status()).sorted() == [201, 409]
+    due = save_trip(ann, arrives_by: by_two)
+    expect times_of(due, "route.") == (today("13:53"), today("14:00"))
+    expect timing_of(due) == `"2027-03-01T14:00:00.000Z" 180 0 null`
+    expect timing_of(save_trip(ann, max_minutes: 7)) == "null 7 null null"
+    expect timing_of(save_trip(ann, "12:00")) == "null null null null"
+    expect timing_of(save_trip(ann, raw_members: `"arrives_by": null, "max_minutes": null`))
+      == "null null null null"
 
-    // A way back counts as one.
-    expect ann.delete("/trips/2").status() == 204
-    first = ann.get("/trips/1")
-    expect tasks.map_index(2, _ => save_return(ann, first, "15:00").status()).sorted() == [201, 409]
-    expect save_trip(ann, "12:00").text_at("code") == "over_quota"
+    kill()
+    start([])
+    expect ann.get("/trips").json_at("items.0") == due.body
   })
 }
+
+test "a leg keeps its link's old name, until it's planned again" {
+  with_server(() => {
+    ann = add_account("ann", :traveler)
+    saved = save_trip(ann, "12:00")
+    renamed = santa_justa_json().replace("Elevador de Santa Justa", "Lift")
+    expect moderator().put("/links/{santa_justa}", renamed).status() == 204
+
+    shown = ann.get(path_of(saved))
+    expect shown.text_at("status") == "on_track"
+    expect shown.text_at("route.legs.1.link_name") == "Elevador de Santa Justa"
+    expect save_return(ann, saved, "15:00").text_at("route.legs.0.link_name") == "Lift"
+    expect ann.post("{path_of(saved)}/replan", "").text_at("route.legs.1.link_name") == "Lift"
+  })
+}
+
+// ## What breaks a trip
 
 test "a trip is broken while a closure or a report is in its way" {
   with_server(() => {
@@ -127,21 +111,6 @@ test "a moderator's change can break a trip too" {
     stranded = ann.get(path)
     expect stranded.text_at("problems.0.cause.type") == "link_removed"
     expect stranded.text_at("status") == "broken" and stranded.json_at("alternative") == "null"
-  })
-}
-
-test "a leg keeps its link's old name, until it's planned again" {
-  with_server(() => {
-    ann = add_account("ann", :traveler)
-    saved = save_trip(ann, "12:00")
-    renamed = santa_justa_json().replace("Elevador de Santa Justa", "Lift")
-    expect moderator().put("/links/{santa_justa}", renamed).status() == 204
-
-    shown = ann.get(path_of(saved))
-    expect shown.text_at("status") == "on_track"
-    expect shown.text_at("route.legs.1.link_name") == "Elevador de Santa Justa"
-    expect save_return(ann, saved, "15:00").text_at("route.legs.0.link_name") == "Lift"
-    expect ann.post("{path_of(saved)}/replan", "").text_at("route.legs.1.link_name") == "Lift"
   })
 }
 
@@ -193,6 +162,36 @@ test "a trip outlasts its last link and its destination, but their closures and 
     expect save_return(ann, saved, "15:00").status() == 422
     refused = ann.post("{path_of(saved)}/replan", `{"from_place": 10}`)
     expect refused.status() == 400 and refused.text_at("field") == "from_place"
+  })
+}
+
+// ## Where and when an alternative leaves
+
+test "with neither field, an alternative leaves no earlier than planned" {
+  with_server(() => {
+    ann = add_account("ann", :traveler)
+    path = path_of(save_trip(ann, "13:53"))
+    _ = close(moderator(), santa_justa, "13:00", none)
+    expect times_of(ann.get(path), "alternative.") == (today("13:53"), today("14:14"))
+    expect timing_of(ann.get(path)) == "null null null null"
+  })
+}
+
+test "an alternative never leaves in the past, and a trip begins as its departure passes" {
+  with_server(() => {
+    ann = add_account("ann", :traveler)
+    path = path_of(save_trip(ann, arrives_by: by_two))
+    _ = close(moderator(), santa_justa, "13:00", none)
+    for (clock, offset, place, leaves) in [
+      ("13:39", -5s, 1, "13:39"),
+      ("13:39", 10ms, 1, "13:40"),
+      ("13:53", -5s, 1, "13:53"),
+      ("13:53", 10ms, 2, "13:57"),
+    ] {
+      wait_until(today(clock), offset)
+      expect ann.get(path).int_at("alternative.from_place") == place
+      expect ann.get(path).text_at("alternative.departs_at") == today(leaves)
+    }
   })
 }
 
@@ -282,61 +281,5 @@ test "of several closures behind a traveler, the first on their route holds them
     _ = moderator().put("/closures/{closure_ids[0]}", scenes.closure_json("12:15", none))
     expect ann.get(path).text_at("status") == "on_track"
     expect links_of(ann.post("{path}/replan", ""), "route.") == [12]
-  })
-}
-
-// ## A deadline, or a limit on the time out
-
-test "a trip shows its deadline and max_minutes as they're applied, or null" {
-  with_server(() => {
-    ann = add_account("ann", :traveler)
-    due = save_trip(ann, arrives_by: by_two)
-    expect times_of(due, "route.") == (today("13:53"), today("14:00"))
-    expect timing_of(due) == `"2027-03-01T14:00:00.000Z" 180 0 null`
-    expect timing_of(save_trip(ann, max_minutes: 7)) == "null 7 null null"
-    expect timing_of(save_trip(ann, "12:00")) == "null null null null"
-    expect timing_of(save_trip(ann, raw_members: `"arrives_by": null, "max_minutes": null`))
-      == "null null null null"
-
-    kill()
-    start([])
-    expect ann.get("/trips").json_at("items.0") == due.body
-  })
-}
-
-test "a new trip is never late, or too long" {
-  with_server(() => {
-    ann = add_account("ann", :traveler)
-    expect save_trip(ann, "13:54", arrives_by: by_two).text_at("code") == "no_route"
-    expect save_trip(ann, arrives_by: by_two, max_minutes: 6).text_at("code") == "no_route"
-    expect ann.get("/trips").int_at("items.size") == 0
-  })
-}
-
-test "an alternative never leaves in the past, and a trip begins as its departure passes" {
-  with_server(() => {
-    ann = add_account("ann", :traveler)
-    path = path_of(save_trip(ann, arrives_by: by_two))
-    _ = close(moderator(), santa_justa, "13:00", none)
-    for (clock, offset, place, leaves) in [
-      ("13:39", -5s, 1, "13:39"),
-      ("13:39", 10ms, 1, "13:40"),
-      ("13:53", -5s, 1, "13:53"),
-      ("13:53", 10ms, 2, "13:57"),
-    ] {
-      wait_until(today(clock), offset)
-      expect ann.get(path).int_at("alternative.from_place") == place
-      expect ann.get(path).text_at("alternative.departs_at") == today(leaves)
-    }
-  })
-}
-
-test "with neither field, an alternative leaves no earlier than planned" {
-  with_server(() => {
-    ann = add_account("ann", :traveler)
-    path = path_of(save_trip(ann, "13:53"))
-    _ = close(moderator(), santa_justa, "13:00", none)
-    expect times_of(ann.get(path), "alternative.") == (today("13:53"), today("14:14"))
-    expect timing_of(ann.get(path)) == "null null null null"
   })
 }
