@@ -9,7 +9,6 @@ import ./access { Bearer, Traveler }
 import ./conditions
 import ./journeys { JourneyRequest }
 import ./replies { Saved }
-import ./routing/minutes
 import ./routing/network { Name }
 import ./routing/timing
 import ./routing/trip { Trip }
@@ -57,14 +56,7 @@ fn add_trip(traveler: Traveler, edit tx: Tx, new: NewTrip) -> Saved {
   wanted_timing = new.journey.value.timing()
   planned = timing.new_route(conditions.passages(edit tx), journey, wanted_timing)
     else fail journeys.no_route(is_timed: wanted_timing is not none)
-  trip = Trip {
-    route: planned,
-    limits: journey.limits,
-    timing: wanted_timing,
-    not_before: new.journey.value.departs_at.map(moment => minutes.round_up(moment)),
-    progress: :not_begun,
-  }
-
+  trip = Trip(planned, journey.limits, wanted_timing, new.journey.value.departs_at)
   replies.saved(trip_rows.add(edit tx, traveler, new.name, trip))
 }
 

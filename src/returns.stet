@@ -65,14 +65,7 @@ fn add_return(traveler: Traveler, edit tx: Tx, id: Int, new: NewReturn) -> Saved
   wanted_timing = max_minutes.map(most => Timing { deadline: none, max_minutes: most })
   planned = way_back.find_route(came_by, passages, departure, first.limits, wanted_timing)
     else fail no_way_back()
-  trip = Trip {
-    route: planned,
-    limits: first.limits,
-    timing: wanted_timing,
-    not_before: if new.departs_at is none { none } else { some(departure) },
-    progress: :not_begun,
-  }
-
+  trip = Trip(planned, first.limits, wanted_timing, new.departs_at)
   replies.saved(trip_rows.add(edit tx, traveler, new.name, trip))
 }
 

@@ -4,7 +4,7 @@ part trip/home, trip/holding, trip/status, trip/lateness
 part trip/next_stop, trip/afresh, trip/alternative, trip/from_place
 
 import json { Json }
-import ./minutes { Minute }
+import ./minutes { Instant, Minute }
 import ./network { Limits }
 import ./passage { Cause, Notice, Passage }
 import ./planner { Journey }
@@ -18,6 +18,17 @@ pub data Trip {
   timing: Timing?,
   not_before: Minute?,  // The departure that was asked for.
   progress: Progress,
+}
+
+// `departs_at` is the departure that the traveler asked for, if they gave one.
+pub fn Trip.new(
+  take planned: Route,
+  limits: Limits,
+  wanted: Timing?,
+  departs_at: Instant?,
+) -> Trip {
+  not_before = departs_at.map(moment => minutes.round_up(moment))
+  Trip { route: planned, limits, timing: wanted, not_before, progress: :not_begun }
 }
 
 spec fn is_ahead(leg: Leg, now: Moment) -> Bool { now.micros() < minutes.micros(leg.end) }
