@@ -1,5 +1,6 @@
 // Plans a route for anyone who asks.
 import error
+import format
 import json { Json }
 import url
 import server/db { Tx }
@@ -31,10 +32,8 @@ pub data JourneyRequest is Json {
 // Otherwise an empty field would be read as none, so that an empty `departs_at` would mean now.
 pub JourneyRequest is http.Query { null_is_none = false }
 
-const field_names: List<Text> = [
-  "from_place", "to_place", "departs_at", "arrives_by", "max_minutes", "max_slope_percent",
-  "max_curb_mm", "min_width_mm",
-]
+const field_names: List<Text> =
+  format.names_of<JourneyRequest, http.InQuery>().map(name => copy name)
 
 // The library refuses an unknown field in a body, but ignores one in a query.
 fn check_field_names(request: http.Request) {
