@@ -1,9 +1,10 @@
-// Takes drawn steps on the real server and on a plain model, and compares them after each one.
+// Takes drawn steps on the real server and on the plain model in model.tests, and compares them
+// after each one.
 import json
 import time
 import server/scenarios { Reply, TestClient, anonymous, wait }
 import server/test_db
-import ./model { City, Closure, Journey, Link, Measures, Place, Report, Times }
+import ./model { City, Closure, Journey, Link, Measures, Place, Report, SavedTrip, Times }
 import ./routing/route { Itinerary }
 import ./scenes { add_account, add_place, moderator, with_server }
 
@@ -57,18 +58,6 @@ type Step =
 type Steps = List<Step> where it.size <= 24
 
 // ## Taking a step
-
-data SavedTrip {
-  id: Int,
-  traveler: Two,
-  limits: Measures,
-  route: Itinerary,
-  times: Times?,
-  not_before: Moment,
-  home: Int,
-  way_out: List<route.ItineraryLeg>?,
-  has_been_out: Bool = false,
-}
 
 data Run {
   city: City,
@@ -176,106 +165,59 @@ fn Run.save_trip(edit self, traveler: Two, journey: Journey) {
   @note_saved(traveler, journey, @travelers[traveler].post("/trips", body.finish()))
 }
 
-// If the walk had already been where it ends, all that came after that is dropped.
-fn links_home(walk: [route.ItineraryLeg]) -> List<Int> {
-  last = walk.last() else return []
-  if walk.find_where(leg => leg.from_place == last.to_place) is some(at) {
-    return links_home(walk[..at])
-  }
-
-  [last.link_id][..] + links_home(walk[..walk.size - 1])
-}
-
 fn Run.save_return(edit self, index: Int, start: Soon?, max_minutes: Length?) {
   first = @trips[index]
   departs_at = start.map(minutes => this_minute() + 1m * (1 + minutes))
-  journey = Journey {
-    origin: first.route.to_place,
-    destination: first.home,
-    departs_at: departs_at else this_minute() + 1m,
-    limits: first.limits,
-    times: (max_minutes else first.times?.max_minutes).map(most => Times {
-      deadline: none,
-      max_minutes: most,
-    }),
-    only_by: first.way_out.map(walk => links_home(walk)),
-  }
-
+  journey = first.journey_home(departs_at, max_minutes, Clock.now())
   body = json.object()
     .put("name", "Home")
     .put("departs_at", departs_at)
     .put("max_minutes", max_minutes)
     .finish()
   reply = @travelers[first.traveler].post("/trips/{first.id}/return", body)
-  if first.way_out is none {
-    expect reply.status() == 422
+  if journey is some(home) {
+    @note_saved(first.traveler, home, reply)
   } else {
-    @note_saved(first.traveler, journey, reply)
+    expect reply.status() == 422
   }
 }
 
-fn Run.note_saved(edit self, traveler: Two, journey: Journey, reply: Reply) {
+fn Run.note_saved(edit self, traveler: Int, journey: Journey, reply: Reply) {
   planned = itinerary_at(reply, "route")
   @expect_best(planned, journey)
   if planned is some(way) {
-    @trips.push(SavedTrip {
-      id: reply.int_at("id"),
-      traveler,
-      limits: journey.limits,
-      route: way,
-      times: journey.times,
-      not_before: journey.departs_at,
-      home: way.from_place,
-      way_out: way.legs,
-    })
+    @trips.push(SavedTrip(reply.int_at("id"), traveler, journey, way))
   }
 }
 
 fn Run.replan(edit self, index: Int) {
   trip = @trips[index]
   reply = @travelers[trip.traveler].post("/trips/{trip.id}/replan", "")
-  if @is_over(trip) {
+  now = Clock.now()
+  if @city.is_over(trip, now) {
     expect reply.status() == 409
     return
   }
 
-  planned = itinerary_at(reply, "route") else return @expect_best(none, @rest_of(trip))
-  crossing =
-    trip.legs_ahead().first_where(leg => leg.starts_at < Clock.now() and @allows(leg, trip.limits))
-  is_held = @held_at(trip) is not none
-  onward = if not is_held and crossing is some(leg) {
+  rest = @city.rest_of(trip, now)
+  planned = itinerary_at(reply, "route") else return @expect_best(none, rest)
+  onward = if @city.leg_to_keep(trip, now) is some(leg) {
     after_first_leg(planned, leg)
   } else {
     planned
   }
 
-  @expect_best(onward, @rest_of(trip))
-  @trips[index].switch_to(planned, trip.has_begun())
+  @expect_best(onward, rest)
+  @trips[index].switch_to(planned, trip.has_begun(now))
 }
 
 fn Run.replan_from(edit self, index: Int, place: Int) {
   trip = @trips[index]
-  is_out = trip.has_begun() and place != trip.home
+  is_out = trip.is_out_at(place, Clock.now())
   body = json.object().put("from_place", place).finish()
   planned = itinerary_at(@travelers[trip.traveler].post("/trips/{trip.id}/replan", body), "route")
-  @expect_best(planned, trip.journey_from(place, is_out))
+  @expect_best(planned, trip.journey_from(place, is_out, Clock.now()))
   @trips[index].switch_to(planned else return, is_out)
-}
-
-fn SavedTrip.has_begun(self) -> Bool { @has_been_out or @route.departs_at < Clock.now() }
-
-fn SavedTrip.switch_to(edit self, way: Itinerary, is_out: Bool) {
-  @has_been_out = is_out
-  if not is_out { @home = way.from_place }
-  @route = way
-  @way_out = if way.from_place == @home {
-    way.legs
-  } else if @way_out is some(walk)
-      and walk.find_where(leg => leg.to_place == way.from_place) is some(at) {
-    walk[..at + 1] + way.legs
-  } else {
-    none
-  }
 }
 
 // Expects `way` to begin with `leg`, and returns the rest of it.
@@ -304,7 +246,7 @@ fn Run.take_step(edit self, step: Step) {
       edit closure = @city.closures[pick(@city.closures, index) else return]
       amended = dates.closure(closure.id, closure.link_id)
       status = moderator().put("/closures/{closure.id}", amended.json()).status()
-      expect status == if closure.has_ended(now - 24h) { 409 } else { 204 }
+      expect status == if closure.can_be_amended(now) { 204 } else { 409 }
       if status == 204 { closure = amended }
     }
     :lift(index) => {
@@ -371,16 +313,6 @@ fn Run.journey(self, plan: Plan) -> Journey {
   }
 }
 
-fn Run.allows(self, leg: route.ItineraryLeg, limits: Measures) -> Bool {
-  @city.links.any(link => {
-    link.id == leg.link_id
-      and (link.ends == (leg.from_place, leg.to_place)
-        or link.ends == (leg.to_place, leg.from_place))
-      and leg.ends_at == leg.starts_at + 1m * link.minutes
-      and @city.allows(link, limits, leg.starts_at, Clock.now())
-  })
-}
-
 // Expects a safe route at the best times, or none just when there's no way.
 fn Run.expect_best(self, offered: Itinerary?, journey: Journey) {
   expect offered.map(way => (way.departs_at, way.arrives_at))
@@ -391,7 +323,7 @@ fn Run.expect_best(self, offered: Itinerary?, journey: Journey) {
 
   var place = journey.origin, clock = way.departs_at
   for leg in way.legs {
-    expect leg.from_place == place and @allows(leg, journey.limits)
+    expect leg.from_place == place and @city.allows_leg(leg, journey.limits, Clock.now())
     expect leg.wait_minutes >= 0 and leg.starts_at == clock + 1m * leg.wait_minutes
     (place, clock) = (leg.to_place, leg.starts_at + 1m * leg.travel_minutes)
   }
@@ -421,71 +353,14 @@ fn Run.compare_reports(self) {
   }
 }
 
-fn SavedTrip.legs_ahead(self) -> List<route.ItineraryLeg> {
-  @route.legs.filter(leg => leg.ends_at > Clock.now())
-}
-
-fn SavedTrip.is_broken_at(self, leg: route.ItineraryLeg, closure: Closure) -> Bool {
-  Clock.now() < @route.arrives_at + 24h
-    and closure.is_in_the_way(leg.link_id, leg.starts_at, leg.ends_at, Clock.now())
-}
-
-fn SavedTrip.meets(self, closure: Closure) -> Bool {
-  @route.legs.any(leg => @is_broken_at(leg, closure))
-}
-
-fn Run.is_closed(self, trip: SavedTrip, leg: route.ItineraryLeg) -> Bool {
-  @city.closures.any(closure => trip.is_broken_at(leg, closure))
-}
-
-// The start of the first leg that has passed, and that a closure overlaps.
-fn Run.held_at(self, trip: SavedTrip) -> Int? {
-  trip.route.legs.first_where(
-    leg => leg.ends_at <= Clock.now() and @is_closed(trip, leg)
-  )?.from_place
-}
-
-fn Run.is_over(self, trip: SavedTrip) -> Bool {
-  trip.route.arrives_at <= Clock.now() and @held_at(trip) is none
-}
-
-fn SavedTrip.journey_from(self, origin: Int, is_out: Bool) -> Journey {
-  times = if is_out { none } else { @times.map(asked => Times { ..asked, may_be_late: true }) }
-
-  soonest = if times is none { @route.departs_at } else { @not_before }
-  departs_at = max(soonest, this_minute() + 1m)
-  Journey { origin, destination: @route.to_place, departs_at, limits: @limits, times }
-}
-
-// The journey that's left for a traveler who has kept to the plan, as far as closures let them.
-fn Run.rest_of(self, trip: SavedTrip) -> Journey {
-  if @held_at(trip) is some(place) { return trip.journey_from(place, is_out: true) }
-
-  var rest = trip.journey_from(trip.route.from_place, trip.has_begun())
-  for leg in trip.route.legs {
-    if leg.starts_at < Clock.now() and (leg.ends_at <= Clock.now() or @allows(leg, trip.limits)) {
-      (rest.origin, rest.departs_at) = (leg.to_place, max(rest.departs_at, leg.ends_at))
-    }
-  }
-
-  rest
-}
-
-fn SavedTrip.lateness(self, way: Itinerary?) -> Int? {
-  (arrives_at, due) = ((try way).arrives_at, try @times?.deadline)
-  if arrives_at > due { (arrives_at - due).seconds() / 60 } else { 0 }
-}
-
 // Returns the alternative that the trip's owner is offered.
 fn Run.compare_trip(self, trip: SavedTrip) -> Itinerary? {
   reply = @travelers[trip.traveler].get("/trips/{trip.id}")
   expect itinerary_at(reply, "route") == trip.route
 
-  unsafe = trip.legs_ahead().filter(leg => not @allows(leg, trip.limits))
-    + trip.route.legs.filter(leg => @is_closed(trip, leg))
-  is_over = @is_over(trip)
-  expect reply.text_at("status")
-    == if is_over { "finished" } else if unsafe.is_empty() { "on_track" } else { "broken" }
+  now = Clock.now()
+  unsafe = @city.broken_legs(trip, now)
+  expect reply.text_at("status") == @city.status_of(trip, now)
 
   var link_ids = Set<Int>(), closure_ids = Set<Int>()
   for problem in json.parse(reply.body).at("problems").items() {
@@ -495,13 +370,14 @@ fn Run.compare_trip(self, trip: SavedTrip) -> Itinerary? {
   }
 
   expect link_ids == Set.of(unsafe.map(leg => leg.link_id))
-  expect closure_ids == Set.of(@city.closures.filter(each => trip.meets(each)).map(each => each.id))
+  expect closure_ids
+    == Set.of(@city.closures.filter(each => trip.meets(each, now)).map(each => each.id))
 
   alternative = itinerary_at(reply, "alternative")
   if unsafe.is_empty() {
     expect alternative is none
   } else {
-    @expect_best(alternative, @rest_of(trip))
+    @expect_best(alternative, @city.rest_of(trip, now))
   }
 
   expect json.decode<Int?>(reply.json_at("late_minutes")) == trip.lateness(trip.route)
@@ -528,8 +404,9 @@ fn Run.compare_trips(self) {
   })
 
   for closure in @city.closures {
-    expect broken_by(closure)
-      == entries.filter_map(((trip, entry)) => if trip.meets(closure) { entry } else { none })
+    listed = broken_by(closure)
+    met = entries.filter(((trip, _)) => trip.meets(closure, Clock.now()))
+    expect listed == met.map(((_, entry)) => entry)
   }
 }
 
