@@ -83,6 +83,26 @@ def run_sql(statements):
     return subprocess.run(command, check=True, stdout=subprocess.PIPE, text=True).stdout.strip()
 
 
+def copy_trip(trip_id, count, traveler_id, days_later=0):
+    """Copies a trip's name, limits and route by SQL, and gives the copies their ids in order.
+
+    `traveler_id` and `days_later` may be SQL, in which `i` counts the copies from 0.
+    """
+    limits = "max_slope_percent, max_curb_mm, min_width_mm"
+    run_sql(f"""
+        with copy as (
+          insert into trip (traveler_id, name, from_place, departs_at, {limits})
+          select {traveler_id}, name, from_place,
+            departs_at + ({days_later}) * interval '24 hours', {limits}
+          from trip, generate_series(0, {count} - 1) i where id = {trip_id} order by i
+          returning id, departs_at)
+        insert into trip_leg (trip_id, link_id, link_name, from_place, to_place, starts_at, ends_at)
+        select copy.id, link_id, link_name, leg.from_place, to_place,
+          starts_at + (copy.departs_at - trip.departs_at), ends_at + (copy.departs_at - trip.departs_at)
+        from copy, trip, trip_leg leg
+        where trip.id = {trip_id} and leg.trip_id = {trip_id} order by copy.id""")
+
+
 def run(script):
     with open("server.log", "w") as log:
         environment = {**os.environ, "ADMIN_TOKEN": ADMIN}

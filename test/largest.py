@@ -5,7 +5,7 @@ from concurrent.futures import ThreadPoolExecutor
 
 from harness import (
     CLOSURES, LINKS, PLACES, TRIPS, TRIPS_ON_A_PAGE, add, after, call, check_itinerary,
-    journey_along, link, route_path, run, run_sql, send, timed,
+    copy_trip, journey_along, link, route_path, run, run_sql, send, timed,
 )
 
 
@@ -78,16 +78,7 @@ def check_held_trips(places, closure_id, trips):
 def check_new_token(trip_id):
     """Fills a traveler's quota with copies of a trip, and issues them a token."""
     ann = add("/accounts", {"name": "Ann", "role": "traveler"})
-    trip = "name, from_place, departs_at, max_slope_percent, max_curb_mm, min_width_mm"
-    leg = "link_id, link_name, from_place, to_place, starts_at, ends_at"
-    run_sql(f"""
-        with copy as (
-          insert into trip (traveler_id, {trip})
-          select {ann}, {trip} from trip, generate_series(1, {TRIPS}) where id = {trip_id}
-          returning id)
-        insert into trip_leg (trip_id, {leg})
-        select copy.id, {leg} from copy, trip_leg where trip_id = {trip_id}""")
-
+    copy_trip(trip_id, TRIPS, ann)
     timed("issue a token", lambda: call("POST", f"/accounts/{ann}/token", status=201))
     assert run_sql("select count(*) from trip") == str(TRIPS_ON_A_PAGE)
 

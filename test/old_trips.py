@@ -4,7 +4,7 @@ import itertools
 import time
 from datetime import datetime, timedelta, timezone
 
-from harness import ADMIN, LIMITS, TRIPS_ON_A_PAGE, add, call, run, run_sql, timed
+from harness import ADMIN, LIMITS, TRIPS_ON_A_PAGE, add, call, copy_trip, run, run_sql, timed
 
 TRAVELERS, TRIPS_A_DAY, DAYS_PAST, DAYS_AHEAD = 5000, 1000, 365, 7
 COPIES = TRIPS_A_DAY * (DAYS_PAST + DAYS_AHEAD)
@@ -27,19 +27,10 @@ def issue_token(account_id):
 def load_trips():
     """Saves trip 1, and copies it for each day in order. Copy i has the id i + 2."""
     assert add("/trips", LUNCH) == 1
-    limits = "max_slope_percent, max_curb_mm, min_width_mm"
     run_sql(f"""
-        insert into account (name, role) select 'T', 'traveler' from generate_series(1, {TRAVELERS});
-        insert into trip (traveler_id, name, from_place, departs_at, {limits})
-        select 2 + i % {TRAVELERS}, name, from_place,
-          departs_at + (i / {TRIPS_A_DAY} - {DAYS_PAST}) * interval '24 hours', {limits}
-        from trip, generate_series(0, {COPIES} - 1) i order by i;
-        insert into trip_leg
-        select t.id, link_id, link_name, leg.from_place, to_place,
-          starts_at + (t.departs_at - one.departs_at), ends_at + (t.departs_at - one.departs_at)
-        from trip t, trip one, trip_leg leg where one.id = 1 and t.id > 1 order by t.id;
-        delete from trip where id = 1;
-        analyze trip, trip_leg""")
+        insert into account (name, role) select 'T', 'traveler' from generate_series(1, {TRAVELERS})""")
+    copy_trip(1, COPIES, f"2 + i % {TRAVELERS}", days_later=f"i / {TRIPS_A_DAY} - {DAYS_PAST}")
+    run_sql("delete from trip where id = 1; analyze trip, trip_leg")
 
 
 def read_page(closure_id, query, token):

@@ -1,6 +1,6 @@
 import ./hours { Weekday }
 import ./notices { Closure, Report }
-import ./small_networks { Sketch, limits, nine, nine_on, open_daily, ramp }
+import ./small_networks { Sketch, limits, nine, nine_on, open_daily, passages_of, ramp }
 
 fn plan(passages: [Passage], origin: Int, destination: Int) -> Route? {
   find_route(passages, Journey { origin, destination, departure: nine, limits })
@@ -90,7 +90,7 @@ fn model_arrivals(sketches: [Sketch], today: Weekday) -> List<Int?> {
 
 test "no route arrives sooner, and none is missed" (sketches: List<Sketch>, today: Weekday) {
   departure = nine_on(today)
-  passages = List.filled_by(sketches.size, i => sketches[i].passage(i, today))
+  passages = passages_of(sketches, today)
   for destination, expected in model_arrivals(sketches, today) {
     found = find_route(passages, Journey { origin: 0, destination, departure, limits })
     expect found.map(best => best.arrival() - departure) == expected

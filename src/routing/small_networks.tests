@@ -85,7 +85,7 @@ pub data Sketch {
 
 pub fn nine_on(day: Weekday) -> Minute { nine + 1440 * Int(day) }
 
-pub fn Sketch.passage(self, link_id: Int, today: Weekday) -> Passage {
+fn Sketch.passage(self, link_id: Int, today: Weekday) -> Passage {
   start = nine_on(today)
   var built = ramp(link_id, @one, @other, @length)
   match @flaw {
@@ -113,6 +113,11 @@ pub fn Sketch.passage(self, link_id: Int, today: Weekday) -> Passage {
   }
 
   built
+}
+
+// Each link's id is its sketch's position.
+pub fn passages_of(sketches: [Sketch], today: Weekday) -> List<Passage> {
+  List.filled_by(sketches.size, i => sketches[i].passage(i, today))
 }
 
 fn Sketch.is_usable_in(self, minute: Int, today: Weekday) -> Bool {

@@ -1,6 +1,6 @@
 import ./hours { Weekday }
 import ./small_networks {
-  Place, Sketch, arrivals_by_departure, limits, nine, nine_on, open_daily, ramp,
+  Place, Sketch, arrivals_by_departure, limits, nine, nine_on, open_daily, passages_of, ramp,
 }
 
 test "the latest departure stays put while a link on the way is shut" {
@@ -35,7 +35,7 @@ test "each arrival has its latest departure" (
     expected.push(Span { start: zero + start + last, end: zero + minute })
   }
 
-  passages = List.filled_by(sketches.size, i => sketches[i].passage(i, today))
+  passages = passages_of(sketches, today)
   journey = Journey { origin: 0, destination, departure: zero + start, limits }
   expect latest_departures(passages, journey, zero + window.end) == expected
 }

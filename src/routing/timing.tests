@@ -1,6 +1,8 @@
 import ./hours { Weekday }
 import ./notices { Closure }
-import ./small_networks { Place, Sketch, arrivals_by_departure, limits, nine, nine_on, ramp }
+import ./small_networks {
+  Place, Sketch, arrivals_by_departure, limits, nine, nine_on, passages_of, ramp,
+}
 import ./network
 
 // A ramp from 1 to 2 that can only be crossed from `start`, which is in minutes after nine.
@@ -88,7 +90,7 @@ test "the route is the one that the rules choose from every departure" (
   }
 
   zero = nine_on(today)
-  passages = List.filled_by(sketches.size, i => sketches[i].passage(i, today))
+  passages = passages_of(sketches, today)
   journey = Journey { origin: 0, destination, departure: zero, limits }
   timing = Timing { deadline: deadline.map(by => zero + by), max_minutes }
   expect times(timing.best_route(passages, journey), zero) == best

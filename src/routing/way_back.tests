@@ -1,5 +1,5 @@
 import ./hours { Weekday }
-import ./small_networks { Sketch, limits, nine, nine_on, open_daily, ramp }
+import ./small_networks { Sketch, limits, nine, nine_on, open_daily, passages_of, ramp }
 import ./timing { MaxMinutes }
 
 // Each move is a link and the place that it led to.
@@ -91,7 +91,7 @@ test "the way back from any walk undoes its first visits, at the best times" (
   max_minutes: Short?,
 ) {
   zero = nine_on(today)
-  passages = List.filled_by(sketches.size, i => sketches[i].passage(i, today))
+  passages = passages_of(sketches, today)
 
   // For each place, the links that lead home, each with the place that it's taken from.
   var ways_home = Map.of_pairs([(0, List<(Int, Int)>())])
