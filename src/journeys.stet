@@ -72,6 +72,7 @@ pub spec fn JourneyRequest.asks_for_timing(self, times: Timing?) -> Bool {
   }
 }
 
+// `asks_for_timing` spells this out as 180 on purpose, so that a slip here fails a proof.
 const max_minutes_with_deadline = 180
 
 // Returns none if the traveler just wants to leave at the time that they gave.

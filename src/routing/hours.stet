@@ -7,6 +7,7 @@ import ./minutes { Minute, Span }
 
 const lisbon: Zone = tzdata.load("Europe/Lisbon") else panic("tzdata has Lisbon")
 
+// `clocks_show` spells this out as 1440 on purpose, so that a slip here fails a proof.
 const minutes_per_day = 24 * 60
 
 // How far Lisbon's clocks may be ahead of UTC. That says which days' openings can reach a minute.

@@ -12,6 +12,12 @@ const micros_per_minute = 60_000_000
 // When a minute begins, in the unit of `Moment.micros`.
 pub spec fn micros(minute: Int) -> Int { minute * 60 * 1_000_000 }
 
+// What claims mean by the next whole minute. It spells out its numbers, and doesn't call
+// `round_up`, because the code does that and one slip would then change both.
+pub spec fn first_not_before(moment: Moment) -> Int {
+  (moment.micros() + 59_999_999).floor_div(60_000_000)
+}
+
 pub fn round_down(moment: Moment) -> Minute {
   claim micros(result) <= moment.micros() < micros(result + 1)
 

@@ -20,6 +20,7 @@ pub fn Closure.span(self, window: Span) -> Span {
   }
 }
 
+// Claims spell this out as 120 minutes on purpose, so that a slip here fails a proof.
 pub const report_lifetime = 2h
 
 pub data Report is Row {

@@ -7,7 +7,8 @@ import ./network { Limits }
 import ./passage { Passage }
 import ./route { Leg, Route }
 
-// A route that would take longer than this, with its waits, isn't offered.
+// A route that would take longer than this, with its waits, isn't offered. Claims spell it out as
+// 1440 on purpose, so that a slip here fails a proof.
 pub const max_journey_minutes = 24 * 60
 
 pub data Journey { origin: Int, destination: Int, departure: Minute, limits: Limits }

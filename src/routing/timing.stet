@@ -10,7 +10,8 @@ pub type MaxMinutes = Int where 1 <= it <= max_journey_minutes
 // With one of these, a journey's `departure` is only the soonest that the traveler can leave.
 pub data Timing { deadline: Minute?, max_minutes: MaxMinutes }
 
-// How long after its deadline a route may arrive, if none is on time.
+// How long after its deadline a route may arrive, if none is on time. Claims spell it out as 1440
+// on purpose, so that a slip here fails a proof.
 const max_late_minutes = 24 * 60
 
 // Whether a route makes the journey by safe legs, leaves no sooner than it may, and isn't too long.

@@ -24,7 +24,7 @@ pub spec fn Trip.is_offered_afresh(
   passages: [Passage],
   now: Moment,
 ) -> Bool {
-  next_minute = (now.micros() + 59_999_999).floor_div(60_000_000)
+  next_minute = minutes.first_not_before(now)
   journey = Journey {
     origin: place,
     destination: @route.destination(),

@@ -1,7 +1,8 @@
 // A closure on a leg whose minutes have passed holds the traveler at the start of that leg.
 part of trip
 
-// How long after a trip's planned arrival a closure can still hold its traveler.
+// How long after a trip's planned arrival a closure can still hold its traveler. `is_recent` spells
+// it out as 1440 on purpose, so that a slip here fails a proof.
 pub const max_hold_minutes = 24 * 60
 
 spec fn is_closed(leg: Leg, closure_id: Int, passages: [Passage]) -> Bool {

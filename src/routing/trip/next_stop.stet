@@ -3,7 +3,7 @@ part of trip
 
 // Whether this is the next whole minute, or the trip's departure if that's later.
 spec fn Trip.can_first_leave_at(self, minute: Int, now: Moment) -> Bool {
-  minute == max(@route.departure, (now.micros() + 59_999_999).floor_div(60_000_000))
+  minute == max(@route.departure, minutes.first_not_before(now))
 }
 
 fn Trip.soonest_departure(self, now: Moment) -> Minute {
